@@ -1,0 +1,29 @@
+// Lets a test draw the ice that it needs.
+import ./grid { Cell }
+import ./shell { Shell, Tile }
+
+pub fn at(column: Int, row: Int) -> Cell { grid.cell_at(column, row) else panic("off the grid") }
+
+table tile_for(mark: u8) -> Tile {
+  '.'  => :hollow
+  'D'  => :door
+  'F'  => :farm
+  'N'  => :nursery
+  'W'  => :window
+  'O'  => :stone
+  '*'  => :salt
+  else => :ice
+}
+
+// The lines start at the left edge, and the last of them is row 22, just above the sea.
+pub fn sketch(lines: [Str]) -> Shell {
+  var drawn = Shell()
+  for index, line in lines {
+    for column, mark in line.bytes {
+      if mark == '#' { continue }
+      drawn = drawn.with_tile(at(column, 23 - lines.size + index), tile_for(mark))
+    }
+  }
+
+  drawn
+}
