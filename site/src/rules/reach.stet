@@ -1,0 +1,104 @@
+// Where a resident can get to, and by what way.
+import ./grid { Cell, cell_count, neighbors }
+import ./resident { Resident }
+import ./shell { Shell }
+
+// A route starts where the swimmer is, and goes a cell at a time through places that they can bear.
+pub spec fn is_route(shell: Shell, swimmer: Resident, route: [Cell]) -> Bool {
+  route.size > 0 and route[0] == swimmer.at and every step in 1..route.size {
+    neighbors(route[step - 1]).has(route[step]) and swimmer.can_enter(shell, route[step])
+  }
+}
+
+pub spec fn leads_to(shell: Shell, swimmer: Resident, route: [Cell], end: Cell) -> Bool {
+  is_route(shell, swimmer, route) and route[route.size - 1] == end
+}
+
+// For each cell, a shortest route to it, or an empty list if there's none.
+pub fn routes(shell: Shell, swimmer: Resident) -> List<List<Cell>> {
+  claim are_routes(shell, swimmer, result)
+
+  // No place is missed, however it could be reached.
+  claim every route: List<Cell> {
+    if is_route(shell, swimmer, route) { not result[route[route.size - 1]].is_empty() }
+  }
+
+  var found = List.filled(cell_count, List<Cell>())
+  found[swimmer.at] = [swimmer.at]
+  var waiting: List<Cell> = [swimmer.at]
+  while not waiting.is_empty() {
+    invariant are_routes(shell, swimmer, found)
+    invariant every cell in waiting { not found[cell].is_empty() }
+    invariant every cell in 0..cell_count {
+      waiting.has(cell) or is_explored(shell, swimmer, found, cell)
+    }
+
+    here = waiting.remove(0)
+    spread(shell, swimmer, here, edit found, edit waiting)
+  }
+
+  prove every route: List<Cell> {
+    if is_route(shell, swimmer, route) { not found[route[route.size - 1]].is_empty() }
+  } by {
+    route_stays_in(shell, swimmer, found, route, route.size - 1)
+  }
+
+  found
+}
+
+// Extends the route to `here` into each neighbor that has none yet.
+fn spread(
+  shell: Shell,
+  swimmer: Resident,
+  here: Cell,
+  edit found: List<List<Cell>>,
+  edit waiting: List<Cell>,
+) {
+  proved require are_routes(shell, swimmer, found) and not found[here].is_empty()
+  claim are_routes(shell, swimmer, found) and is_explored(shell, swimmer, found, here)
+  claim every cell: Cell {
+    if not (old found)[cell].is_empty() { not found[cell].is_empty() }
+  }
+
+  claim every cell: Cell {
+    waiting.has(cell)
+      == ((old waiting).has(cell) or found[cell].is_empty() != (old found)[cell].is_empty())
+  }
+
+  for cell in neighbors(here) {
+    if found[cell].is_empty() and swimmer.can_enter(shell, cell) {
+      found[cell] = found[here] + [cell]
+      waiting.push(cell)
+    }
+  }
+}
+
+pub spec fn are_routes(shell: Shell, swimmer: Resident, found: [List<Cell>]) -> Bool {
+  found.size == cell_count and not found[swimmer.at].is_empty() and every cell in 0..cell_count {
+    found[cell].is_empty() or leads_to(shell, swimmer, found[cell], cell)
+  }
+}
+
+// If there's a route to this cell, there's one to each neighbor that can be entered.
+spec fn is_explored(shell: Shell, swimmer: Resident, found: [List<Cell>], cell: Cell) -> Bool {
+  found[cell].is_empty() or every other in neighbors(cell) {
+    if swimmer.can_enter(shell, other) { not found[other].is_empty() }
+  }
+}
+
+// Once every cell is explored, no step of any route can leave the cells that were found.
+proof fn route_stays_in(
+  shell: Shell,
+  swimmer: Resident,
+  found: [List<Cell>],
+  route: [Cell],
+  step: Int,
+) {
+  require are_routes(shell, swimmer, found)
+    and is_route(shell, swimmer, route)
+    and 0 <= step < route.size
+  require every cell in 0..cell_count { is_explored(shell, swimmer, found, cell) }
+  claim not found[route[step]].is_empty()
+
+  if step > 0 { route_stays_in(shell, swimmer, found, route, step - 1) }
+}
