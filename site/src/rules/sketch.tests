@@ -1,8 +1,13 @@
 // Lets a test draw the ice that it needs.
-import ./grid { Cell }
+import ./grid { Cell, Level }
+import ./resident { Resident }
 import ./shell { Shell, Tile }
 
 pub fn at(column: Int, row: Int) -> Cell { grid.cell_at(column, row) else panic("off the grid") }
+
+pub fn grown_at(cell: Cell, home: Level) -> Resident {
+  Resident { at: cell, home, birthplace: cell, age: resident.grown_age }
+}
 
 table tile_for(mark: u8) -> Tile {
   '.'  => :hollow

@@ -1,0 +1,114 @@
+// The shell together with everyone in it. Nothing else can move a resident, add one or change the
+// ice around them, so the claims here hold throughout a game.
+import ./grid { Cell, Level, columns, layer_of, neighbors, sea_level }
+import ./nesting
+import ./resident { Resident, grown_age }
+import ./shell { Fault, Shell, Tile }
+
+pub const founder_count = 3
+
+// A change is refused for the sake of the resident at this position in the list.
+pub type Danger =
+  | frozen_in(who: Size)
+  | wrong_pressure(who: Size, level: Level)
+  | nest_lost(who: Size)
+
+pub type Habitat {
+  pub readonly shell: Shell,
+  pub readonly residents: List<Resident>,
+  pub readonly stargazer: Size? = none,  // The first to look through a window.
+}
+  // Everyone is in open water, at a pressure that they can bear.
+  claim every one in @residents { one.can_enter(@shell, one.at) }
+  claim every one in @residents {
+    if one.stage() == :egg { @shell.tile(one.at) == :nursery }
+  }
+  claim every one in @residents { layer_of(one.birthplace) <= one.home + 1 }
+  claim every who, one in @residents {
+    if one.parent is some(parent) { parent < who }
+  }
+  // Only someone who hatched in the top three layers can see the stars.
+  claim if @stargazer is some(who) {
+    who < @residents.size and layer_of(@residents[who].birthplace) <= 3
+  }
+
+// The founders, in the sea under solid ice.
+pub fn Habitat.new() -> Habitat {
+  middle = (grid.rows - 1) * columns + columns / 2
+  Habitat { shell: Shell(), residents: [founder(middle - 2), founder(middle), founder(middle + 2)] }
+}
+
+fn founder(at: Cell) -> Resident {
+  Resident { at, home: sea_level, birthplace: at, age: grown_age }
+}
+
+// The habitat as it would be with one tile changed.
+pub fn Habitat.with_tile(self, cell: Cell, tile: Tile) -> Habitat fails Fault | Danger {
+  claim if succeeds {
+    result.shell == @shell.with_tile(cell, tile)
+      and result.residents == @residents
+      and result.stargazer == @stargazer
+  }
+
+  // The harm, in plain numbers: no change leaves anyone in ice, or at a pressure far from their
+  // own.
+  claim if succeeds {
+    every one in @residents {
+      result.shell.tile(one.at).is_open and -1 <= result.shell.level(one.at) - one.home <= 2
+    }
+  }
+
+  // If the ice can take a change, it's refused only for someone's sake.
+  claim if @shell.with_tile(cell, tile) returns changed {
+    succeeds == every one in @residents {
+      one.can_enter(changed, one.at) and (one.stage() != :egg or changed.tile(one.at) == :nursery)
+    }
+  }
+
+  changed = @shell.with_tile(cell, tile)
+  for who, one in @residents {
+    level = changed.level(one.at)
+    if not changed.tile(one.at).is_open { fail Danger.frozen_in(who) }
+    if not one.tolerates(level) { fail Danger.wrong_pressure(who, level) }
+    if one.stage() == :egg and changed.tile(one.at) != :nursery { fail Danger.nest_lost(who) }
+  }
+
+  Habitat { ..self, shell: changed }
+}
+
+pub fn Habitat.swim(edit self, who: Size, to: Cell) {
+  proved require who < @residents.size and @residents[who].stage() != :egg
+  proved require neighbors(@residents[who].at).has(to) and @residents[who].can_enter(@shell, to)
+
+  @residents[who].at = to
+  if @stargazer is none and @shell.tile(to) == :window { @stargazer = who }
+}
+
+// Lays an egg where the parent is, which has to be the highest nursery that they can reach.
+pub fn Habitat.lay(edit self, parent: Size) {
+  proved require parent < @residents.size
+  proved require nesting.is_highest_nursery(@shell, @residents[parent], @residents[parent].at)
+
+  at = @residents[parent].at
+  @residents[parent].rest = resident.rest_after_laying
+  @residents.push(Resident { at, home: @shell.level(at), birthplace: at, parent })
+}
+
+pub fn Habitat.grow_older(edit self) {
+  for edit one in @residents {
+    one.age = min(one.age + 1, grown_age)
+    one.rest = max(one.rest - 1, 0)
+  }
+}
+
+// The nurseries that have an egg in them.
+pub fn Habitat.nests_in_use(self) -> List<Cell> {
+  @residents.filter(one => one.stage() == :egg).map(egg => egg.at)
+}
+
+// A resident's line, from their founder down to themselves.
+pub fn Habitat.line_of(self, who: Size) -> List<Size> {
+  var line: List<Size> = [who]
+  while @residents[line[0]].parent is some(parent) { line.insert(0, parent) }
+  line
+}
