@@ -1,0 +1,28 @@
+// Every cell that could be tunneled to from the sea.
+fn meltable(made: Terrain) -> List<Cell> {
+  var found = made.habitat.shell.cells_with(:sea), next = 0
+  while next < found.size {
+    for cell in grid.neighbors(found[next]) {
+      if made.habitat.shell.tile(cell) is not :stone | :salt and not found.has(cell) {
+        found.push(cell)
+      }
+    }
+
+    next += 1
+  }
+
+  found
+}
+
+test "any ice has a way to the top, and a relic within reach in each layer" {
+  made = generate(each(0..60))
+  open = meltable(made)
+  expect open.any(cell => row_of(cell) == 0)
+  expect made.relics.map(cell => grid.layer_of(cell)) == [7, 6, 5, 4, 3, 2, 1]
+  expect made.relics.all(cell => made.habitat.shell.tile(cell) == :ice and open.has(cell))
+}
+
+test "a seed always gives the same ice, and another gives different ice" {
+  expect generate(5) == generate(5)
+  expect generate(5) != generate(6)
+}
