@@ -73,7 +73,7 @@ pub fn Habitat.with_tile(self, cell: Cell, tile: Tile) -> Habitat fails Fault | 
     if one.stage() == :egg and changed.tile(one.at) != :nursery { fail Danger.nest_lost(who) }
   }
 
-  Habitat { ..self, shell: changed }
+  Habitat { ..copy self, shell: changed }
 }
 
 pub fn Habitat.swim(edit self, who: Size, to: Cell) {

@@ -1,0 +1,59 @@
+import ./city { city_of }
+import ./resident { Resident }
+import ./sketch { at, grown_at }
+
+fn founders_town(lines: [Str]) -> City { city_of(lines, [grown_at(at(0, 23), 8)]) }
+
+test "a fitting costs its price, and the melting too if it goes into ice" {
+  town = founders_town([".#", "D#", ".#"])
+  expect plan(town, :melt, at(1, 22)).cost == 2
+  expect plan(town, :nursery, at(0, 20)).cost == 12
+  expect plan(town, :nursery, at(1, 20)).cost == 16
+  expect plan(town, :door, at(0, 19)).cost == 12
+  expect plan(town, :refreeze, at(0, 20)).cost == 0
+}
+
+test "each farm at a pressure costs six more than the last" {
+  town = founders_town(["F.F", "#D#", "#.."])
+  expect plan(town, :farm, at(1, 20)).cost == 18
+  expect plan(town, :farm, at(2, 22)).cost == 6
+}
+
+test "building spends warmth, down to the last of it but no further" {
+  var town = City { ..founders_town(["."]), warmth: 14 }
+  build(edit town, :nursery, at(1, 22))
+  expect town.warmth == 0 and town.habitat.shell.tile(at(1, 22)) == :nursery
+  expect build(edit town, :melt, at(2, 22)) fails Obstacle.too_little_warmth(2)
+}
+
+test "work needs a grown resident who can get beside it, but refreezing doesn't" {
+  lines = [".", "D", ".", ".", "D", "."]
+  expect plan(founders_town(lines), :melt, at(0, 16)) fails Obstacle.out_of_reach
+  expect plan(founders_town(lines), :farm, at(0, 17)).cost == 6
+  expect plan(founders_town(["F", "#", "#"]), :refreeze, at(0, 20)).cost == 0
+
+  grown = grown_at(at(0, 20), 7)
+  child = Resident { ..grown, age: 30 }
+  expect plan(city_of(lines, [grown_at(at(0, 20), 8), grown]), :melt, at(0, 16)).cost == 8
+  expect plan(city_of(lines, [child]), :melt, at(0, 16)) fails Obstacle.out_of_reach
+}
+
+test "stone, salt and the sea can't be changed, and one fitting doesn't replace another" {
+  town = founders_town(["O*F"])
+  tool = each(Tool.melt, :door, :nursery, :farm, :window, :refreeze)
+  expect plan(town, tool, at(0, 22)) fails Obstacle.wrong_tile(:stone)
+  expect plan(town, tool, at(1, 22)) fails Obstacle.wrong_tile(:salt)
+  expect plan(town, tool, at(5, 23)) fails Obstacle.wrong_tile(:sea)
+  if tool != :refreeze {
+    expect plan(town, tool, at(2, 22)) fails Obstacle.wrong_tile(:farm)
+  }
+}
+
+test "a relic pays once, however often its cell is melted" {
+  var town = City { ..founders_town([]), relics: [at(0, 22)] }
+  build(edit town, :melt, at(0, 22))
+  expect town.warmth == 48
+  build(edit town, :refreeze, at(0, 22))
+  build(edit town, :melt, at(0, 22))
+  expect town.warmth == 46 and town.chronicle == [city.Entry { tide: 1, event: :relic_found(8) }]
+}

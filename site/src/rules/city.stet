@@ -1,0 +1,75 @@
+// A whole game: the habitat, the warmth that pays for it, and what has happened so far.
+import ./grid { Cell, Level, neighbors, sea_level }
+import ./habitat { Habitat }
+import ./terrain
+
+pub const beats_per_tide = 8
+pub const starting_warmth = 40
+
+pub const farm_yield = 2
+pub const salted_farm_yield = 4
+
+pub type Event = first_hatched(who: Size) | relic_found(layer: Level) | stars_seen(who: Size)
+pub data Entry { tide: Int, event: Event }
+
+pub data City {
+  seed: Int,
+  habitat: Habitat,
+  relics: List<Cell>,  // Those that are still buried.
+  warmth: Size = starting_warmth,
+  beat: Size = 0,
+  chronicle: List<Entry> = [],
+}
+
+pub fn City.new(seed: Int) -> City {
+  made = terrain.generate(seed)
+  City { seed, habitat: made.habitat, relics: made.relics }
+}
+
+pub fn City.tide(self) -> Int { @beat / beats_per_tide + 1 }
+
+pub fn City.record(edit self, event: Event) { @chronicle.push(Entry { tide: @tide(), event }) }
+
+// The people who hatched at one pressure, and what the city has for them there.
+pub data Generation {
+  level: Level,
+  grown: Int = 0,
+  young: Int = 0,  // Eggs and children.
+  food: Int = 0,   // How many the farms at this pressure can feed.
+  farms: Int = 0,
+  nurseries: Int = 0,
+}
+
+pub fn Generation.size(self) -> Int { @grown + @young }
+
+pub fn Generation.has_spare_food(self) -> Bool { @size() < @food }
+
+// Each grown resident who is fed gives one warmth a tide.
+pub fn Generation.income(self) -> Int { min(@grown, @food) }
+
+pub fn City.generation(self, level: Level) -> Generation {
+  shell = @habitat.shell
+  farms = shell.cells_with(:farm).filter(cell => shell.level(cell) == level)
+  wild_food = if level == sea_level { habitat.founder_count } else { 0 }
+  Generation {
+    level,
+    grown: @habitat.residents.count(one => one.home == level and one.stage() == :grown),
+    young: @habitat.residents.count(one => one.home == level and one.stage() != :grown),
+    food: wild_food + farms.sum(cell => @yield_at(cell)),
+    farms: farms.size,
+    nurseries: shell.cells_with(:nursery).count(cell => shell.level(cell) == level),
+  }
+}
+
+// From the top down.
+pub fn City.generations(self) -> List<Generation> {
+  List.filled_by(sea_level, index => @generation(index + 1))
+}
+
+pub fn City.income(self) -> Int { @generations().sum(generation => generation.income()) }
+
+// How many a farm in this cell would feed.
+pub fn City.yield_at(self, cell: Cell) -> Int {
+  is_salted = neighbors(cell).any(other => @habitat.shell.tile(other) == :salt)
+  if is_salted { salted_farm_yield } else { farm_yield }
+}

@@ -1,0 +1,27 @@
+import ./habitat { inhabited }
+import ./resident { Resident }
+import ./sketch { at, grown_at }
+
+pub fn city_of(lines: [Str], take residents: List<Resident>) -> City {
+  City { seed: 1, habitat: inhabited(lines, residents), relics: [] }
+}
+
+test "a new city has three founders, and food for two more" {
+  town = City(1)
+  expect town.generation(8) == Generation { level: 8, grown: 3, food: 5, farms: 1, nurseries: 1 }
+  expect town.generation(7) == Generation { level: 7 }
+  expect town.income() == 3 and town.tide() == 1
+}
+
+test "a farm feeds those who hatched at its pressure, and twice as many beside salt" {
+  // The lower farm is in layer 8, but it's joined to the chambers in layer 7.
+  town = city_of(["F*", "F#", "##"], [])
+  expect town.generation(7).food == 6 and town.generation(8).food == 3
+}
+
+test "only grown residents who are fed give warmth" {
+  grown = grown_at(at(0, 20), 7)
+  child = Resident { ..grown, age: 30 }
+  expect city_of(["F", "#", "#"], [grown, child]).income() == 1
+  expect city_of(["F", "#", "#"], [grown, grown, grown]).income() == 2
+}
