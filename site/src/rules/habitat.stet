@@ -81,7 +81,13 @@ pub fn Habitat.swim(edit self, who: Size, to: Cell) {
   proved require neighbors(@residents[who].at).has(to) and @residents[who].can_enter(@shell, to)
 
   @residents[who].at = to
-  if @stargazer is none and @shell.tile(to) == :window { @stargazer = who }
+}
+
+pub fn Habitat.look_out(edit self, who: Size) {
+  proved require @stargazer is none and who < @residents.size
+  proved require @shell.tile(@residents[who].at) == :window
+
+  @stargazer = who
 }
 
 // Lays an egg where the parent is, which has to be the highest nursery that they can reach.

@@ -1,0 +1,115 @@
+// What the residents do by themselves, a beat at a time. Nobody keeps a plan from one beat to the
+// next, so a change to the ice can't leave anyone following a route that's no longer safe.
+import random { Rng }
+import ./city { City, beats_per_tide }
+import ./grid { Cell, top_level }
+import ./habitat { Habitat }
+import ./nesting
+import ./reach
+import ./resident
+
+const chance_to_wander = 0.4
+const chance_to_stray = 0.2
+
+// The errands that nobody has taken yet in this beat.
+data Errands { nests: List<Cell>, windows: List<Cell> }
+
+pub fn advance(edit town: City) {
+  town.beat += 1
+  town.habitat.grow_older()
+  record_hatchings(edit town)
+
+  var rng = random.stream(town.seed, town.beat)
+  var errands = errands_in(town)
+  had_seen_stars = town.habitat.stargazer is not none
+  for who in 0..town.habitat.residents.size { act(edit town.habitat, who, edit errands, edit rng) }
+
+  if not had_seen_stars and town.habitat.stargazer is some(who) { town.record(:stars_seen(who)) }
+  if town.beat % beats_per_tide == 0 { town.warmth += town.income() }
+}
+
+fn record_hatchings(edit town: City) {
+  for who, one in copy town.habitat.residents {
+    if one.age != resident.hatching_age { continue }
+    is_first = town.habitat.residents[..who].all(other => other.home != one.home)
+    if is_first { town.record(:first_hatched(who)) }
+  }
+}
+
+// A nursery is ready if it's empty, and there's food for one more at its pressure.
+fn errands_in(town: City) -> Errands {
+  shell = town.habitat.shell
+  in_use = town.habitat.nests_in_use()
+  Errands {
+    nests: shell.cells_with(:nursery)
+      .filter(cell => not in_use.has(cell) and town.generation(shell.level(cell)).has_spare_food()),
+    windows: if town.habitat.stargazer is none { shell.cells_with(:window) } else { [] },
+  }
+}
+
+fn act(edit home: Habitat, who: Size, edit errands: Errands, edit rng: Rng) {
+  require who < home.residents.size
+
+  if home.residents[who].stage() == :egg { return }
+  if seek_window(edit home, who, edit errands) { return }
+  if seek_nursery(edit home, who, edit errands) { return }
+  wander(edit home, who, edit rng)
+}
+
+// Returns false, and does nothing, if there's no window for this resident to go to.
+fn seek_window(edit home: Habitat, who: Size, edit errands: Errands) -> Bool {
+  require who < home.residents.size and home.residents[who].stage() != :egg
+
+  one = home.residents[who]
+  if errands.windows.is_empty() or home.stargazer is not none or not one.tolerates(top_level) {
+    return false
+  }
+
+  routes = reach.routes(home.shell, one)
+  window = errands.windows.first_where(cell => not routes[cell].is_empty()) else return false
+  errands.windows.clear()
+  if home.shell.tile(one.at) == :window {
+    home.look_out(who)
+  } else if routes[window].size > 1 {
+    home.swim(who, routes[window][1])
+  }
+
+  true
+}
+
+// Returns false, and does nothing, unless the nursery that this resident chooses is ready.
+fn seek_nursery(edit home: Habitat, who: Size, edit errands: Errands) -> Bool {
+  require who < home.residents.size
+
+  parent = home.residents[who]
+  if not parent.is_ready_to_lay() { return false }
+  if not errands.nests.any(cell => parent.can_enter(home.shell, cell)) { return false }
+  taken = home.shell.cells_with(:nursery).filter(cell => not errands.nests.has(cell))
+  choice = nesting.choose(home.shell, parent, taken) else return false
+  if taken.has(choice.nursery) { return false }
+
+  if choice.route.size > 1 {
+    home.swim(who, choice.route[1])
+    errands.nests.retain(cell => cell != choice.nursery)
+  } else {
+    home.lay(who)
+
+    // This egg may have taken the last of the food at its pressure.
+    errands.nests.retain(cell => home.shell.level(cell) != home.shell.level(choice.nursery))
+  }
+
+  true
+}
+
+// People drift about, and seldom stray farther from the pressure that they hatched in.
+fn wander(edit home: Habitat, who: Size, edit rng: Rng) {
+  require who < home.residents.size and home.residents[who].stage() != :egg
+
+  one = home.residents[who]
+  if not rng.chance(chance_to_wander) { return }
+  ways = grid.neighbors(one.at).filter(cell => one.can_enter(home.shell, cell))
+  if ways.is_empty() { return }
+  to = ways[rng.below(ways.size)]
+  strays = (home.shell.level(to) - one.home).abs() > (home.shell.level(one.at) - one.home).abs()
+  if not strays or rng.chance(chance_to_stray) { home.swim(who, to) }
+}

@@ -1,0 +1,68 @@
+import ./building { Tool }
+import ./city { city_of }
+import ./sketch { at, grown_at }
+
+fn after(take town: City, beats: Int) -> City {
+  for _ in 0..beats { advance(edit town) }
+  town
+}
+
+fn birthplaces(town: City) -> List<Cell> {
+  town.habitat.residents.filter(one => one.parent is not none).map(one => one.birthplace)
+}
+
+test "the founders lay until their farm has no food to spare" {
+  expect birthplaces(after(City(1), 400)) == [at(6, 21), at(6, 21)]
+}
+
+test "warmth comes in once a tide" {
+  expect after(City(1), 7).warmth == 40
+  expect after(City(1), 8).warmth == 43
+  expect after(City(1), 16).warmth == 46
+}
+
+test "a parent swims past a ready nursery to lay in a higher one" {
+  town = after(city_of(["NF", "D#", "NF"], [grown_at(at(1, 23), 8)]), 400)
+  expect birthplaces(town) == [at(0, 20), at(0, 20)]
+  expect town.chronicle.map(entry => entry.event) == [:first_hatched(1)]
+}
+
+test "nobody settles for a lower nursery when the highest has no food" {
+  town = city_of(["N#", "D#", "NF"], [grown_at(at(1, 23), 8)])
+  expect birthplaces(after(town, 400)) == []
+}
+
+test "parents who arrive at once don't share a nursery, or lay more than can be fed" {
+  parents = [0, 0, 1, 2, 3].map(column => grown_at(at(column, 20), 8))
+  town = after(city_of(["NNNNF", "#####", "#####"], parents), 20)
+  expect birthplaces(town).size == 2 and birthplaces(town)[0] != birthplaces(town)[1]
+}
+
+// A window at level 1, over a door and a chamber at level 2.
+fn observatory(take residents: List<resident.Resident>) -> City {
+  city_of(["W", ".", "D", ".", "."] + List.filled(18, "#"[..]), residents)
+}
+
+test "only someone who hatched at level 2 or above goes to the window, and only once" {
+  elder = grown_at(at(0, 3), 3)
+  expect after(observatory([elder]), 200).habitat.stargazer is none
+  town = after(observatory([elder, grown_at(at(0, 4), 2), grown_at(at(0, 4), 2)]), 200)
+  expect town.habitat.stargazer == 1
+  expect town.chronicle == [city.Entry { tide: 1, event: :stars_seen(1) }]
+}
+
+test "however the player builds, people only take single steps and never change their home" (
+  seed: u8,
+) {
+  var town = City { ..City(seed), warmth: 100_000 }, rng = random.new(seed)
+  for _ in 0..60 {
+    tool = rng.choice(Tool.all) else Tool.melt
+    building.build(edit town, tool, at(5 + rng.below(5), 17 + rng.below(6))) catch _ {}
+    before = copy town.habitat.residents
+    advance(edit town)
+    for who, one in before {
+      now = town.habitat.residents[who]
+      expect now.home == one.home and (now.at == one.at or grid.neighbors(one.at).has(now.at))
+    }
+  }
+}
