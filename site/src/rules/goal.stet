@@ -1,0 +1,58 @@
+// The next thing that the city needs on its way up.
+import ./city { City }
+import ./grid { Level, cell_count, sea_level, top_level }
+import ./habitat { Habitat }
+import ./nesting
+import ./reach
+import ./resident { Resident }
+import ./shell { Shell }
+
+pub type Goal =
+  | open_way(Level)
+  | fit_nursery(Level)
+  | fit_farm(Level)
+  | await_parent(Level)
+  | raise_young(Level)
+  | fit_window
+  | await_stargazer
+  | done
+
+// The lowest pressure that anyone calls home.
+pub fn frontier(home: Habitat) -> Level { home.residents.map(one => one.home).min() else sea_level }
+
+pub fn next_goal(town: City) -> Goal {
+  if town.habitat.stargazer is not none { return :done }
+  shell = town.habitat.shell
+  newest = frontier(town.habitat)
+  pioneers = town.habitat.residents.filter(one => one.home == newest and one.stage() == :grown)
+  if pioneers.is_empty() { return :raise_young(newest) }
+  if newest <= top_level + 1 {
+    return if pioneers.any(one => reaches_window(shell, one)) {
+      :await_stargazer
+    } else {
+      :fit_window
+    }
+  }
+
+  next = newest - 1
+  if not pioneers.any(one => reaches_chamber(shell, one, next)) { return :open_way(next) }
+  if not pioneers.any(one => would_lay_at(shell, one, next)) { return :fit_nursery(next) }
+  if town.generation(next).has_spare_food() { :await_parent(next) } else { :fit_farm(next) }
+}
+
+fn reaches_window(shell: Shell, one: Resident) -> Bool {
+  routes = reach.routes(shell, one)
+  shell.cells_with(:window).any(cell => not routes[cell].is_empty())
+}
+
+fn reaches_chamber(shell: Shell, one: Resident, level: Level) -> Bool {
+  routes = reach.routes(shell, one)
+  any cell in 0..cell_count {
+    shell.tile(cell).is_chamber and shell.level(cell) == level and not routes[cell].is_empty()
+  }
+}
+
+fn would_lay_at(shell: Shell, parent: Resident, level: Level) -> Bool {
+  others = shell.cells_with(:nursery).filter(cell => shell.level(cell) != level)
+  nesting.choose(shell, parent, others) is some(choice) and shell.level(choice.nursery) == level
+}
