@@ -3,6 +3,7 @@ import browser
 import extra/gestures
 import ./camera { Camera }
 import ./draw/scene
+import ./game
 
 var shot = Camera(1.0, 1.0)
 var pointers = gestures.Pointers.new()
@@ -13,7 +14,8 @@ fn animate(canvas: HTMLCanvasElement) {
   loop {
     now = await Window.next_frame()
     sharpness = fit(canvas)
-    scene.paint(pen, @shot, sharpness, now / 1000.0)
+    frame = scene.Frame { shot: @shot, sharpness, time: now / 1000.0, stride: game.stride }
+    scene.paint(pen, game.town, frame)
   }
 }
 

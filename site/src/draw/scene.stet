@@ -1,12 +1,19 @@
 // Puts the drawings together into one frame.
 import browser
 import ../camera { Camera }
+import ../rules/city { City }
 import ./brush { Pen }
+import ./chambers
+import ./fittings
+import ./people { Stride }
 import ./scenery
 
 // `time` is in seconds, and `sharpness` is how many of the canvas's pixels go to one of the
 // screen's.
-pub fn paint(pen: Pen, shot: Camera, sharpness: F64, time: F64) {
+pub data Frame { shot: Camera, sharpness: F64, time: F64, stride: Stride }
+
+pub fn paint(pen: Pen, town: City, frame: Frame) {
+  (shot, sharpness) = (frame.shot, frame.sharpness)
   pen.set_transform(sharpness, 0, 0, sharpness, 0, 0)
   pen.fill_style = "#02040b"
   pen.fill_rect(0, 0, shot.width, shot.height)
@@ -17,11 +24,24 @@ pub fn paint(pen: Pen, shot: Camera, sharpness: F64, time: F64) {
   origin = shot.screen_at(camera.Point { x: 0.0, y: 0.0 })
   pen.translate(origin.x, origin.y)
   pen.scale(shot.scale, shot.scale)
-  seen = scenery.bounds_of(shot)
-  scenery.ice(pen, seen)
-  scenery.ocean(pen, seen, time)
-  scenery.icicles(pen, seen, _ => false)
+  world(pen, town, frame)
   pen.restore()
 
   scenery.gauge(pen, shot)
+}
+
+fn world(pen: Pen, town: City, frame: Frame) {
+  ice = town.habitat.shell
+  seen = scenery.bounds_of(frame.shot)
+  scenery.ice(pen, seen)
+  chambers.stones(pen, ice)
+  for cell in ice.cells_with(:salt) { chambers.salt(pen, cell) }
+  for cell in town.relics { chambers.relic(pen, cell, frame.time) }
+  chambers.neighborhoods(pen, ice)
+  chambers.frost(pen, ice)
+  scenery.ocean(pen, seen, frame.time)
+  scenery.icicles(pen, seen, ice)
+  fittings.all(pen, town, frame.time)
+  chambers.pressure_tags(pen, ice)
+  people.all(pen, town.habitat, frame.stride, frame.time)
 }

@@ -2,6 +2,7 @@
 import browser
 import ../camera { Camera, cell_size, world_height, world_width }
 import ../rules/grid { Level, sea_level, top_level }
+import ../rules/shell { Shell }
 import ./brush { Pen, disc, glow, label, noise, outline, tint }
 
 const waterline = world_height - cell_size
@@ -133,11 +134,11 @@ fn wild_kelp(pen: Pen, x: F64, height: F64, time: F64) {
 }
 
 // Icicles hang from the roof of the ocean, except where it has been cut open.
-pub fn icicles(pen: Pen, seen: Bounds, is_cut: fn(Int) -> Bool) {
+pub fn icicles(pen: Pen, seen: Bounds, roof: Shell) {
   (first, last) = strips(seen.left, seen.right, cell_size)
   pen.begin_path()
   for column in first..last {
-    if is_cut(column) { continue }
+    if grid.cell_at(column, grid.rows - 2) is some(cell) and roof.tile(cell).is_open { continue }
     for tooth in 0..4 {
       x = (F64(column) + F64(tooth) / 4.0) * cell_size
       pen.move_to(x, waterline - 1.0)

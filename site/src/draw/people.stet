@@ -1,0 +1,83 @@
+// The residents, who glow with the color of the pressure that they hatched in.
+import browser
+import math { pi, tau }
+import ../camera { Point, center_of }
+import ../rules/grid { Cell }
+import ../rules/habitat { Habitat }
+import ../rules/resident { Resident }
+import ./brush { Pen, disc, glow, hue_of, noise, outline, tint }
+
+// Where everyone was a beat ago, and how far they've come since, from 0 to 1.
+pub data Stride { from: List<Cell> = [], progress: F64 = 0.0 }
+
+pub fn place_of(home: Habitat, who: Size, stride: Stride, time: F64) -> Point {
+  one = home.residents[who]
+  to = spot_in(home, who, one.at, time)
+  from = spot_in(home, who, stride.from.get(who) else one.at, time)
+  eased = 0.5 - 0.5 * (pi * stride.progress).cos()
+  Point { x: from.x + (to.x - from.x) * eased, y: from.y + (to.y - from.y) * eased }
+}
+
+// Each resident drifts about a spot of their own, so that a crowd isn't drawn as one.
+fn spot_in(home: Habitat, who: Size, cell: Cell, time: F64) -> Point {
+  center = center_of(cell)
+  if home.residents[who].stage() == :egg { return Point { x: center.x, y: center.y + 2.0 } }
+  across = (time * 0.45 + tau * noise(who, 1)).sin()
+  down = (time * 0.6 + tau * noise(who, 2)).sin()
+  match home.shell.tile(cell) {
+    :sea => Point { x: center.x + 22.0 * across, y: center.y + 32.0 + 24.0 * down }
+    :door => Point { x: center.x + 3.0 * across, y: center.y - 2.0 + 3.0 * down }
+    :window => Point { x: center.x + 3.0 * across, y: center.y - 30.0 + 2.0 * down }
+    else => Point { x: center.x + 12.0 * across, y: center.y - 3.0 + 10.0 * down }
+  }
+}
+
+pub fn all(pen: Pen, home: Habitat, stride: Stride, time: F64) {
+  for who, one in home.residents {
+    place = place_of(home, who, stride, time)
+    pen.save()
+    pen.translate(place.x, place.y)
+    if one.stage() == :egg { egg(pen, one, time) } else { swimmer(pen, one, time + 7.0 * F64(who)) }
+    pen.restore()
+  }
+}
+
+// The arc around an egg closes as it comes near to hatching.
+fn egg(pen: Pen, one: Resident, time: F64) {
+  ripeness = F64(one.age) / F64(resident.hatching_age)
+  glow(pen, 0.0, 0.0, 22.0, hue_of(one.home), 0.7)
+  pen.fill_style = tint(one.home, 90)
+  pen.begin_path()
+  pen.ellipse(0, 0, 7, 8.5, 0.25 * ripeness * (time * 7.0).sin(), 0, tau)
+  pen.fill()
+  disc(pen, 0.0, 1.0, 1.5 + 3.0 * ripeness, tint(one.home, 60))
+  pen.begin_path()
+  pen.arc(0, 0, 12.5, -pi / 2.0, tau * ripeness - pi / 2.0)
+  outline(pen, "white", 1.8)
+}
+
+fn swimmer(pen: Pen, one: Resident, time: F64) {
+  size = if one.stage() == :child { 0.62 } else { 1.0 }
+  squeeze = 0.07 * (time * 3.2).sin()
+  pen.scale(size * (1.0 + squeeze), size * (1.0 - squeeze))
+  glow(pen, 0.0, 0.0, 26.0, hue_of(one.home), 0.5)
+
+  pen.begin_path()
+  for x in [-6.0, -2.0, 2.0, 6.0] {
+    wave = 3.0 * (time * 3.2 + x).sin()
+    pen.move_to(x, 3)
+    pen.quadratic_curve_to(x + wave, 9, x - wave, 15)
+  }
+
+  outline(pen, tint(one.home, 76), 1.8)
+  pen.begin_path()
+  pen.ellipse(0, 2, 10, 12, 0, pi, tau)
+  pen.quadratic_curve_to(0, 8, -10, 2)
+  pen.fill_style = tint(one.home, 82)
+  pen.fill()
+
+  is_blinking = time.floor_mod(4.3) < 0.14
+  for x in [-3.8, 3.8] {
+    disc(pen, x, -1.5, if is_blinking { 0.7 } else { 1.9 }, "#101428")
+  }
+}
