@@ -1,0 +1,103 @@
+// What the player is told about a cell, before and after they use a tool on it.
+import ./rules/building { Obstacle, Plan, Tool }
+import ./rules/city { City }
+import ./rules/grid { Cell, Level, cell_count }
+import ./rules/habitat { Danger }
+import ./rules/shell { Fault }
+import ./words
+
+pub type Verdict = neutral | allowed | costly | refused
+
+pub data Shift { cell: Cell, level: Level }
+
+pub data Preview {
+  cell: Cell,
+  verdict: Verdict,
+  sentence: Text,
+  cost: Size? = none,
+  shifts: List<Shift> = [],  // The other chambers whose pressure would change.
+  at_risk: Size? = none,     // The resident for whose sake it's refused.
+}
+
+// With no tool, the player is only looking.
+pub fn of(town: City, tool: Tool?, cell: Cell) -> Preview {
+  held = tool else return Preview { cell, verdict: :neutral, sentence: words.look_at(town, cell) }
+  planned = building.plan(town, held, cell) catch refusal {
+    return match refusal {
+      Obstacle(:out_of_reach) => refused(cell, "No grown resident can get there yet.")
+      Obstacle(_) => Preview { cell, verdict: :neutral, sentence: words.place(town, cell) }
+      Fault(fault) => refused(cell, fault_sentence(fault))
+      Danger(danger) => endangering(town, cell, danger)
+    }
+  }
+
+  shifts = shifts_in(town, planned, cell)
+  shortfall = planned.cost - town.warmth
+  var sentence = "{offer(town, held, planned, cell)}, {price(planned.cost)}."
+  if planned.reward > 0 { sentence.add(" A relic here will give {planned.reward}.") }
+  if shifts.first() is some(shift) { sentence.add(" {shift_sentence(town, shifts, shift)}") }
+  if shortfall > 0 { sentence.add(" You need {shortfall} more.") }
+  Preview {
+    cell,
+    verdict: if shortfall > 0 { :costly } else { :allowed },
+    sentence,
+    cost: planned.cost,
+    shifts,
+  }
+}
+
+fn refused(cell: Cell, sentence: Str) -> Preview { Preview { cell, verdict: :refused, sentence } }
+
+fn offer(town: City, tool: Tool, planned: Plan, cell: Cell) -> Text {
+  level = planned.habitat.shell.level(cell)
+  match tool {
+    :melt if town.habitat.shell.tile(cell) == :door => "Take out this door"
+    :melt => "Melt a chamber at level {level}"
+    :door => "Fit a pressure door at level {level}"
+    :nursery => "Fit a nursery at level {level}"
+    :farm => "Plant a farm that feeds {town.yield_at(cell)} at level {level}"
+    :window => "Open a window on whatever is above"
+    :refreeze => "Let this freeze solid"
+  }
+}
+
+fn price(cost: Size) -> Text {
+  if cost == 0 { "for nothing" } else { "for {cost} warmth" }
+}
+
+fn shifts_in(town: City, planned: Plan, changed: Cell) -> List<Shift> {
+  (before, after) = (town.habitat.shell, planned.habitat.shell)
+  var shifts = List<Shift>()
+  for cell in 0..cell_count {
+    if cell == changed or before.level(cell) == after.level(cell) { continue }
+    shifts.push(Shift { cell, level: after.level(cell) })
+  }
+
+  shifts
+}
+
+fn shift_sentence(town: City, shifts: [Shift], first: Shift) -> Text {
+  chambers = shifts.size.with_noun("other chamber", "other chambers")
+  "{chambers} would go from level {town.habitat.shell.level(first.cell)} to {first.level}."
+}
+
+table fault_sentence(fault: Fault) -> Str {
+  :sea_would_burst  => "The sea would burst into a higher layer. Put a pressure door between them."
+  :would_cave_in(_) => "A neighborhood that spans three layers would cave in. Use a pressure door."
+  :window_too_deep  => "A window has to be in the very top row."
+}
+
+fn endangering(town: City, cell: Cell, danger: Danger) -> Preview {
+  (who, sentence) = match danger {
+    :frozen_in(who) => (who, "{words.mention(town, who)} would be frozen in.")
+    :nest_lost(who) => (who, "{words.mention(town, who)} needs this nursery.")
+    :wrong_pressure(who, level) => (who, pressure_sentence(town, who, level))
+  }
+
+  Preview { cell, verdict: :refused, sentence, at_risk: who }
+}
+
+fn pressure_sentence(town: City, who: Size, level: Level) -> Text {
+  range = words.range_of(town.habitat.residents[who])
+  "This would put {words.mention(town, who)} at level {level}, and they can only bear {range}."
+}

@@ -1,0 +1,46 @@
+import ./rules/city { city_of }
+import ./rules/resident { Resident }
+import ./rules/sketch { at, grown_at }
+
+// Its level 7 neighborhood has four chambers, and goes right up to the layer above. The first
+// resident is called Ora.
+fn lower_town(take residents: List<Resident>) -> City {
+  city_of([".#", ".*", "N.", "D#", ".#"], residents)
+}
+
+test "a cut that would endanger someone says who, and why" {
+  shown = of(lower_town([grown_at(at(1, 20), 8)]), :melt, at(0, 17))
+  expect shown.verdict == :refused and shown.at_risk == 0
+  expect shown.sentence == "This would put Ora at level 6, and they can only bear levels 7 to 8."
+}
+
+test "a cut that changes the pressure of other chambers says so first" {
+  shown = of(lower_town([grown_at(at(1, 20), 7)]), :melt, at(0, 17))
+  expect shown.verdict == :allowed
+  expect shown.shifts.map(shift => shift.cell) == [at(0, 18), at(0, 19), at(0, 20), at(1, 20)]
+  expect shown.sentence
+    == "Melt a chamber at level 6, for 8 warmth. 4 other chambers would go from level 7 to 6."
+}
+
+test "a price is shown even if it's too high" {
+  town = lower_town([grown_at(at(1, 20), 8)])
+  expect of(City { ..town, warmth: 6 }, :farm, at(0, 19)).verdict == :allowed
+  shown = of(City { ..town, warmth: 4 }, :farm, at(0, 19))
+  expect shown.verdict == :costly and shown.cost == 6
+  expect shown.sentence == "Plant a farm that feeds 4 at level 7, for 6 warmth. You need 2 more."
+}
+
+test "looking tells who is there, and an egg goes by its parent's name" {
+  parent = grown_at(at(1, 20), 8)
+  egg = Resident { ..grown_at(at(0, 20), 7), age: 0, parent: 0 }
+  town = lower_town([parent, egg, parent])
+  expect of(town, none, at(0, 20)).sentence
+    == "A nursery at level 7. Ora’s egg is here, and can bear level 7."
+  expect of(town, none, at(1, 20)).sentence
+    == "A chamber at level 7. Ora is here, with 1 other, and can bear levels 7 to 8."
+}
+
+test "the first 240 residents have different names" {
+  town = lower_town([])
+  expect Set.of(List.filled_by(240, who => words.name_of(town, who))).size == 240
+}

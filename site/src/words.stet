@@ -1,0 +1,57 @@
+// Names, and the sentences that describe a place.
+import ./rules/city { City }
+import ./rules/grid { Cell, Level, layer_of, sea_level, top_level }
+import ./rules/resident { Resident }
+
+const name_starts: List<Text> = [
+  "Il", "Or", "Sev", "Um", "Tal", "Nim", "Quel", "Esh", "Vo", "Mir", "Ash", "Pel", "Zun", "Lir",
+  "Oth", "Ben",
+]
+
+const name_ends: List<Text> = [
+  "a", "u", "ith", "o", "en", "ara", "is", "umi", "el", "oa", "ix", "una", "im", "eo", "ai",
+]
+
+// The two lists' sizes have no common factor, so the first 240 residents all have different names.
+pub fn name_of(town: City, who: Size) -> Text {
+  name_starts[(who + town.seed).floor_mod(name_starts.size)] + name_ends[who % name_ends.size]
+}
+
+// As in "Oru" or "Oru's egg".
+pub fn mention(town: City, who: Size) -> Text {
+  one = town.habitat.residents[who]
+  if one.stage() == :egg and one.parent is some(parent) { return "{name_of(town, parent)}’s egg" }
+  name_of(town, who)
+}
+
+// As in "levels 6 to 8".
+pub fn range_of(one: Resident) -> Text {
+  if one.stage() == :egg { return "level {one.home}" }
+  (least, most) = (one.home - resident.levels_up, one.home + resident.levels_down)
+  "levels {max(least, top_level)} to {min(most, sea_level)}"
+}
+
+pub fn place(town: City, cell: Cell) -> Text {
+  level = town.habitat.shell.level(cell)
+  match town.habitat.shell.tile(cell) {
+    :ice if town.relics.has(cell) => "Something glints in the ice of layer {level}. Melt it out."
+    :ice => "Solid ice, in layer {level}."
+    :stone => "Stone. It can’t be melted."
+    :salt => "Salt. It can’t be melted, but a farm beside it feeds {city.salted_farm_yield}."
+    :sea => "The open sea, at level {level}."
+    :hollow => "A chamber at level {level}."
+    :door => "A pressure door at level {level}."
+    :farm => "A farm that feeds {town.yield_at(cell)} at level {level}."
+    :nursery => "A nursery at level {level}."
+    :window => "A window. Only those who hatch at level 2 or 1 can come here."
+  }
+}
+
+// The place, and whoever is in it.
+pub fn look_at(town: City, cell: Cell) -> Text {
+  residents = town.habitat.residents
+  who = residents.find_where(one => one.at == cell) else return place(town, cell)
+  others = residents.count(one => one.at == cell) - 1
+  company = if others > 0 { ", with {others.with_noun("other", "others")}" } else { "" }
+  "{place(town, cell)} {mention(town, who)} is here{company}, and can bear {range_of(residents[who])}."
+}
