@@ -1,11 +1,79 @@
-import test_tabs { open_tab, role, wait }
+import test_tabs { wait }
+import ./playing { canvas, color, open_game, point, report, spot, text, use, warmth }
 
 with test_tabs
 
-test "the ice is drawn over a darker sea" {
-  tab = open_tab("/")
-  tab.resize(1040, 600)
-  wait(100ms)
-  ice = role(:img, "The ice")
-  expect tab.color_at(ice, 300.0, 100.0).b > tab.color_at(ice, 300.0, 460.0).b + 50
+test "pointing shows a price, and clicking pays it" {
+  tab = open_game()
+  point(tab, 6, 22)
+  expect report(tab) == "Melt a chamber at level 8, for 2 warmth."
+  expect warmth(tab) == "40"
+  use(tab, "Melt", 6, 22)
+  expect warmth(tab) == "38" and report(tab) == "A chamber at level 8."
+
+  // A second click finds nothing left to melt.
+  use(tab, "Melt", 6, 22)
+  expect warmth(tab) == "38"
+}
+
+test "a cut that would let the sea up is refused, and a door makes it possible" {
+  tab = open_game()
+  use(tab, "Melt", 7, 20)
+  expect report(tab).starts_with("The sea would burst") and warmth(tab) == "40"
+  use(tab, "Door", 7, 20)
+  use(tab, "Melt", 7, 19)
+  expect report(tab) == "A chamber at level 7." and warmth(tab) == "24"
+}
+
+test "water is drawn in the color of its pressure" {
+  tab = open_game()
+  expect color(tab, 8, 19).g > 100
+  use(tab, "Door", 7, 20)
+  use(tab, "Melt", 7, 19)
+  use(tab, "Melt", 8, 19)
+  use(tab, "Melt", 2, 22)
+  tab.click("Look")
+  wait(500ms)
+
+  // These are hsl(250 70% 15%) and hsl(212 70% 15%).
+  (seven, eight) = (color(tab, 8, 19), color(tab, 2, 22))
+  expect (seven.r, seven.g, seven.b) == (20, 11, 65)
+  expect (eight.r, eight.g, eight.b) == (11, 36, 65)
+}
+
+test "what can't be paid for isn't built until a tide brings more warmth" {
+  tab = open_game()
+  use(tab, "Nursery", 2, 22)
+  use(tab, "Nursery", 3, 22)
+  use(tab, "Nursery", 4, 22)
+  expect report(tab) == "Fit a nursery at level 8, for 14 warmth. You need 2 more."
+  expect warmth(tab) == "12" and text(tab, ".warmth small") == "+3 a tide"
+  wait(4500ms)
+  expect warmth(tab) == "15" and text(tab, ".tide b") == "2"
+  use(tab, "Nursery", 4, 22)
+  expect warmth(tab) == "1"
+}
+
+test "a drag moves the view and builds nothing" {
+  tab = open_game()
+  point(tab, 6, 22)
+  tab.pointer_down()
+  point(tab, 6, 23)
+  tab.pointer_up()
+  expect warmth(tab) == "40"
+
+  // Row 21 is now where row 22 was.
+  point(tab, 6, 22)
+  expect report(tab) == "A nursery at level 8."
+}
+
+test "a touch that's interrupted builds nothing, and a tap does" {
+  tab = open_game()
+  place = spot(tab, 6, 22)
+  tab.finger_down(canvas(), place.x, place.y)
+  tab.cancel_touch()
+  expect warmth(tab) == "40"
+  tab.finger_down(canvas(), place.x, place.y)
+  tab.finger_up()
+  expect warmth(tab) == "38"
 }

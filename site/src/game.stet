@@ -1,6 +1,8 @@
 // The game that's being played, and the clock that moves it on.
 import ./draw/people { Stride }
+import ./rules/building { Tool }
 import ./rules/city { City }
+import ./rules/grid { Cell }
 import ./rules/life
 
 // Everyone's first city has the same ice, which is known to make a good start.
@@ -9,6 +11,8 @@ const seconds_per_beat = 0.5
 
 pub var town = City(first_seed)
 pub var stride = Stride {}
+
+pub fn build(tool: Tool, cell: Cell) { building.build(edit @town, tool, cell) }
 
 task keep_time {
   var last_frame = await Window.next_frame()

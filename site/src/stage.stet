@@ -4,6 +4,7 @@ import extra/gestures
 import ./camera { Camera }
 import ./draw/scene
 import ./game
+import ./hand
 
 var shot = Camera(1.0, 1.0)
 var pointers = gestures.Pointers.new()
@@ -14,7 +15,16 @@ fn animate(canvas: HTMLCanvasElement) {
   loop {
     now = await Window.next_frame()
     sharpness = fit(canvas)
-    frame = scene.Frame { shot: @shot, sharpness, time: now / 1000.0, stride: game.stride }
+    frame = scene.Frame {
+      shot: @shot,
+      sharpness,
+      time: now / 1000.0,
+      stride: game.stride,
+      sites: hand.sites,
+      shown: hand.shown,
+      bursts: hand.bursts,
+    }
+
     scene.paint(pen, game.town, frame)
   }
 }
@@ -33,18 +43,37 @@ fn fit(canvas: HTMLCanvasElement) -> F64 {
   sharpness
 }
 
+fn move(event: PointerEvent) {
+  if @pointers.move(event) is some(motion) {
+    @shot = @shot.following(motion)
+    hand.point_at(none)
+  } else if not event.touch {
+    hand.point_at(@shot.cell_under(event.x, event.y))
+  }
+}
+
+// A press uses the tool only if it ends as a tap, and not as a drag or a pinch.
+fn lift(event: PointerEvent) {
+  if @pointers.lift(event) and @shot.cell_under(event.x, event.y) is some(cell) {
+    hand.use_on(cell)
+  }
+}
+
+fn scroll(event: PointerEvent) {
+  @shot = @shot.following(gestures.wheel(event))
+  hand.point_at(@shot.cell_under(event.x, event.y))
+}
+
 pub view Stage() {
   <canvas
     role="img"
     aria-label="The ice"
     on.mount={await animate(element)}
     on.pointerdown={if event.button == 0 { @pointers.press(event) }}
-    on.pointermove={if @pointers.move(event) is some(motion) { @shot = @shot.following(motion) }}
-    on.pointerup={@pointers.lift(event)}
+    on.pointermove={move(event)}
+    on.pointerup={lift(event)}
+    on.pointerleave={if not event.touch { hand.point_at(none) }}
     on.pointercancel={@pointers.cancel(event)}
-    on.wheel={
-      event.prevent_default()
-      @shot = @shot.following(gestures.wheel(event))
-    }
+    on.wheel.prevent={scroll(event)}
   ></canvas>
 }

@@ -1,16 +1,27 @@
 // Puts the drawings together into one frame.
 import browser
 import ../camera { Camera }
+import ../preview { Preview }
 import ../rules/city { City }
+import ../rules/grid { Cell }
 import ./brush { Pen }
 import ./chambers
 import ./fittings
+import ./marks { Burst }
 import ./people { Stride }
 import ./scenery
 
 // `time` is in seconds, and `sharpness` is how many of the canvas's pixels go to one of the
 // screen's.
-pub data Frame { shot: Camera, sharpness: F64, time: F64, stride: Stride }
+pub data Frame {
+  shot: Camera,
+  sharpness: F64,
+  time: F64,
+  stride: Stride,
+  sites: List<Cell>,
+  shown: Preview?,
+  bursts: List<Burst>,
+}
 
 pub fn paint(pen: Pen, town: City, frame: Frame) {
   (shot, sharpness) = (frame.shot, frame.sharpness)
@@ -25,6 +36,7 @@ pub fn paint(pen: Pen, town: City, frame: Frame) {
   pen.translate(origin.x, origin.y)
   pen.scale(shot.scale, shot.scale)
   world(pen, town, frame)
+  overlay(pen, town, frame)
   pen.restore()
 
   scenery.gauge(pen, shot)
@@ -41,7 +53,17 @@ fn world(pen: Pen, town: City, frame: Frame) {
   chambers.frost(pen, ice)
   scenery.ocean(pen, seen, frame.time)
   scenery.icicles(pen, seen, ice)
+  marks.sites(pen, frame.sites)
   fittings.all(pen, town, frame.time)
   chambers.pressure_tags(pen, ice)
   people.all(pen, town.habitat, frame.stride, frame.time)
+}
+
+fn overlay(pen: Pen, town: City, frame: Frame) {
+  for flash in frame.bursts { marks.burst(pen, flash) }
+  shown = frame.shown else return
+  marks.cursor(pen, shown)
+  who = shown.at_risk else return
+  place = people.place_of(town.habitat, who, frame.stride, frame.time)
+  marks.warning(pen, shown.cell, place, frame.time)
 }

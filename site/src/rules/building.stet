@@ -85,8 +85,20 @@ pub fn build(edit town: City, tool: Tool, cell: Cell) fails Obstacle | Fault | D
   }
 }
 
+// The cells that are worth pointing out for a tool. The pressure may still rule some of them out.
+pub fn sites_for(town: City, tool: Tool) -> List<Cell> {
+  if tool == :refreeze { return [] }
+  var cells = List<Cell>()
+  for cell, is_site in work_sites(town.habitat) {
+    if tool == :window and grid.row_of(cell) > 0 { continue }
+    if is_site and works_on(tool, town.habitat.shell.tile(cell)) { cells.push(cell) }
+  }
+
+  cells
+}
+
 // For each cell, whether a grown resident can get to it or beside it.
-pub fn work_sites(home: Habitat) -> List<Bool> {
+fn work_sites(home: Habitat) -> List<Bool> {
   var sites = List.filled(cell_count, false)
   var searched = Set<(Level, Cell)>()
   for one in home.residents {

@@ -57,3 +57,10 @@ test "a relic pays once, however often its cell is melted" {
   build(edit town, :melt, at(0, 22))
   expect town.warmth == 46 and town.chronicle == [city.Entry { tide: 1, event: :relic_found(8) }]
 }
+
+test "the sites that are pointed out are those beside somewhere that a resident can get to" {
+  town = city_of([".#", "##", "##", "N.", "O#", "##"], [grown_at(at(1, 20), 8)])
+  expect sites_for(town, :melt) == [at(0, 19), at(1, 19), at(2, 20), at(1, 21)]
+  expect sites_for(town, :farm) == [at(0, 19), at(1, 19), at(1, 20), at(2, 20), at(1, 21)]
+  expect sites_for(town, :window) == []
+}

@@ -1,0 +1,65 @@
+// The tool that the player holds, and the cell that they're pointing it at.
+import ./draw/marks { Burst }
+import ./game
+import ./preview { Preview }
+import ./rules/building { Tool }
+import ./rules/grid { Cell }
+
+// With none, the player is only looking.
+pub var tool: Tool? = :melt
+pub var cursor: Cell? = none
+pub var bursts: List<Burst> = []
+
+// The last refusal. It stays up for a while, even if whoever it was about swims away.
+var refusal: Preview? = none
+
+pub live shown: Preview? = @refusal else @cursor.map(cell => preview.of(game.town, @tool, cell))
+pub live sites: List<Cell> = @tool.map(held => building.sites_for(game.town, held)) else []
+
+pub fn choose(chosen: Tool?) {
+  @tool = chosen
+  @refusal = none
+}
+
+pub fn point_at(cell: Cell?) {
+  if cell == @cursor { return }
+  @cursor = cell
+  @refusal = none
+}
+
+pub fn use_on(cell: Cell) {
+  point_at(cell)
+  @refusal = none
+  held = @tool else return
+  warmth_before = game.town.warmth
+  game.build(held, cell) catch _ {
+    @bursts.push(Burst { cell, is_refusal: true })
+    return hold_refusal(preview.of(game.town, held, cell))
+  }
+
+  @bursts.push(Burst { cell, is_refusal: false, caption: signed(game.town.warmth - warmth_before) })
+}
+
+fn signed(change: Int) -> Text {
+  if change > 0 { "+{change}" } else if change < 0 { "−{-change}" } else { "" }
+}
+
+action hold_refusal(reason: Preview) {
+  restart if running
+
+  @refusal = reason
+  await sleep(2.5s)
+  @refusal = none
+}
+
+task fade_bursts {
+  run while not @bursts.is_empty()
+
+  var last_frame = await Window.next_frame()
+  loop {
+    now = await Window.next_frame()
+    for edit burst in @bursts { burst.seconds += (now - last_frame) / 1000.0 }
+    last_frame = now
+    @bursts.retain(burst => burst.seconds < marks.burst_seconds)
+  }
+}

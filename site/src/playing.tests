@@ -1,0 +1,42 @@
+// Steps and questions that the page's tests share.
+import test_tabs { BrowserTab, TestColor, css, open_tab, role, wait }
+import ./camera { Camera, Point }
+import ./rules/sketch { at }
+
+pub fn canvas() -> Text { css("canvas") }
+
+pub fn open_game() -> BrowserTab {
+  tab = open_tab("/")
+  tab.set_frame_rate(2)
+  wait(600ms)
+  tab
+}
+
+// Where a cell is on the canvas, as long as the view hasn't been moved.
+pub fn spot(tab: BrowserTab, column: Int, row: Int) -> Point {
+  box = tab.bounding_box(canvas())
+  Camera(box.width, box.height).screen_at(camera.center_of(at(column, row)))
+}
+
+pub fn point(tab: BrowserTab, column: Int, row: Int) {
+  place = spot(tab, column, row)
+  tab.point_at(canvas(), place.x, place.y)
+}
+
+pub fn use(tab: BrowserTab, tool: Str, column: Int, row: Int) {
+  tab.click(tool)
+  point(tab, column, row)
+  tab.pointer_down()
+  tab.pointer_up()
+}
+
+pub fn color(tab: BrowserTab, column: Int, row: Int) -> TestColor {
+  place = spot(tab, column, row)
+  tab.color_at(canvas(), place.x, place.y)
+}
+
+pub fn text(tab: BrowserTab, selector: Str) -> Text { tab.texts(css(selector)).join("|") }
+
+pub fn report(tab: BrowserTab) -> Text { text(tab, ".report") }
+
+pub fn warmth(tab: BrowserTab) -> Text { text(tab, ".warmth b") }
