@@ -19,7 +19,11 @@ body { background: var(--deep) }
 
 .game {
   display: grid;
-  grid-template: "bar" auto "stage" 1fr "dock" auto / minmax(0, 1fr);
+  grid-template:
+    "bar bar" auto
+    "stage guide" auto
+    "stage records" minmax(0, 1fr)
+    "dock records" auto / minmax(0, 1fr) 20rem;
   height: 100dvh;
   overflow: hidden;
   color: var(--ink);
@@ -104,3 +108,60 @@ body { background: var(--deep) }
 .tool:hover { border-color: var(--faint) }
 .tool[aria-pressed="true"] { border-color: var(--gold); background: var(--gold); color: var(--deep) }
 .tool[aria-pressed="true"] small { color: inherit }
+
+/* The goal, the ladder and the chronicle */
+
+.guide, .records { border-inline-start: 1px solid var(--edge) }
+
+.guide {
+  grid-area: guide;
+  min-height: 8.2rem;
+  padding: 0.9rem 1rem;
+  background: linear-gradient(#1b2a46, var(--panel));
+}
+
+.guide h2 { margin: 0 0 0.3rem; color: var(--gold); font: 1.25rem var(--font-heading) }
+.guide p { margin: 0; font-size: 0.92rem; line-height: 1.4 }
+
+.records { grid-area: records; padding: 0 1rem 1rem; overflow-y: auto }
+
+.ladder h2, .chronicle h2 {
+  margin: 0.7rem 0 0.4rem;
+  color: var(--faint);
+  font: 600 0.72rem var(--font-sans);
+  letter-spacing: 0.12em;
+  text-transform: uppercase;
+}
+
+.ladder ol, .chronicle ol { display: grid; gap: 0.2rem; margin: 0; padding: 0; list-style: none }
+.ladder li, .chronicle li { margin: 0 }
+
+.rung {
+  --glow: hsl(var(--hue) 70% 78%);
+  display: grid;
+  grid-template-columns: auto 1fr;
+  align-content: center;
+  align-items: center;
+  gap: 0 0.65rem;
+  width: 100%;
+  height: 2.3rem;
+  padding: 0 0.5rem;
+  border-radius: 0.55rem;
+  background: hsl(var(--hue) 55% 16%);
+  font-size: 0.8rem;
+  line-height: 1.2;
+  text-align: start;
+}
+
+.rung:hover { background: hsl(var(--hue) 55% 22%) }
+.rung.unsettled { color: var(--faint) }
+.rung.unsettled:not(:hover) { background: hsl(var(--hue) 30% 50% / 0.07) }
+.rung b { grid-row: span 2; width: 1.2rem; color: var(--glow); font-size: 1.1rem; text-align: center }
+
+.dots { display: flex; gap: 4px }
+.dots i { width: 9px; height: 9px; margin-top: 2px; border: 1px solid var(--glow); border-radius: 50% }
+.dots .grown { background: var(--glow) }
+.dots .young { background: radial-gradient(var(--glow) 30%, transparent 40%) }
+
+.chronicle ol { gap: 0.6rem; font-size: 0.88rem; line-height: 1.35 }
+.chronicle small { display: block; color: var(--faint); font-size: 0.72rem }

@@ -1,6 +1,7 @@
 import icons { Icon }
 import ./dock { Dock }
 import ./game
+import ./panels { Chronicle, Guide, Ladder }
 import ./stage { Stage }
 
 view Page() {
@@ -11,6 +12,8 @@ view Page() {
     </header>
     <div class="stage"><Stage/></div>
     <Dock/>
+    <Guide/>
+    <aside class="records"><Ladder/><Chronicle/></aside>
   </main>
 }
 

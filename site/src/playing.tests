@@ -30,6 +30,13 @@ pub fn use(tab: BrowserTab, tool: Str, column: Int, row: Int) {
   tab.pointer_up()
 }
 
+// A door, with a nursery and a farm at level 7 beyond it.
+pub fn settle_level_seven(tab: BrowserTab) {
+  use(tab, "Door", 7, 20)
+  use(tab, "Nursery", 7, 19)
+  use(tab, "Farm", 8, 19)
+}
+
 pub fn color(tab: BrowserTab, column: Int, row: Int) -> TestColor {
   place = spot(tab, column, row)
   tab.color_at(canvas(), place.x, place.y)

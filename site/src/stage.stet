@@ -1,13 +1,43 @@
 // The canvas, and the gestures that move around it.
 import browser
 import extra/gestures
-import ./camera { Camera }
+import ./camera { Camera, Point }
 import ./draw/scene
 import ./game
 import ./hand
+import ./rules/grid { Level }
 
 var shot = Camera(1.0, 1.0)
 var pointers = gestures.Pointers.new()
+
+pub fn visit_layer(layer: Level) {
+  glide_to(
+    Point { x: @shot.center.x, y: (F64(grid.first_row_of(layer)) + 1.5) * camera.cell_size },
+    0.6s,
+  )
+}
+
+action glide_to(center: Point, time: Duration) {
+  restart if running
+
+  from = @shot.center
+  to = @shot.looking_at(center).center
+  start = await Window.next_frame()
+  var part = 0.0
+  while part < 1.0 {
+    part = min((await Window.next_frame() - start) / F64(time.ms()), 1.0)
+    eased = part * part * (3.0 - 2.0 * part)
+    @shot = @shot.looking_at(Point {
+      x: from.x + (to.x - from.x) * eased,
+      y: from.y + (to.y - from.y) * eased,
+    })
+  }
+}
+
+fn follow(motion: gestures.Motion) {
+  glide_to.stop()
+  @shot = @shot.following(motion)
+}
 
 fn animate(canvas: HTMLCanvasElement) {
   pen = canvas.get_context("2d") else return
@@ -45,7 +75,7 @@ fn fit(canvas: HTMLCanvasElement) -> F64 {
 
 fn move(event: PointerEvent) {
   if @pointers.move(event) is some(motion) {
-    @shot = @shot.following(motion)
+    follow(motion)
     hand.point_at(none)
   } else if not event.touch {
     hand.point_at(@shot.cell_under(event.x, event.y))
@@ -60,7 +90,7 @@ fn lift(event: PointerEvent) {
 }
 
 fn scroll(event: PointerEvent) {
-  @shot = @shot.following(gestures.wheel(event))
+  follow(gestures.wheel(event))
   hand.point_at(@shot.cell_under(event.x, event.y))
 }
 

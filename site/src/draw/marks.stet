@@ -85,3 +85,14 @@ pub fn burst(pen: Pen, flash: Burst) {
   label(pen, flash.caption, center.x, center.y - 48.0 - 26.0 * spread, 21, "#ffe9b8")
   pen.global_alpha = 1
 }
+
+// Shows a new player where their first door should go.
+pub fn first_step(pen: Pen, cell: Cell, time: F64) {
+  center = center_of(cell)
+  ring(pen, center.x, center.y, 20.0 + 2.0 * (time * 3.0).sin(), color_of(:costly), 3.0)
+  pen.begin_path()
+  pen.round_rect(center.x + 36.0, center.y - 15.0, 148.0, 30.0, 15.0)
+  pen.fill_style = color_of(:costly)
+  pen.fill()
+  label(pen, "Fit a door here", center.x + 110.0, center.y + 1.0, 15, "#06121f")
+}

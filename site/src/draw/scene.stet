@@ -4,6 +4,7 @@ import ../camera { Camera }
 import ../preview { Preview }
 import ../rules/city { City }
 import ../rules/grid { Cell }
+import ../rules/terrain
 import ./brush { Pen }
 import ./chambers
 import ./fittings
@@ -60,6 +61,11 @@ fn world(pen: Pen, town: City, frame: Frame) {
 }
 
 fn overlay(pen: Pen, town: City, frame: Frame) {
+  ice = town.habitat.shell
+  if ice.cells_with(:door).is_empty() and town.habitat.stargazer is none {
+    marks.first_step(pen, terrain.first_door, frame.time)
+  }
+
   for flash in frame.bursts { marks.burst(pen, flash) }
   shown = frame.shown else return
   marks.cursor(pen, shown)

@@ -4,10 +4,13 @@ import ./grid { Cell, Level, columns, first_row_of, row_of, sea_level, top_level
 import ./habitat { Habitat }
 import ./shell { Tile }
 
-pub const home_column = columns / 2
+const home_column = columns / 2
 
 // The founders' nursery and farm are in this row, just under the first layer that needs a door.
 const home_row = first_row_of(sea_level)
+
+// The ice just over the founders' chamber.
+pub const first_door: Cell = (home_row - 1) * columns + home_column
 
 pub data Terrain { habitat: Habitat, relics: List<Cell> }
 

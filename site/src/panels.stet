@@ -1,0 +1,63 @@
+// What's shown beside the canvas: the next goal, the ladder of generations and the chronicle.
+import ./draw/brush { hue_of }
+import ./game
+import ./rules/city { Generation }
+import ./rules/goal
+import ./stage
+import ./story
+
+const most_dots = 16
+
+pub view Guide() {
+  live next = goal.next_goal(game.town)
+
+  <section class="guide" aria-label="Next goal" aria-live="polite">
+    <h2>{story.goal_title(@next)}</h2>
+    <p>{story.advice(@next)}</p>
+  </section>
+}
+
+pub view Ladder() {
+  <section class="ladder">
+    <h2>"The ladder"</h2>
+    <ol>
+      for generation in game.town.generations() key generation.level {
+        <li><Rung generation={generation}/></li>
+      }
+    </ol>
+  </section>
+}
+
+// Each dot is a resident, or a place at the table that's still free.
+view Rung(generation: Generation) {
+  <button
+    class="rung plain"
+    class.unsettled={generation.size() == 0}
+    style.--hue={hue_of(generation.level)}
+    aria-label="Go to level {generation.level}: {story.census(generation)}"
+    on.click={stage.visit_layer(generation.level)}
+  >
+    <b>{generation.level}</b>
+    <span class="census">{story.census(generation)}</span>
+    <span class="dots">
+      for seat in 0..min(max(generation.size(), generation.food), most_dots) {
+        <i
+          class.grown={seat < generation.grown}
+          class.young={generation.grown <= seat < generation.size()}
+        ></i>
+      }
+    </span>
+  </button>
+}
+
+pub view Chronicle() {
+  <section class="chronicle">
+    <h2>"Chronicle"</h2>
+    <ol>
+      for index, entry in reverse game.town.chronicle key index {
+        <li><small>"Tide {entry.tide}"</small>{story.telling(game.town, entry.event)}</li>
+      }
+      <li><small>"Tide 1"</small>"Three founders wonder what the ice is holding up."</li>
+    </ol>
+  </section>
+}

@@ -1,0 +1,40 @@
+import test_tabs { css, wait }
+import ./playing { open_game, point, report, settle_level_seven, text, use }
+
+with test_tabs
+
+test "following the guide leads to a new generation, which the ladder and the chronicle record" {
+  set_time_limit(120s)
+  tab = open_game()
+  expect text(tab, ".guide h2") == "Open a way to level 7"
+  use(tab, "Door", 7, 20)
+  use(tab, "Melt", 7, 19)
+  expect text(tab, ".guide h2") == "Fit a nursery at level 7"
+  use(tab, "Nursery", 7, 19)
+  expect text(tab, ".guide h2") == "Plant a farm at level 7"
+  use(tab, "Farm", 8, 19)
+  expect text(tab, ".guide h2") == "A parent is coming to level 7"
+  expect tab.texts(css(".census"))[5..] == ["Nobody yet", "food for 2", "3 grown, food for 5"]
+
+  wait(8s)
+  expect text(tab, ".guide h2") == "Level 7 is growing up"
+  expect tab.texts(css(".census"))[6] == "1 young, food for 2"
+  expect (tab.count(css(".dots i")), tab.count(css(".grown")), tab.count(css(".young")))
+    == (7, 3, 1)
+
+  wait(26s)
+  expect text(tab, ".guide h2") == "Open a way to level 6"
+  expect tab.texts(css(".census"))[6] == "1 grown, 1 young, food for 2"
+  expect text(tab, ".warmth small") == "+4 a tide"
+  expect tab.texts(css(".chronicle li"))[0].contains("Nimo is the first to hatch at level 7.")
+}
+
+test "a rung of the ladder takes the view to its layer" {
+  tab = open_game()
+  tab.click("Go to level 3: Nobody yet")
+  wait(2s)
+  tab.click("Look")
+  box = tab.bounding_box(playing.canvas())
+  tab.point_at(playing.canvas(), box.width / 2.0, box.height / 2.0)
+  expect report(tab) == "Solid ice, in layer 3."
+}
