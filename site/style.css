@@ -1,6 +1,6 @@
 @import "stet/look";
 
-@palette { color: #58b7e8; gray: cool }
+@palette { color: #ffd479; gray: cool }
 
 :root {
   --font-heading: "Iowan Old Style", "Palatino Linotype", Palatino, Georgia, "Liberation Serif", serif;
@@ -49,6 +49,9 @@ body { background: var(--deep) }
 .figures b { min-width: 2ch; font-size: 1.3rem; font-variant-numeric: tabular-nums }
 .warmth b, .warmth svg { color: var(--gold) }
 
+.controls { display: flex; gap: 0.15rem }
+.controls [aria-pressed="true"] { background: var(--gold); color: var(--deep) }
+
 /* The canvas */
 
 .stage { grid-area: stage; position: relative; min-height: 0 }
@@ -60,6 +63,21 @@ body { background: var(--deep) }
   height: 100%;
   cursor: crosshair;
   touch-action: none;
+}
+
+.stage canvas:focus-visible { outline-offset: -2px }
+
+.paused {
+  position: absolute;
+  top: 0.75rem;
+  left: 50%;
+  margin: 0;
+  padding: 0.3rem 0.9rem;
+  border-radius: 1rem;
+  background: rgb(5 11 26 / 0.8);
+  white-space: nowrap;
+  pointer-events: none;
+  translate: -50%;
 }
 
 /* The tools */
@@ -165,3 +183,16 @@ body { background: var(--deep) }
 
 .chronicle ol { gap: 0.6rem; font-size: 0.88rem; line-height: 1.35 }
 .chronicle small { display: block; color: var(--faint); font-size: 0.72rem }
+
+/* Dialogs */
+
+dialog { border: 1px solid var(--edge); background: var(--panel); color: var(--ink) }
+
+.help { width: min(46rem, 100vw - 1.5rem); max-width: none }
+.help h2 { outline: none; color: var(--gold); font: 1.7rem var(--font-heading) }
+.help .shortcuts { display: grid; grid-template-columns: repeat(auto-fit, minmax(12rem, 1fr)); gap: 0 2rem }
+
+.lessons { display: grid; grid-template-columns: repeat(auto-fit, minmax(16rem, 1fr)); gap: 0.7rem }
+.lessons div { padding: 0.7rem 0.9rem; border-radius: 0.7rem; background: var(--raised) }
+.lessons dt { color: var(--gold); font-weight: 600 }
+.lessons dd { margin: 0.2rem 0 0; font-size: 0.92rem }

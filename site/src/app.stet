@@ -1,19 +1,28 @@
 import icons { Icon }
+import widgets/tooltips
+import ./commands
 import ./dock { Dock }
 import ./game
+import ./help { Help }
 import ./panels { Chronicle, Guide, Ladder }
 import ./stage { Stage }
 
 view Page() {
-  <main class="game dark">
+  <main class="game dark" on.keydown={commands.press(event)}>
     <header class="bar">
       <h1>"Upward Through the Ice"</h1>
       <Figures/>
+      <Controls/>
     </header>
-    <div class="stage"><Stage/></div>
+    <div class="stage">
+      <Stage/>
+      if game.pace == :paused { <p class="paused">"Paused. You can still build."</p> }
+    </div>
     <Dock/>
     <Guide/>
     <aside class="records"><Ladder/><Chronicle/></aside>
+    if game.overlay == :help { <Help on.close={game.cover(none)}/> }
+    <tooltips.Tooltips/>
   </main>
 }
 
@@ -28,4 +37,22 @@ view Figures() {
       <dd><b>{game.town.tide()}</b></dd>
     </div>
   </dl>
+}
+
+view Controls() {
+  <div class="controls">
+    <Control label="Pause" aria-pressed={game.pace == :paused} on.click={game.toggle(:paused)}>
+      <Icon name={icons.pause}/>
+    </Control>
+    <Control label="Fast forward" aria-pressed={game.pace == :fast} on.click={game.toggle(:fast)}>
+      <Icon name={icons.fast_forward}/>
+    </Control>
+    <Control label="How to play" on.click={game.cover(:help)}>
+      <Icon name={icons.circle_question_mark}/>
+    </Control>
+  </div>
+}
+
+view Control(label: Str, children: view(), ...button) {
+  <button class="ghost icon" aria-label={label} data-tip={label} ...>children()</button>
 }

@@ -24,6 +24,12 @@ pub fn center_of(cell: Cell) -> Point {
   }
 }
 
+pub fn nearest_cell(point: Point) -> Cell {
+  column = (point.x / cell_size).floor().to_int_clamped(0, grid.columns - 1)
+  row = (point.y / cell_size).floor().to_int_clamped(0, grid.rows - 1)
+  row * grid.columns + column
+}
+
 // The frame's size is in the screen's pixels, and `scale` is how many go to a unit of the world.
 pub data Camera { width: F64, height: F64, center: Point, scale: F64 }
 
@@ -43,6 +49,11 @@ pub fn Camera.screen_at(self, point: Point) -> Point {
     x: (point.x - @center.x) * @scale + @width / 2.0,
     y: (point.y - @center.y) * @scale + @height / 2.0,
   }
+}
+
+pub fn Camera.sees(self, point: Point) -> Bool {
+  pixel = @screen_at(point)
+  0.0 <= pixel.x <= @width and 0.0 <= pixel.y <= @height
 }
 
 pub fn Camera.cell_under(self, x: F64, y: F64) -> Cell? {

@@ -17,6 +17,24 @@ pub fn visit_layer(layer: Level) {
   )
 }
 
+// Moves the cursor by a cell. If it's not on the screen, it starts again from the middle.
+pub fn step(across: Int, down: Int) {
+  glide_to.stop()
+  next = if hand.cursor is some(cell) and @shot.sees(camera.center_of(cell)) {
+    grid.cell_at(grid.column_of(cell) + across, grid.row_of(cell) + down) else cell
+  } else {
+    camera.nearest_cell(@shot.center)
+  }
+
+  hand.point_at(next)
+  @shot = @shot.showing(camera.center_of(next))
+  Window.focus("ice")
+}
+
+pub fn zoom(factor: F64) {
+  follow(gestures.Motion { x: @shot.width / 2.0, y: @shot.height / 2.0, scale: factor })
+}
+
 action glide_to(center: Point, time: Duration) {
   restart if running
 
@@ -96,9 +114,12 @@ fn scroll(event: PointerEvent) {
 
 pub view Stage() {
   <canvas
-    role="img"
+    id="ice"
+    role="application"
+    tabindex="0"
     aria-label="The ice"
     on.mount={await animate(element)}
+    on.keydown.enter={if hand.cursor is some(cell) { hand.use_on(cell) }}
     on.pointerdown={if event.button == 0 { @pointers.press(event) }}
     on.pointermove={move(event)}
     on.pointerup={lift(event)}

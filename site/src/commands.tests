@@ -1,0 +1,49 @@
+import test_tabs { wait }
+import ./playing { open_game, report, text, use, warmth }
+
+with test_tabs
+
+test "a door can be fitted with the keyboard alone, even after a button had the focus" {
+  tab = open_game()
+  tab.click("Farm")
+  tab.press("2")
+
+  // The first arrow puts the cursor in the middle of the screen, in row 20.
+  tab.press("up")
+  tab.press("up")
+  expect report(tab) == "No grown resident can get there yet."
+  tab.press("down")
+  expect report(tab) == "Fit a pressure door at level 7, for 12 warmth."
+  tab.press("enter")
+  expect warmth(tab) == "28" and report(tab) == "A pressure door at level 7."
+}
+
+test "the cursor stops at the top of the ice" {
+  tab = open_game()
+  tab.press("7")
+  for _ in 0..25 { tab.press("up") }
+  expect report(tab) == "Solid ice, in layer 1."
+}
+
+test "a pause stops the tides but not the building, and fast forward triples them" {
+  tab = open_game()
+  tab.click("Pause")
+  wait(5s)
+  use(tab, "Melt", 6, 22)
+  expect text(tab, ".tide b") == "1" and warmth(tab) == "38"
+  expect tab.is_visible("Paused. You can still build.")
+  tab.press("f")
+  expect not tab.is_visible("Paused. You can still build.")
+  wait(5s)
+  expect text(tab, ".tide b") == "4"
+}
+
+test "time stands still while the help is open" {
+  tab = open_game()
+  tab.press("?")
+  wait(5s)
+  tab.click("Back to the ice")
+  expect text(tab, ".tide b") == "1"
+  wait(5s)
+  expect text(tab, ".tide b") == "2"
+}
