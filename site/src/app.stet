@@ -1,10 +1,13 @@
 import icons { Icon }
+import widgets/dialog
 import widgets/tooltips
 import ./commands
 import ./dock { Dock }
 import ./game
+import ./hand
 import ./help { Help }
 import ./panels { Chronicle, Guide, Ladder }
+import ./rules/grid
 import ./stage { Stage }
 
 view Page() {
@@ -22,8 +25,28 @@ view Page() {
     <Guide/>
     <aside class="records"><Ladder/><Chronicle/></aside>
     if game.overlay == :help { <Help on.close={game.cover(none)}/> }
+    <dialog.ConfirmDialog/>
     <tooltips.Tooltips/>
   </main>
+}
+
+fn offer_new_city() {
+  game.cover(:starting_over)
+  detail = "You’ll get new ice, and this city will be lost."
+  is_sure = await dialog.confirm(
+    "Start a new city?",
+    detail: detail,
+    accept: "Start over",
+    is_destructive: true,
+  )
+  game.cover(none)
+  if is_sure { begin_again() }
+}
+
+fn begin_again() {
+  game.start_over()
+  hand.choose(:melt)
+  stage.visit_layer(grid.sea_level)
 }
 
 view Figures() {
@@ -46,6 +69,9 @@ view Controls() {
     </Control>
     <Control label="Fast forward" aria-pressed={game.pace == :fast} on.click={game.toggle(:fast)}>
       <Icon name={icons.fast_forward}/>
+    </Control>
+    <Control label="New city" on.click={await offer_new_city()}>
+      <Icon name={icons.rotate_ccw}/>
     </Control>
     <Control label="How to play" on.click={game.cover(:help)}>
       <Icon name={icons.circle_question_mark}/>

@@ -1,4 +1,6 @@
 // The game that's being played, and the clock that moves it on.
+import json { Json }
+import storage
 import ./draw/people { Stride }
 import ./rules/building { Tool }
 import ./rules/city { City }
@@ -16,9 +18,15 @@ pub table Pace | rate: F64 {
 }
 
 // Time stands still while one of these is over the city.
-pub type Overlay = help
+pub type Overlay = help | starting_over
 
-pub var town = City(first_seed)
+// A saved city that breaks any of the habitat's claims isn't loaded.
+data Save { town: City? = none }
+Save is Json
+
+live saved = storage.slot("upward-through-the-ice", Save {}, on.outside_change: follow_other_tab())
+
+pub var town = @saved.value.town else City(first_seed)
 pub var stride = Stride {}
 pub var pace = Pace.steady
 pub var overlay: Overlay? = none
@@ -30,7 +38,30 @@ pub fn toggle(wanted: Pace) {
 
 pub fn cover(shown: Overlay?) { @overlay = shown }
 
-pub fn build(tool: Tool, cell: Cell) { building.build(edit @town, tool, cell) }
+pub fn build(tool: Tool, cell: Cell) {
+  building.build(edit @town, tool, cell)
+  save()
+}
+
+pub fn start_over() {
+  replace_town(City(Random.below(1_000_000)))
+  @pace = :steady
+  save()
+}
+
+// Only one tab can run the city, so this one waits and watches while another is saving it.
+fn follow_other_tab() {
+  replace_town(@saved.value.town else return)
+  @pace = :paused
+}
+
+fn replace_town(take next: City) {
+  @town = next
+  @stride = Stride {}
+  @overlay = none
+}
+
+fn save() { @saved.set(Save { town: @town }) }
 
 task keep_time {
   run while @pace != :paused and @overlay is none
@@ -50,4 +81,5 @@ fn beat() {
   from = @town.habitat.residents.map(one => one.at)
   @stride = Stride { from, progress: @stride.progress - 1.0 }
   life.advance(edit @town)
+  if @town.beat % city.beats_per_tide == 0 { save() }
 }

@@ -1,6 +1,8 @@
 // Steps and questions that the page's tests share.
-import test_tabs { BrowserTab, TestColor, css, open_tab, role, wait }
+import json
+import test_tabs { BrowserTab, TestColor, css, open_blank_tab, open_tab, role, wait }
 import ./camera { Camera, Point }
+import ./rules/city { City }
 import ./rules/sketch { at }
 
 pub fn canvas() -> Text { css("canvas") }
@@ -11,6 +13,19 @@ pub fn open_game() -> BrowserTab {
   wait(600ms)
   tab
 }
+
+pub const save_key = "upward-through-the-ice"
+
+pub fn open_saved(saved: Str) -> BrowserTab {
+  tab = open_blank_tab()
+  tab.store(:local, save_key, saved)
+  tab.visit("/")
+  tab.set_frame_rate(2)
+  wait(600ms)
+  tab
+}
+
+pub fn save_of(town: City) -> Text { json.fill(`{"town": ?}`, town) }
 
 // Where a cell is on the canvas, as long as the view hasn't been moved.
 pub fn spot(tab: BrowserTab, column: Int, row: Int) -> Point {

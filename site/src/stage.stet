@@ -5,6 +5,7 @@ import ./camera { Camera, Point }
 import ./draw/scene
 import ./game
 import ./hand
+import ./rules/goal
 import ./rules/grid { Level }
 
 var shot = Camera(1.0, 1.0)
@@ -59,7 +60,9 @@ fn follow(motion: gestures.Motion) {
 
 fn animate(canvas: HTMLCanvasElement) {
   pen = canvas.get_context("2d") else return
+  highest = goal.highest_resident(game.town.habitat)
   @shot = Camera(F64(canvas.client_width), F64(canvas.client_height))
+  @shot = @shot.looking_at(Point { ..@shot.center, y: camera.center_of(highest).y })
   loop {
     now = await Window.next_frame()
     sharpness = fit(canvas)

@@ -31,8 +31,7 @@ pub table advice(next: Goal) -> Str {
 
 pub fn telling(town: City, event: Event) -> Text {
   match event {
-    :first_hatched(who) => {
-      level = town.habitat.residents[who].home
+    :first_hatched(who, level) => {
       "{words.name_of(town, who)} is the first to hatch at level {level}. {first_impression(level)}"
     }
     :relic_found(layer) => "A relic: {relic_tale(layer)}"

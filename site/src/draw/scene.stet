@@ -70,6 +70,9 @@ fn overlay(pen: Pen, town: City, frame: Frame) {
   shown = frame.shown else return
   marks.cursor(pen, shown)
   who = shown.at_risk else return
+
+  // A refusal stays up for a while, and the city may have been replaced since.
+  if who >= town.habitat.residents.size { return }
   place = people.place_of(town.habitat, who, frame.stride, frame.time)
   marks.warning(pen, shown.cell, place, frame.time)
 }

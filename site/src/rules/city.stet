@@ -1,4 +1,5 @@
 // A whole game: the habitat, the warmth that pays for it, and what has happened so far.
+import json { Json }
 import ./grid { Cell, Level, neighbors, sea_level }
 import ./habitat { Habitat }
 import ./terrain
@@ -9,11 +10,15 @@ pub const starting_warmth = 40
 pub const farm_yield = 2
 pub const salted_farm_yield = 4
 
-pub type Event = first_hatched(who: Size) | relic_found(layer: Level) | stars_seen(who: Size)
+pub type Event =
+  | first_hatched(who: Size, level: Level)
+  | relic_found(layer: Level)
+  | stars_seen(who: Size)
+
 pub data Entry { tide: Int, event: Event }
 
 pub data City {
-  seed: Int,
+  seed: Size,
   habitat: Habitat,
   relics: List<Cell>,  // Those that are still buried.
   warmth: Size = starting_warmth,
@@ -21,7 +26,9 @@ pub data City {
   chronicle: List<Entry> = [],
 }
 
-pub fn City.new(seed: Int) -> City {
+pub City is Json
+
+pub fn City.new(seed: Size) -> City {
   made = terrain.generate(seed)
   City { seed, habitat: made.habitat, relics: made.relics }
 }

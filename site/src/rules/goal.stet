@@ -1,6 +1,6 @@
 // The next thing that the city needs on its way up.
 import ./city { City }
-import ./grid { Level, cell_count, sea_level, top_level }
+import ./grid { Cell, Level, cell_count, sea_level, top_level }
 import ./habitat { Habitat }
 import ./nesting
 import ./reach
@@ -19,6 +19,11 @@ pub type Goal =
 
 // The lowest pressure that anyone calls home.
 pub fn frontier(home: Habitat) -> Level { home.residents.map(one => one.home).min() else sea_level }
+
+// Where the action is, for a player who comes back to a city.
+pub fn highest_resident(home: Habitat) -> Cell {
+  home.residents.map(one => one.at).min() else cell_count - 1
+}
 
 pub fn next_goal(town: City) -> Goal {
   if town.habitat.stargazer is not none { return :done }

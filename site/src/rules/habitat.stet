@@ -1,5 +1,6 @@
 // The shell together with everyone in it. Nothing else can move a resident, add one or change the
 // ice around them, so the claims here hold throughout a game.
+import json { Json }
 import ./grid { Cell, Level, columns, layer_of, neighbors, sea_level }
 import ./nesting
 import ./resident { Resident, grown_age }
@@ -31,6 +32,8 @@ pub type Habitat {
   claim if @stargazer is some(who) {
     who < @residents.size and layer_of(@residents[who].birthplace) <= 3
   }
+
+pub Habitat is Json
 
 // The founders, in the sea under solid ice.
 pub fn Habitat.new() -> Habitat {

@@ -32,7 +32,7 @@ fn record_hatchings(edit town: City) {
   for who, one in copy town.habitat.residents {
     if one.age != resident.hatching_age { continue }
     is_first = town.habitat.residents[..who].all(other => other.home != one.home)
-    if is_first { town.record(:first_hatched(who)) }
+    if is_first { town.record(:first_hatched(who, one.home)) }
   }
 }
 

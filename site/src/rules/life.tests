@@ -24,7 +24,7 @@ test "warmth comes in once a tide" {
 test "a parent swims past a ready nursery to lay in a higher one" {
   town = after(city_of(["NF", "D#", "NF"], [grown_at(at(1, 23), 8)]), 400)
   expect birthplaces(town) == [at(0, 20), at(0, 20)]
-  expect town.chronicle.map(entry => entry.event) == [:first_hatched(1)]
+  expect town.chronicle.map(entry => entry.event) == [:first_hatched(1, 7)]
 }
 
 test "nobody settles for a lower nursery when the highest has no food" {

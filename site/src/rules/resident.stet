@@ -1,4 +1,5 @@
 // One of the ocean's people, and the pressures that they can bear.
+import json { Json }
 import ./grid { Cell, Level }
 import ./shell { Shell }
 
@@ -20,6 +21,8 @@ pub data Resident {
   age: Int = 0,          // It stops at grown_age.
   rest: Int = 0,         // The beats until they can lay again.
 } where 0 <= age <= grown_age and 0 <= rest <= rest_after_laying
+
+pub Resident is Json
 
 pub fn Resident.stage(self) -> Stage {
   if @age < hatching_age { :egg } else if @age < grown_age { :child } else { :grown }

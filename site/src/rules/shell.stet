@@ -2,6 +2,7 @@
 //
 // Chambers that share a side are one neighborhood, which settles at the pressure of the highest
 // layer that it reaches. A door joins nothing, and has the pressure of its own layer.
+import json { Json }
 import ./grid { Cell, Level, cell_count, layer_of, neighbors, row_of, sea_level }
 
 pub table Tile | is_open: Bool | is_chamber: Bool {
@@ -35,6 +36,8 @@ pub type Shell { tiles: List<Tile>, levels: List<Level> }
   claim every cell in 0..cell_count {
     if @tiles[cell] == :window { row_of(cell) == 0 }
   }
+
+pub Shell is Json
 
 // Solid ice over the sea.
 pub fn Shell.new() -> Shell {

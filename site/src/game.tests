@@ -1,0 +1,49 @@
+import test_tabs { wait }
+import ./playing { open_game, open_saved, point, report, save_of, text, use, warmth }
+
+with test_tabs
+
+test "the city is still there after a reload" {
+  tab = open_game()
+  wait(4s)
+  use(tab, "Door", 7, 20)
+  tab.reload()
+  wait(600ms)
+  point(tab, 7, 20)
+  tab.press("7")
+  expect report(tab).starts_with("A pressure door at level 7.")
+  expect warmth(tab) == "31" and text(tab, ".tide b") == "2"
+}
+
+test "a saved city that breaks a rule gives way to a new one" {
+  rich = save_of(City { ..City(first_seed), warmth: 77 })
+  expect warmth(open_saved(rich)) == "77"
+
+  // This puts founders who hatched at level 3 in the sea.
+  expect warmth(open_saved(rich.replace(`"home":8`, `"home":3`))) == "40"
+}
+
+test "a second tab follows the first, and pauses so as not to save over it" {
+  first = open_game()
+  second = open_game()
+  use(first, "Melt", 6, 22)
+  wait(500ms)
+  expect warmth(second) == "38" and second.is_visible("Paused. You can still build.")
+  use(second, "Melt", 5, 22)
+  wait(500ms)
+  expect warmth(first) == "36" and first.is_visible("Paused. You can still build.")
+}
+
+test "starting over asks first" {
+  tab = open_game()
+  use(tab, "Door", 7, 20)
+  tab.click("New city")
+  wait(5s)
+  tab.click("Cancel")
+  expect warmth(tab) == "28"
+  tab.click("New city")
+  tab.click("Start over")
+  expect warmth(tab) == "40"
+  tab.reload()
+  expect warmth(tab) == "40"
+}
