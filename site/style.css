@@ -184,6 +184,46 @@ body { background: var(--deep) }
 .chronicle ol { gap: 0.6rem; font-size: 0.88rem; line-height: 1.35 }
 .chronicle small { display: block; color: var(--faint); font-size: 0.72rem }
 
+/* The ending */
+
+.ending {
+  grid-area: guide / guide / records / records;
+  display: grid;
+  align-content: safe center;
+  gap: 1.1rem;
+  padding: 1.25rem;
+  overflow-y: auto;
+  border-inline-start: 1px solid var(--edge);
+  background: linear-gradient(#191a4a, var(--panel));
+  animation: dawn 2s ease-out;
+}
+
+@keyframes dawn { from { opacity: 0 } }
+
+.ending > * { margin: 0 }
+.ending h2 { outline: none; color: var(--gold); font: 2rem / 1.1 var(--font-heading) }
+.ending p { font: 1.08rem / 1.45 var(--font-heading) }
+
+.line { display: flex; flex-wrap: wrap; gap: 0.3rem; padding: 0; list-style: none }
+
+.line li {
+  margin: 0;
+  padding: 0.15rem 0.6rem;
+  border-radius: 1rem;
+  background: hsl(var(--hue) 55% 22%);
+  font-size: 0.85rem;
+}
+
+.line b { color: hsl(var(--hue) 70% 78%) }
+
+.score { display: grid; grid-template-columns: repeat(4, auto); gap: 0.5rem; white-space: nowrap }
+.score dt { color: var(--faint); font-size: 0.75rem }
+.score dd { margin: 0; font-size: 1.2rem }
+
+.choices { display: grid; grid-template-columns: 1fr 1fr; gap: 0.5rem }
+.choices button:not(.primary) { border: 1px solid var(--edge); background: var(--raised) }
+.choices .primary { grid-column: span 2 }
+
 /* Dialogs */
 
 dialog { border: 1px solid var(--edge); background: var(--panel); color: var(--ink) }

@@ -3,6 +3,7 @@ import widgets/dialog
 import widgets/tooltips
 import ./commands
 import ./dock { Dock }
+import ./ending { Ending }
 import ./game
 import ./hand
 import ./help { Help }
@@ -21,9 +22,13 @@ view Page() {
       <Stage/>
       if game.pace == :paused { <p class="paused">"Paused. You can still build."</p> }
     </div>
-    <Dock/>
-    <Guide/>
-    <aside class="records"><Ladder/><Chronicle/></aside>
+    if game.is_ending and game.town.habitat.stargazer is some(who) {
+      <Ending stargazer={who} on.start_over={await offer_new_city()}/>
+    } else {
+      <Dock/>
+      <Guide/>
+      <aside class="records"><Ladder/><Chronicle/></aside>
+    }
     if game.overlay == :help { <Help on.close={game.cover(none)}/> }
     <dialog.ConfirmDialog/>
     <tooltips.Tooltips/>

@@ -21,7 +21,7 @@ pub table Pace | rate: F64 {
 pub type Overlay = help | starting_over
 
 // A saved city that breaks any of the habitat's claims isn't loaded.
-data Save { town: City? = none }
+data Save { town: City? = none, best_tide: Int? = none }
 Save is Json
 
 live saved = storage.slot("upward-through-the-ice", Save {}, on.outside_change: follow_other_tab())
@@ -30,6 +30,10 @@ pub var town = @saved.value.town else City(first_seed)
 pub var stride = Stride {}
 pub var pace = Pace.steady
 pub var overlay: Overlay? = none
+pub var is_ending = false
+
+// The soonest that any of this player's cities has seen the stars.
+pub live best_tide = @saved.value.best_tide
 
 // Goes to this pace, or back to the usual one if it's there already.
 pub fn toggle(wanted: Pace) {
@@ -37,6 +41,8 @@ pub fn toggle(wanted: Pace) {
 }
 
 pub fn cover(shown: Overlay?) { @overlay = shown }
+
+pub fn show_ending(is_shown: Bool) { @is_ending = is_shown }
 
 pub fn build(tool: Tool, cell: Cell) {
   building.build(edit @town, tool, cell)
@@ -58,13 +64,16 @@ fn follow_other_tab() {
 fn replace_town(take next: City) {
   @town = next
   @stride = Stride {}
-  @overlay = none
+  @is_ending = false
 }
 
-fn save() { @saved.set(Save { town: @town }) }
+fn save() {
+  best = [@best_tide, @town.tide_of_stars()].filter_map(tide => tide).min()
+  @saved.set(Save { town: @town, best_tide: best })
+}
 
 task keep_time {
-  run while @pace != :paused and @overlay is none
+  run while @pace != :paused and @overlay is none and not @is_ending
 
   var last_frame = await Window.next_frame()
   loop {
@@ -73,13 +82,16 @@ task keep_time {
     // A hidden tab gets no frames, and the city waits for the player to come back.
     @stride.progress += min(now - last_frame, 500.0) / 1000.0 * @pace.rate / seconds_per_beat
     last_frame = now
-    while @stride.progress >= 1.0 { beat() }
+    while @stride.progress >= 1.0 and not @is_ending { beat() }
   }
 }
 
 fn beat() {
   from = @town.habitat.residents.map(one => one.at)
   @stride = Stride { from, progress: @stride.progress - 1.0 }
+  had_seen_stars = @town.habitat.stargazer is not none
   life.advance(edit @town)
-  if @town.beat % city.beats_per_tide == 0 { save() }
+  @is_ending = not had_seen_stars and @town.habitat.stargazer is not none
+  if @is_ending { @stride = Stride {} }
+  if @is_ending or @town.beat % city.beats_per_tide == 0 { save() }
 }

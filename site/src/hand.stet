@@ -13,8 +13,16 @@ pub var bursts: List<Burst> = []
 // The last refusal. It stays up for a while, even if whoever it was about swims away.
 var refusal: Preview? = none
 
-pub live shown: Preview? = @refusal else @cursor.map(cell => preview.of(game.town, @tool, cell))
-pub live sites: List<Cell> = @tool.map(held => building.sites_for(game.town, held)) else []
+live under_cursor = @cursor.map(cell => preview.of(game.town, @tool, cell))
+
+// The tools are put away during the ending.
+pub live shown: Preview? = if game.is_ending { none } else { @refusal else @under_cursor }
+
+pub live sites: List<Cell> = if not game.is_ending and @tool is some(held) {
+  building.sites_for(game.town, held)
+} else {
+  []
+}
 
 pub fn choose(chosen: Tool?) {
   @tool = chosen
@@ -28,6 +36,7 @@ pub fn point_at(cell: Cell?) {
 }
 
 pub fn use_on(cell: Cell) {
+  if game.is_ending { return }
   point_at(cell)
   @refusal = none
   held = @tool else return

@@ -14,6 +14,9 @@ pub view Guide() {
   <section class="guide" aria-label="Next goal" aria-live="polite">
     <h2>{story.goal_title(@next)}</h2>
     <p>{story.advice(@next)}</p>
+    if @next == :done {
+      <button class="link" on.click={game.show_ending(true)}>"See the ending again"</button>
+    }
   </section>
 }
 

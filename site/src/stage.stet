@@ -6,16 +6,35 @@ import ./draw/scene
 import ./game
 import ./hand
 import ./rules/goal
-import ./rules/grid { Level }
+import ./rules/grid { Cell, Level }
 
+const reveal_ms = 5000.0
+
+var starlight = 0.0
 var shot = Camera(1.0, 1.0)
 var pointers = gestures.Pointers.new()
 
-pub fn visit_layer(layer: Level) {
-  glide_to(
-    Point { x: @shot.center.x, y: (F64(grid.first_row_of(layer)) + 1.5) * camera.cell_size },
-    0.6s,
-  )
+pub fn visit_layer(layer: Level, time: Duration = 0.6s) {
+  middle = (F64(grid.first_row_of(layer)) + 1.5) * camera.cell_size
+  glide_to(Point { ..@shot.center, y: middle }, time)
+}
+
+// Leaves the top of the ice in the lowest part of the view.
+pub fn visit_sky(over: Cell) {
+  glide_to(Point { x: camera.center_of(over).x, y: -0.25 * @shot.height / @shot.scale }, 3s)
+}
+
+// The sky comes out slowly once somebody has seen it.
+task reveal_sky {
+  restart on game.town.habitat.stargazer
+
+  @starlight = 0.0
+  if game.town.habitat.stargazer is none { return }
+  start = await Window.next_frame()
+  while @starlight < 1.0 {
+    now = await Window.next_frame()
+    @starlight = min((now - start) / reveal_ms, 1.0)
+  }
 }
 
 // Moves the cursor by a cell. If it's not on the screen, it starts again from the middle.
@@ -71,6 +90,8 @@ fn animate(canvas: HTMLCanvasElement) {
       sharpness,
       time: now / 1000.0,
       stride: game.stride,
+      starlight: @starlight,
+      shows_lineage: game.is_ending,
       sites: hand.sites,
       shown: hand.shown,
       bursts: hand.bursts,

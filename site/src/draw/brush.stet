@@ -56,9 +56,22 @@ pub fn glow(pen: Pen, x: F64, y: F64, radius: F64, hue: Int, strength: F64) {
 }
 
 pub fn label(pen: Pen, text: Str, x: F64, y: F64, size: Int, color: Str) {
-  pen.font = "700 {size}px system-ui, sans-serif"
+  pen.font = font_of(size)
   pen.text_align = :center
   pen.text_baseline = :middle
   pen.fill_style = color
   pen.fill_text(text, x, y)
 }
+
+// Dark words on a rounded patch of color.
+pub fn pill(pen: Pen, text: Str, x: F64, y: F64, color: Str) {
+  pen.font = font_of(15)
+  width = pen.measure_text(text).width + 20.0
+  pen.begin_path()
+  pen.round_rect(x - width / 2.0, y - 12.0, width, 24.0, 12.0)
+  pen.fill_style = color
+  pen.fill()
+  label(pen, text, x, y + 1.0, 15, "#06121f")
+}
+
+fn font_of(size: Int) -> Text { "700 {size}px system-ui, sans-serif" }

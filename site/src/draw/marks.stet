@@ -4,7 +4,7 @@ import math { tau }
 import ../camera { Point, cell_size, center_of }
 import ../preview { Preview, Verdict }
 import ../rules/grid { Cell }
-import ./brush { Pen, disc, label, noise, outline, ring, tint }
+import ./brush { Pen, disc, label, noise, outline, pill, ring, tint }
 
 pub const burst_seconds = 1.1
 
@@ -47,11 +47,7 @@ pub fn cursor(pen: Pen, shown: Preview) {
 
   center = center_of(shown.cell)
   if shown.cost is some(cost) and cost > 0 {
-    pen.begin_path()
-    pen.round_rect(center.x - 21.0, center.y - 42.0, 42.0, 21.0, 10.0)
-    pen.fill_style = color_of(shown.verdict)
-    pen.fill()
-    label(pen, "{cost}", center.x, center.y - 31.0, 15, "#06121f")
+    pill(pen, "{cost}", center.x, center.y - 32.0, color_of(shown.verdict))
   }
 }
 
@@ -90,9 +86,5 @@ pub fn burst(pen: Pen, flash: Burst) {
 pub fn first_step(pen: Pen, cell: Cell, time: F64) {
   center = center_of(cell)
   ring(pen, center.x, center.y, 20.0 + 2.0 * (time * 3.0).sin(), color_of(:costly), 3.0)
-  pen.begin_path()
-  pen.round_rect(center.x + 36.0, center.y - 15.0, 148.0, 30.0, 15.0)
-  pen.fill_style = color_of(:costly)
-  pen.fill()
-  label(pen, "Fit a door here", center.x + 110.0, center.y + 1.0, 15, "#06121f")
+  pill(pen, "Choose Door, and fit it here", center.x, center.y - 60.0, color_of(:costly))
 }

@@ -8,9 +8,11 @@ import ../rules/terrain
 import ./brush { Pen }
 import ./chambers
 import ./fittings
+import ./lineage
 import ./marks { Burst }
 import ./people { Stride }
 import ./scenery
+import ./sky
 
 // `time` is in seconds, and `sharpness` is how many of the canvas's pixels go to one of the
 // screen's.
@@ -19,6 +21,8 @@ pub data Frame {
   sharpness: F64,
   time: F64,
   stride: Stride,
+  starlight: F64,
+  shows_lineage: Bool,
   sites: List<Cell>,
   shown: Preview?,
   bursts: List<Burst>,
@@ -46,6 +50,7 @@ pub fn paint(pen: Pen, town: City, frame: Frame) {
 fn world(pen: Pen, town: City, frame: Frame) {
   ice = town.habitat.shell
   seen = scenery.bounds_of(frame.shot)
+  sky.paint(pen, seen, frame.starlight, frame.time)
   scenery.ice(pen, seen)
   chambers.stones(pen, ice)
   for cell in ice.cells_with(:salt) { chambers.salt(pen, cell) }
@@ -57,6 +62,10 @@ fn world(pen: Pen, town: City, frame: Frame) {
   marks.sites(pen, frame.sites)
   fittings.all(pen, town, frame.time)
   chambers.pressure_tags(pen, ice)
+  if frame.shows_lineage and town.habitat.stargazer is some(who) {
+    lineage.paint(pen, town, who, frame.time)
+  }
+
   people.all(pen, town.habitat, frame.stride, frame.time)
 }
 

@@ -37,6 +37,12 @@ pub fn City.tide(self) -> Int { @beat / beats_per_tide + 1 }
 
 pub fn City.record(edit self, event: Event) { @chronicle.push(Entry { tide: @tide(), event }) }
 
+pub fn City.tide_of_stars(self) -> Int? {
+  @chronicle.first_where(entry => entry.event is :stars_seen(_))?.tide
+}
+
+pub fn City.relics_found(self) -> Int { @chronicle.count(entry => entry.event is :relic_found(_)) }
+
 // The people who hatched at one pressure, and what the city has for them there.
 pub data Generation {
   level: Level,

@@ -1,0 +1,64 @@
+import test_tabs { BrowserTab, css, wait }
+import ./playing { canvas, open_saved, save_of, text }
+import ./rules/city { City, Entry, city_of }
+import ./rules/resident { Resident }
+import ./rules/sketch { at, grown_at }
+
+with test_tabs
+
+// At tide 50, Umith is two cells under a window. Their parent is Ora, and Sevu is no relation.
+fn nearly_there() -> City {
+  lines = ["W", ".", "D", ".", "."] + List.filled(18, "#"[..])
+  founder = grown_at(at(5, 23), 8)
+  pioneer = Resident { ..grown_at(at(0, 2), 2), parent: 0 }
+  City {
+    ..city_of(lines, [founder, founder, pioneer]),
+    beat: 392,
+    warmth: 500,
+    relics: [at(9, 9), at(9, 12)],
+    chronicle: [Entry { tide: 3, event: :relic_found(7) }],
+  }
+}
+
+// The sky just over the horizon, at the right of the view.
+fn sky_blue(tab: BrowserTab) -> Int { tab.color_at(canvas(), 900.0, 400.0).b }
+
+test "the first to reach a window ends the game, and the sky comes out" {
+  set_time_limit(120s)
+  tab = open_saved(save_of(nearly_there()))
+  expect text(tab, ".guide h2") == "Someone is on their way"
+  expect tab.color_at(canvas(), 900.0, 100.0).b == 11
+  wait(8s)
+  expect text(tab, ".ending h2") == "Umith sees the stars"
+  expect tab.texts(css(".line li")) == ["Ora 8", "Umith 2"]
+  expect tab.texts(css(".score dd")) == ["50", "50", "3", "1 of 3"]
+  expect sky_blue(tab) > 60
+
+  // A click on the ice builds nothing.
+  tab.point_at(canvas(), 150.0, 600.0)
+  tab.pointer_down()
+  tab.pointer_up()
+  expect playing.warmth(tab) == "500"
+
+  // Time has stood still since, and goes on when the player does.
+  expect text(tab, ".tide b") == "50"
+  tab.click("Keep building")
+  wait(4s)
+  expect text(tab, ".tide b") == "51"
+  tab.click("See the ending again")
+  expect tab.texts(css(".score dd"))[0] == "50"
+}
+
+test "the best score outlasts a slower city, and a new city has no sky yet" {
+  saved = save_of(nearly_there()).replace(`{"town"`, `{"best_tide": 41, "town"`)
+  tab = open_saved(saved)
+  wait(3s)
+  expect tab.texts(css(".score dd"))[..2] == ["50", "41"]
+  tab.click("Try new ice")
+  tab.click("Start over")
+  expect text(tab, ".guide h2") == "Open a way to level 7"
+  expect (tab.stored(:local, playing.save_key) else "").contains(`"best_tide":41`)
+  tab.click("Go to level 1: Nobody yet")
+  wait(2s)
+  expect tab.color_at(canvas(), 900.0, 100.0).b == 11
+}
