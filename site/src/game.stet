@@ -8,7 +8,7 @@ import ./rules/grid { Cell }
 import ./rules/life
 
 // Everyone's first city has the same ice, which is known to make a good start.
-const first_seed = 2
+const first_seed = 4
 const seconds_per_beat = 0.5
 
 pub table Pace | rate: F64 {

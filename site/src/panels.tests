@@ -26,7 +26,7 @@ test "following the guide leads to a new generation, which the ladder and the ch
   expect text(tab, ".guide h2") == "Open a way to level 6"
   expect tab.texts(css(".census"))[6] == "1 grown, 1 young, food for 2"
   expect text(tab, ".warmth small") == "+4 a tide"
-  expect tab.texts(css(".chronicle li"))[0].contains("Nimo is the first to hatch at level 7.")
+  expect tab.texts(css(".chronicle li"))[0].contains("Esho is the first to hatch at level 7.")
 }
 
 test "a rung of the ladder takes the view to its layer" {

@@ -19,7 +19,7 @@ pub fn goal_title(next: Goal) -> Text {
 
 pub table advice(next: Goal) -> Str {
   :open_way(7)     => "Nobody here has ever seen the sky. Fit a door just over the dashed line, and melt a chamber beyond it."
-  :open_way(_)     => "Melt up to the next dashed line, fit a door just over it, and melt a chamber beyond."
+  :open_way(_)     => "Melt up to the next dashed line, fit a door just over it, and melt a chamber beyond. Drag to see higher."
   :fit_nursery(_)  => "Parents choose the highest one they can reach, and whoever hatches there can go a level higher."
   :fit_farm(_)     => "Nobody lays an egg until there’s food for it at the nursery’s level."
   :await_parent(_) => "Meanwhile, more farms make more residents, and each one who’s grown and fed gives warmth."

@@ -64,7 +64,9 @@ pub fn frost(pen: Pen, ice: Shell) {
   }
 
   sealed = ice.cells_with(:hollow).filter(cell => not linked.has(cell))
-  blob(pen, sealed, 1.0, "rgb(105 160 195 / 0.55)")
+  for level in top_level..=sea_level {
+    blob(pen, sealed.filter(cell => ice.level(cell) == level), 4.0, tint(level, 76, alpha: 0.55))
+  }
 }
 
 // Writes the pressure on each neighborhood's top left corners, so that color isn't the only sign.

@@ -26,9 +26,9 @@ fn square(pen: Pen, cell: Cell, inset: F64) {
 pub fn sites(pen: Pen, cells: [Cell]) {
   pen.begin_path()
   for cell in cells { square(pen, cell, 7.0) }
-  pen.fill_style = "rgb(255 255 255 / 0.07)"
+  pen.fill_style = "rgb(10 40 80 / 0.12)"
   pen.fill()
-  outline(pen, "rgb(255 255 255 / 0.3)", 1.2)
+  outline(pen, "rgb(255 255 255 / 0.38)", 1.2)
 }
 
 pub fn cursor(pen: Pen, shown: Preview) {
@@ -78,7 +78,10 @@ pub fn burst(pen: Pen, flash: Burst) {
   }
 
   pen.global_alpha = 1.0 - spent.powi(3)
-  label(pen, flash.caption, center.x, center.y - 48.0 - 26.0 * spread, 21, "#ffe9b8")
+  if not flash.caption.is_empty() {
+    pill(pen, flash.caption, center.x, center.y - 36.0 - 30.0 * spread, "#ffe9b8")
+  }
+
   pen.global_alpha = 1
 }
 

@@ -24,9 +24,9 @@ pub fn strips(from: F64, to: F64, width: F64) -> (Int, Int) {
 
 pub fn ice(pen: Pen, seen: Bounds) {
   depth = pen.create_linear_gradient(0, 0, 0, waterline)
-  depth.add_color_stop(0, "#d5eef7")
-  depth.add_color_stop(0.3, "#8fc2da")
-  depth.add_color_stop(0.7, "#4d89ad")
+  depth.add_color_stop(0, "#a3cfe6")
+  depth.add_color_stop(0.3, "#74accb")
+  depth.add_color_stop(0.7, "#4883a8")
   depth.add_color_stop(1, "#2f6489")
   pen.fill_style = depth
   pen.fill_rect(seen.left, 0, seen.right - seen.left, waterline)
@@ -71,7 +71,7 @@ fn facet_y(column: Int, row: Int) -> F64 { (F64(row) + 0.7 * noise(row, column +
 
 // The ice beyond the grid can't be cut, so it's darker.
 fn shade_sides(pen: Pen, seen: Bounds) {
-  pen.fill_style = "rgb(6 18 40 / 0.42)"
+  pen.fill_style = "rgb(8 30 72 / 0.45)"
   pen.fill_rect(min(seen.left, 0.0), 0, max(-seen.left, 0.0), waterline)
   pen.fill_rect(world_width, 0, max(seen.right - world_width, 0.0), waterline)
 }
@@ -86,7 +86,7 @@ fn layer_lines(pen: Pen, seen: Bounds) {
   }
 
   pen.set_line_dash([10.0, 10.0])
-  outline(pen, "rgb(255 255 255 / 0.55)", 1.5)
+  outline(pen, "rgb(255 255 255 / 0.7)", 1.5)
   pen.set_line_dash(List<F64>())
 }
 

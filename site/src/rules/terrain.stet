@@ -23,7 +23,8 @@ pub fn generate(seed: Int) -> Terrain {
   draft.spare_a_way_up()
   var relics = List<Cell>()
   for layer in reverse top_level..sea_level {
-    cell = draft.free_cell(layer) else continue
+    // In a layer's first row, a ledge could come between a relic and the way up.
+    cell = draft.free_cell(first_row_of(layer) + 1, first_row_of(layer) + 2) else continue
     relics.push(cell)
     draft.spare_a_way_to(cell)
   }
@@ -43,7 +44,8 @@ fn Draft.found_city(edit self) {
   }
 }
 
-// Keeps a winding path clear of stone, so that every game can be won.
+// Keeps a winding path clear of stone, so that every game can be won. A ledge over each of its
+// turns stops the city from being one straight shaft.
 fn Draft.spare_a_way_up(edit self) {
   var column = home_column
   for layer in reverse top_level..sea_level {
@@ -53,6 +55,7 @@ fn Draft.spare_a_way_up(edit self) {
     @spare(column, row + 2)
     for between in min(column, next)..=max(column, next) { @spare(between, row + 1) }
     @spare(next, row)
+    for ledge in column - 1..=column + 1 { @put(ledge, row, :stone) }
     column = next
   }
 }
@@ -66,7 +69,7 @@ fn Draft.spare_a_way_to(edit self, cell: Cell) {
 
 fn Draft.scatter(edit self, layer: Level) {
   @trail(layer, :hollow, length: @rng.between(3, 5), climb: 0.5)
-  for _ in 0..3 {
+  for _ in 0..2 {
     @trail(layer, :stone, length: @rng.between(2, 5), climb: 0.2)
   }
 
@@ -75,7 +78,7 @@ fn Draft.scatter(edit self, layer: Level) {
 
 // Lays tiles in a line that drifts to one side, and climbs at each step by the given chance.
 fn Draft.trail(edit self, layer: Level, tile: Tile, length: Int, climb: F64) {
-  start = @free_cell(layer) else return
+  start = @free_cell(first_row_of(layer), first_row_of(layer) + 2) else return
   var column = grid.column_of(start), row = row_of(start)
   drift = if @rng.chance(0.5) { 1 } else { -1 }
   for _ in 0..length {
@@ -84,9 +87,9 @@ fn Draft.trail(edit self, layer: Level, tile: Tile, length: Int, climb: F64) {
   }
 }
 
-fn Draft.free_cell(edit self, layer: Level) -> Cell? {
-  free = @habitat.shell.cells_with(:ice)
-    .filter(cell => grid.layer_of(cell) == layer and not @spared.has(cell))
+fn Draft.free_cell(edit self, first_row: Int, last_row: Int) -> Cell? {
+  ice = @habitat.shell.cells_with(:ice)
+  free = ice.filter(cell => first_row <= row_of(cell) <= last_row and not @spared.has(cell))
   @rng.choice(free)
 }
 

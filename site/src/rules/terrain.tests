@@ -26,3 +26,8 @@ test "a seed always gives the same ice, and another gives different ice" {
   expect generate(5) == generate(5)
   expect generate(5) != generate(6)
 }
+
+test "no city can go straight up" {
+  shell = generate(each(0..20)).habitat.shell
+  expect shell.cells_with(:stone).any(cell => grid.column_of(cell) == home_column)
+}
