@@ -224,7 +224,10 @@ body { background: var(--deep) }
 .choices button:not(.primary) { border: 1px solid var(--edge); background: var(--raised) }
 .choices .primary { grid-column: span 2 }
 
-/* Dialogs */
+/* Dialogs and toasts */
+
+.toasts { width: min(18rem, 100vw - 2rem) }
+.toast { border: 1px solid var(--gold); background: var(--raised); color: var(--ink) }
 
 dialog { border: 1px solid var(--edge); background: var(--panel); color: var(--ink) }
 

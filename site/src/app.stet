@@ -1,5 +1,6 @@
 import icons { Icon }
 import widgets/dialog
+import widgets/toasts
 import widgets/tooltips
 import ./commands
 import ./dock { Dock }
@@ -9,6 +10,7 @@ import ./hand
 import ./help { Help }
 import ./panels { Chronicle, Guide, Ladder }
 import ./rules/grid
+import ./sound
 import ./stage { Stage }
 
 view Page() {
@@ -31,6 +33,7 @@ view Page() {
     }
     if game.overlay == :help { <Help on.close={game.cover(none)}/> }
     <dialog.ConfirmDialog/>
+    <toasts.ToastList/>
     <tooltips.Tooltips/>
   </main>
 }
@@ -74,6 +77,9 @@ view Controls() {
     </Control>
     <Control label="Fast forward" aria-pressed={game.pace == :fast} on.click={game.toggle(:fast)}>
       <Icon name={icons.fast_forward}/>
+    </Control>
+    <Control label="Mute" aria-pressed={sound.is_muted} on.click={sound.toggle()}>
+      <Icon name={icons.volume_x}/>
     </Control>
     <Control label="New city" on.click={await offer_new_city()}>
       <Icon name={icons.rotate_ccw}/>

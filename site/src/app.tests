@@ -1,4 +1,4 @@
-import test_tabs { wait }
+import test_tabs { css, wait }
 import ./playing { canvas, color, open_game, point, report, spot, text, use, warmth }
 
 with test_tabs
@@ -76,4 +76,24 @@ test "a touch that's interrupted builds nothing, and a tap does" {
   tab.finger_down(canvas(), place.x, place.y)
   tab.finger_up()
   expect warmth(tab) == "38"
+}
+
+test "melting out a relic gives warmth, and is announced" {
+  tab = open_game()
+  tab.click("Pause")
+  use(tab, "Door", 6, 20)
+  use(tab, "Melt", 5, 20)
+  point(tab, 4, 20)
+  expect report(tab) == "Melt a chamber at level 7, for 4 warmth. A relic here will give 20."
+  use(tab, "Melt", 4, 20)
+  expect warmth(tab) == "40"
+  expect tab.has_text(css(".toast"), "A relic: a pebble with a burnt skin.")
+}
+
+test "the sound stays muted after a reload" {
+  tab = open_game()
+  expect tab.attribute("Mute", "aria-pressed") == "false"
+  tab.click("Mute")
+  tab.reload()
+  expect tab.attribute("Mute", "aria-pressed") == "true"
 }

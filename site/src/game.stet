@@ -1,11 +1,14 @@
 // The game that's being played, and the clock that moves it on.
 import json { Json }
 import storage
+import widgets/toasts
 import ./draw/people { Stride }
 import ./rules/building { Tool }
 import ./rules/city { City }
 import ./rules/grid { Cell }
 import ./rules/life
+import ./sound
+import ./story
 
 // Everyone's first city has the same ice, which is known to make a good start.
 const first_seed = 4
@@ -45,7 +48,10 @@ pub fn cover(shown: Overlay?) { @overlay = shown }
 pub fn show_ending(is_shown: Bool) { @is_ending = is_shown }
 
 pub fn build(tool: Tool, cell: Cell) {
+  told = @town.chronicle.size
   building.build(edit @town, tool, cell)
+  sound.built(grid.layer_of(cell))
+  announce(told)
   save()
 }
 
@@ -89,9 +95,25 @@ task keep_time {
 fn beat() {
   from = @town.habitat.residents.map(one => one.at)
   @stride = Stride { from, progress: @stride.progress - 1.0 }
-  had_seen_stars = @town.habitat.stargazer is not none
+  told = @town.chronicle.size
   life.advance(edit @town)
-  @is_ending = not had_seen_stars and @town.habitat.stargazer is not none
-  if @is_ending { @stride = Stride {} }
+  announce(told)
   if @is_ending or @town.beat % city.beats_per_tide == 0 { save() }
+}
+
+// Tells the player about the chronicle's entries from this position on.
+fn announce(from: Size) {
+  for entry in copy @town.chronicle[from..] {
+    match entry.event {
+      :first_hatched(_, level) | :relic_found(level) => {
+        toasts.show(story.telling(@town, entry.event), duration: 6s)
+        sound.good_news(level)
+      }
+      :stars_seen(_) => {
+        @is_ending = true
+        @stride = Stride {}
+        sound.stars()
+      }
+    }
+  }
 }

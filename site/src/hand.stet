@@ -4,6 +4,7 @@ import ./game
 import ./preview { Preview }
 import ./rules/building { Tool }
 import ./rules/grid { Cell }
+import ./sound
 
 // With none, the player is only looking.
 pub var tool: Tool? = :melt
@@ -43,6 +44,7 @@ pub fn use_on(cell: Cell) {
   warmth_before = game.town.warmth
   game.build(held, cell) catch _ {
     @bursts.push(Burst { cell, is_refusal: true })
+    sound.refused()
     return hold_refusal(preview.of(game.town, held, cell))
   }
 
