@@ -239,3 +239,56 @@ dialog { border: 1px solid var(--edge); background: var(--panel); color: var(--i
 .lessons div { padding: 0.7rem 0.9rem; border-radius: 0.7rem; background: var(--raised) }
 .lessons dt { color: var(--gold); font-weight: 600 }
 .lessons dd { margin: 0.2rem 0 0; font-size: 0.92rem }
+
+/* Small screens */
+
+.when-small { display: none }
+
+@media (width < 66rem) {
+  .tool { grid-template-columns: 1fr; justify-items: center; padding: 0.35rem 0; font-size: 0.72rem }
+  .tool svg { grid-row: auto }
+  .tool small { font-size: 0.68rem }
+  .tools { gap: 0.2rem }
+  .figures dt span { position: absolute; clip-path: inset(50%) }
+}
+
+@media (width < 50rem), (height < 30rem) {
+  .game { grid-template: "bar" auto "guide" auto "stage" minmax(0, 1fr) "dock" auto / minmax(0, 1fr) }
+  .when-small { display: block }
+  .records { display: none }
+
+  .bar { flex-wrap: wrap; justify-content: space-between; gap: 0 0.5rem; padding: 0.3rem 0.6rem }
+  .bar h1 { font-size: 1.05rem }
+  .figures { gap: 0.6rem }
+  .figures div, .figures dd { gap: 0.2rem }
+  .figures b { font-size: 1.1rem }
+  .figures small { font-size: 0.72rem }
+  .controls { gap: 0 }
+
+  .guide { height: 5rem; min-height: 0; padding: 0.4rem 0.75rem; overflow-y: auto; border: 0 }
+  .guide h2 { margin: 0; font-size: 1.05rem }
+  .guide p { font-size: 0.8rem; line-height: 1.3 }
+
+  .dock { padding: 0 0.3rem 0.4rem }
+  .report { height: 3.1rem; font-size: 0.8rem }
+
+  .ending { grid-area: dock; gap: 0.6rem; max-height: 50dvh; padding: 0.75rem; border: 0 }
+  .ending h2 { font-size: 1.5rem }
+  .ending p { font-size: 0.95rem; line-height: 1.3 }
+
+  .toasts { --toasts-inset: 0.5rem 1rem auto auto; width: calc(100vw - 2rem) }
+}
+
+@media (width < 36rem) {
+  .figures { order: 1; width: 100%; gap: 1.25rem }
+  .controls button { width: 2rem; min-width: 0 }
+}
+
+/* A phone on its side has only room for a line of each. */
+@media (height < 30rem) {
+  .guide { height: auto; padding-block: 0.1rem }
+  .guide h2, .guide p { display: inline; margin-inline-end: 0.5rem; font-size: 0.8rem }
+  .report { height: 1.6rem }
+  .tool { padding: 0.15rem 0 }
+  .tool svg { display: none }
+}

@@ -8,7 +8,7 @@ import ./ending { Ending }
 import ./game
 import ./hand
 import ./help { Help }
-import ./panels { Chronicle, Guide, Ladder }
+import ./panels { Chronicle, Guide, Ladder, RecordsSheet }
 import ./rules/grid
 import ./sound
 import ./stage { Stage }
@@ -32,6 +32,7 @@ view Page() {
       <aside class="records"><Ladder/><Chronicle/></aside>
     }
     if game.overlay == :help { <Help on.close={game.cover(none)}/> }
+    if game.overlay == :records { <RecordsSheet on.close={game.cover(none)}/> }
     <dialog.ConfirmDialog/>
     <toasts.ToastList/>
     <tooltips.Tooltips/>
@@ -78,8 +79,13 @@ view Controls() {
     <Control label="Fast forward" aria-pressed={game.pace == :fast} on.click={game.toggle(:fast)}>
       <Icon name={icons.fast_forward}/>
     </Control>
+    <span class="when-small">
+      <Control label="Ladder and chronicle" on.click={game.cover(:records)}>
+        <Icon name={icons.scroll_text}/>
+      </Control>
+    </span>
     <Control label="Mute" aria-pressed={sound.is_muted} on.click={sound.toggle()}>
-      <Icon name={icons.volume_x}/>
+      <Icon name={if sound.is_muted { icons.volume_x } else { icons.volume_2 }}/>
     </Control>
     <Control label="New city" on.click={await offer_new_city()}>
       <Icon name={icons.rotate_ccw}/>

@@ -21,7 +21,7 @@ pub table Pace | rate: F64 {
 }
 
 // Time stands still while one of these is over the city.
-pub type Overlay = help | starting_over
+pub type Overlay = help | records | starting_over
 
 // A saved city that breaks any of the habitat's claims isn't loaded.
 data Save { town: City? = none, best_tide: Int? = none }

@@ -1,4 +1,5 @@
 // What's shown beside the canvas: the next goal, the ladder of generations and the chronicle.
+import widgets/dialog
 import ./draw/brush { hue_of }
 import ./game
 import ./rules/city { Generation }
@@ -38,7 +39,10 @@ view Rung(generation: Generation) {
     class.unsettled={generation.size() == 0}
     style.--hue={hue_of(generation.level)}
     aria-label="Go to level {generation.level}: {story.census(generation)}"
-    on.click={stage.visit_layer(generation.level)}
+    on.click={
+      game.cover(none)
+      stage.visit_layer(generation.level)
+    }
   >
     <b>{generation.level}</b>
     <span class="census">{story.census(generation)}</span>
@@ -63,4 +67,13 @@ pub view Chronicle() {
       <li><small>"Tide 1"</small>"Three founders wonder what the ice is holding up."</li>
     </ol>
   </section>
+}
+
+// A small screen has no room for these beside the canvas.
+pub view RecordsSheet(on.close) {
+  <dialog.Sheet side={:bottom} aria-label="Ladder and chronicle" on.close={on.close()}>
+    <Ladder/>
+    <Chronicle/>
+    <footer><button class="primary" on.click={on.close()}>"Back to the ice"</button></footer>
+  </dialog.Sheet>
 }

@@ -38,3 +38,19 @@ test "a rung of the ladder takes the view to its layer" {
   tab.point_at(playing.canvas(), box.width / 2.0, box.height / 2.0)
   expect report(tab) == "Solid ice, in layer 3."
 }
+
+test "on a phone everything fits, and the ladder is behind a button" {
+  tab = open_game()
+  tab.resize(360, 700)
+  wait(1s)
+  for button in ["How to play", "Look"] {
+    box = tab.bounding_box(button)
+    expect box.x + box.width <= 360.0 and box.y + box.height <= 700.0
+  }
+
+  expect not tab.is_visible("The ladder")
+  tab.click("Ladder and chronicle")
+  expect tab.is_visible("The ladder")
+  tab.click(css("dialog .rung", showing: "3 grown"))
+  expect not tab.is_visible("The ladder")
+}

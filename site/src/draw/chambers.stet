@@ -65,7 +65,7 @@ pub fn frost(pen: Pen, ice: Shell) {
 
   sealed = ice.cells_with(:hollow).filter(cell => not linked.has(cell))
   for level in top_level..=sea_level {
-    blob(pen, sealed.filter(cell => ice.level(cell) == level), 4.0, tint(level, 76, alpha: 0.55))
+    blob(pen, sealed.filter(cell => ice.level(cell) == level), 4.0, tint(level, 84, alpha: 0.72))
   }
 }
 
