@@ -78,7 +78,9 @@ fn shifts_in(town: City, planned: Plan, changed: Cell) -> List<Shift> {
 
 fn shift_sentence(town: City, shifts: [Shift], first: Shift) -> Text {
   chambers = shifts.size.with_noun("other chamber", "other chambers")
-  "{chambers} would go from level {town.habitat.shell.level(first.cell)} to {first.level}."
+  is_bearable = town.habitat.residents.any(one => one.tolerates(first.level))
+  warning = if is_bearable { "" } else { ", which nobody can bear yet" }
+  "{chambers} would go from level {town.habitat.shell.level(first.cell)} to {first.level}{warning}."
 }
 
 table fault_sentence(fault: Fault) -> Str {

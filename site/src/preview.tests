@@ -44,3 +44,18 @@ test "the first 240 residents have different names" {
   town = lower_town([])
   expect Set.of(List.filled_by(240, who => words.name_of(town, who))).size == 240
 }
+
+test "the player is warned before lowering an empty neighborhood beyond everyone's reach" {
+  shown = of(lower_town([grown_at(at(0, 23), 8)]), :melt, at(0, 17))
+  expect shown.sentence.ends_with("from level 7 to 6, which nobody can bear yet.")
+}
+
+test "an idle nursery says why" {
+  founders = [grown_at(at(5, 23), 8)]
+  hungry = city_of(["N", "D", "N"], founders)
+  expect of(hungry, none, at(0, 20)).sentence == "A nursery at level 7. It needs another farm."
+  expect of(hungry, none, at(0, 22)).sentence
+    .ends_with("It’s not the highest in any parent’s reach.")
+  fed = city_of(["NF", "D#", "N#"], founders)
+  expect of(fed, none, at(0, 20)).sentence == "A nursery at level 7."
+}

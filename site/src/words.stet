@@ -1,6 +1,7 @@
 // Names, and the sentences that describe a place.
 import ./rules/city { City }
 import ./rules/grid { Cell, Level, layer_of, sea_level, top_level }
+import ./rules/nesting
 import ./rules/resident { Resident }
 
 const name_starts: List<Text> = [
@@ -42,8 +43,26 @@ pub fn place(town: City, cell: Cell) -> Text {
     :hollow => "A chamber at level {level}."
     :door => "A pressure door at level {level}."
     :farm => "A farm that feeds {town.yield_at(cell)} at level {level}."
-    :nursery => "A nursery at level {level}."
+    :nursery => "A nursery at level {level}.{idleness(town, cell)}"
     :window => "A window. Only those who hatch at level 2 or 1 can come here."
+  }
+}
+
+// Says why an empty nursery is going to stay empty, if it is.
+fn idleness(town: City, nursery: Cell) -> Str {
+  shell = town.habitat.shell
+  if town.habitat.nests_in_use().has(nursery) { return "" }
+  others = shell.cells_with(:nursery).filter(cell => cell != nursery)
+  parents =
+    town.habitat.residents.filter(one => one.stage() == :grown and one.can_enter(shell, nursery))
+  if not parents.any(one => nesting.choose(shell, one, others)?.nursery == nursery) {
+    return " It’s not the highest in any parent’s reach."
+  }
+
+  if town.generation(shell.level(nursery)).has_spare_food() {
+    ""
+  } else {
+    " It needs another farm."
   }
 }
 
