@@ -79,9 +79,17 @@ pub fn Habitat.with_tile(self, cell: Cell, tile: Tile) -> Habitat fails Fault | 
   Habitat { ..copy self, shell: changed }
 }
 
+// Nobody is lost, and nobody's tolerance drifts away from where they hatched.
+pub spec fn keeps_origins(before: [Resident], after: [Resident]) -> Bool {
+  before.size <= after.size and every who, one in before {
+    after[who].home == one.home and after[who].birthplace == one.birthplace
+  }
+}
+
 pub fn Habitat.swim(edit self, who: Size, to: Cell) {
   proved require who < @residents.size and @residents[who].stage() != :egg
   proved require neighbors(@residents[who].at).has(to) and @residents[who].can_enter(@shell, to)
+  claim keeps_origins(old @residents, @residents)
 
   @residents[who].at = to
 }
@@ -97,6 +105,9 @@ pub fn Habitat.look_out(edit self, who: Size) {
 pub fn Habitat.lay(edit self, parent: Size) {
   proved require parent < @residents.size
   proved require nesting.is_highest_nursery(@shell, @residents[parent], @residents[parent].at)
+  claim keeps_origins(old @residents, @residents)
+  claim @residents.size == (old @residents).size + 1
+  claim @residents[@residents.size - 1].birthplace == @residents[parent].at
 
   at = @residents[parent].at
   @residents[parent].rest = resident.rest_after_laying
@@ -104,6 +115,8 @@ pub fn Habitat.lay(edit self, parent: Size) {
 }
 
 pub fn Habitat.grow_older(edit self) {
+  claim keeps_origins(old @residents, @residents)
+
   for edit one in @residents {
     one.age = min(one.age + 1, grown_age)
     one.rest = max(one.rest - 1, 0)

@@ -15,6 +15,9 @@ const chance_to_stray = 0.2
 data Errands { nests: List<Cell>, windows: List<Cell> }
 
 pub fn advance(edit town: City) {
+  claim habitat.keeps_origins(old town.habitat.residents, town.habitat.residents)
+  claim town.habitat.shell == old town.habitat.shell
+
   town.beat += 1
   town.habitat.grow_older()
   record_hatchings(edit town)

@@ -17,6 +17,12 @@ pub table Tile | is_open: Bool | is_chamber: Bool {
   window       | true          | true
 }
 
+// Everything that isn't solid shares its pressure, except a door.
+claim every tile: Tile {
+  tile.is_open == (tile is not :ice | :stone | :salt)
+    and tile.is_chamber == (tile.is_open and tile != :door)
+}
+
 // The ways in which the ice itself can't take a change.
 pub type Fault = sea_would_burst | would_cave_in(Cell) | window_too_deep
 
