@@ -82,13 +82,16 @@ fn animate(canvas: HTMLCanvasElement) {
   highest = goal.highest_resident(game.town.habitat)
   @shot = Camera(F64(canvas.client_width), F64(canvas.client_height))
   @shot = @shot.looking_at(Point { ..@shot.center, y: camera.center_of(highest).y })
+
+  // This stops the swaying and the twinkling, though people still swim.
+  is_still = Window.matches_media("(prefers-reduced-motion: reduce)")
   loop {
     now = await Window.next_frame()
     sharpness = fit(canvas)
     frame = scene.Frame {
       shot: @shot,
       sharpness,
-      time: now / 1000.0,
+      time: if is_still { 0.0 } else { now / 1000.0 },
       stride: game.stride,
       starlight: @starlight,
       shows_lineage: game.is_ending,

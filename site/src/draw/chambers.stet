@@ -80,8 +80,7 @@ pub fn pressure_tags(pen: Pen, ice: Shell) {
   }
 }
 
-pub fn stones(pen: Pen, ice: Shell) {
-  cells = ice.cells_with(:stone)
+pub fn stones(pen: Pen, cells: [Cell]) {
   blob(pen, cells, 8.0, "#39424f")
   for cell in cells {
     crag(pen, cell, 0.0, 32.0, "#39424f")

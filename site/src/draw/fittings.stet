@@ -5,14 +5,16 @@ import ../camera { center_of }
 import ../rules/city { City }
 import ../rules/grid { Cell, cell_count }
 import ./brush { Pen, disc, glow, noise, outline, ring, tint }
+import ./scenery { Bounds }
 
 const brass = "#e3b964"
 const dark_brass = "#6b4c1c"
 
-pub fn all(pen: Pen, town: City, time: F64) {
+pub fn all(pen: Pen, town: City, seen: Bounds, time: F64) {
   ice = town.habitat.shell
   for cell in 0..cell_count {
     if ice.tile(cell) is not :door | :farm | :nursery | :window { continue }
+    if not seen.is_near(center_of(cell)) { continue }
     pen.save()
     pen.translate(center_of(cell).x, center_of(cell).y)
     match ice.tile(cell) {

@@ -6,6 +6,7 @@ import ../rules/grid { Cell }
 import ../rules/habitat { Habitat }
 import ../rules/resident { Resident }
 import ./brush { Pen, disc, glow, hue_of, noise, outline, tint }
+import ./scenery { Bounds }
 
 // Where everyone was a beat ago, and how far they've come since, from 0 to 1.
 pub data Stride { from: List<Cell> = [], progress: F64 = 0.0 }
@@ -32,9 +33,10 @@ fn spot_in(home: Habitat, who: Size, cell: Cell, time: F64) -> Point {
   }
 }
 
-pub fn all(pen: Pen, home: Habitat, stride: Stride, time: F64) {
+pub fn all(pen: Pen, home: Habitat, seen: Bounds, stride: Stride, time: F64) {
   for who, one in home.residents {
     place = place_of(home, who, stride, time)
+    if not seen.is_near(place) { continue }
     pen.save()
     pen.translate(place.x, place.y)
     if one.stage() == :egg { egg(pen, one, time) } else { swimmer(pen, one, time + 7.0 * F64(who)) }

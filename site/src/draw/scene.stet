@@ -52,21 +52,25 @@ fn world(pen: Pen, town: City, frame: Frame) {
   seen = scenery.bounds_of(frame.shot)
   sky.paint(pen, seen, frame.starlight, frame.time)
   scenery.ice(pen, seen)
-  chambers.stones(pen, ice)
-  for cell in ice.cells_with(:salt) { chambers.salt(pen, cell) }
+  chambers.stones(pen, visible(ice.cells_with(:stone), seen))
+  for cell in visible(ice.cells_with(:salt), seen) { chambers.salt(pen, cell) }
   for cell in town.relics { chambers.relic(pen, cell, frame.time) }
   chambers.neighborhoods(pen, ice)
   chambers.frost(pen, ice)
   scenery.ocean(pen, seen, frame.time)
   scenery.icicles(pen, seen, ice)
   marks.sites(pen, frame.sites)
-  fittings.all(pen, town, frame.time)
+  fittings.all(pen, town, seen, frame.time)
   chambers.pressure_tags(pen, ice)
   if frame.shows_lineage and town.habitat.stargazer is some(who) {
     lineage.paint(pen, town, who, frame.time)
   }
 
-  people.all(pen, town.habitat, frame.stride, frame.time)
+  people.all(pen, town.habitat, seen, frame.stride, frame.time)
+}
+
+fn visible(cells: [Cell], seen: scenery.Bounds) -> List<Cell> {
+  cells.filter(cell => seen.is_near(camera.center_of(cell)))
 }
 
 fn overlay(pen: Pen, town: City, frame: Frame) {

@@ -1,6 +1,6 @@
 // The ice and the ocean under it. Both run on past the grid, to the edges of the screen.
 import browser
-import ../camera { Camera, cell_size, world_height, world_width }
+import ../camera { Camera, Point, cell_size, world_height, world_width }
 import ../rules/grid { Level, sea_level, top_level }
 import ../rules/shell { Shell }
 import ./brush { Pen, disc, glow, label, noise, outline, tint }
@@ -11,6 +11,12 @@ const facet_shades = 4
 
 // The part of the world that's on the screen.
 pub data Bounds { left: F64, top: F64, right: F64, bottom: F64 }
+
+// Whether something that's drawn at this point could show, allowing for its glow.
+pub fn Bounds.is_near(self, point: Point) -> Bool {
+  margin = 2.0 * cell_size
+  @left - margin < point.x < @right + margin and @top - margin < point.y < @bottom + margin
+}
 
 pub fn bounds_of(shot: Camera) -> Bounds {
   (first, last) = (shot.world_at(0.0, 0.0), shot.world_at(shot.width, shot.height))
@@ -95,7 +101,7 @@ pub fn gauge(pen: Pen, shot: Camera) {
   for layer in top_level..=sea_level {
     // The sea takes the last row of its layer, so that layer's number is a little higher.
     rows_down = if layer == sea_level { 1.0 } else { 1.5 }
-    spot = shot.screen_at(camera.Point { x: -35.0, y: layer_top(layer) + rows_down * cell_size })
+    spot = shot.screen_at(Point { x: -35.0, y: layer_top(layer) + rows_down * cell_size })
     (x, y) = (max(spot.x, 15.0), spot.y)
     disc(pen, x, y, 13.0, tint(layer, 22))
     brush.ring(pen, x, y, 13.0, tint(layer, 72), 1.5)
