@@ -25,7 +25,7 @@ view Page() {
       if game.pace == :paused { <p class="paused">"Paused. You can still build."</p> }
     </div>
     if game.is_ending and game.town.habitat.stargazer is some(who) {
-      <Ending stargazer={who} on.start_over={await offer_new_city()}/>
+      <Ending stargazer={who} on.start_over={offer_new_city()}/>
     } else {
       <Dock/>
       <Guide/>
@@ -39,7 +39,10 @@ view Page() {
   </main>
 }
 
-fn offer_new_city() {
+// This is an action so that it finishes even if the button that began it goes away.
+action offer_new_city() {
+  skip if running
+
   game.cover(:starting_over)
   detail = "You’ll get new ice, and this city will be lost."
   is_sure = await dialog.confirm(
@@ -87,7 +90,7 @@ view Controls() {
     <Control label="Mute" aria-pressed={sound.is_muted} on.click={sound.toggle()}>
       <Icon name={if sound.is_muted { icons.volume_x } else { icons.volume_2 }}/>
     </Control>
-    <Control label="New city" on.click={await offer_new_city()}>
+    <Control label="New city" on.click={offer_new_city()}>
       <Icon name={icons.rotate_ccw}/>
     </Control>
     <Control label="How to play" on.click={game.cover(:help)}>

@@ -62,3 +62,14 @@ test "the best score outlasts a slower city, and a new city has no sky yet" {
   wait(2s)
   expect tab.color_at(canvas(), 900.0, 100.0).b == 11
 }
+
+test "the clock still runs if another tab takes over while the player is asked about new ice" {
+  tab = open_saved(save_of(nearly_there()))
+  wait(3s)
+  tab.click("Try new ice")
+  tab.store(:local, playing.save_key, save_of(City(1)))
+  tab.click("Cancel")
+  tab.click("Pause")
+  wait(5s)
+  expect text(tab, ".tide b") == "2"
+}

@@ -24,7 +24,7 @@ pub table advice(next: Goal) -> Str {
   :fit_farm(_)     => "Nobody lays an egg until there’s food for it at the nursery’s level."
   :await_parent(_) => "Meanwhile, more farms make more residents, and each one who’s grown and fed gives warmth."
   :raise_young(_)  => "While you wait, you could melt out a glinting relic, or plant farms beside green salt."
-  :fit_window      => "Fit a door into layer 1, and melt toward the very top row. A window there costs 360 warmth."
+  :fit_window      => "Fit a door into layer 1, and melt toward the very top row. A window costs 300 warmth, plus the melting."
   :await_stargazer => "The whole city is waiting to hear what they see."
   :done            => "Keep building for as long as you like."
 }

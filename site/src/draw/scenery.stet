@@ -101,8 +101,8 @@ pub fn gauge(pen: Pen, shot: Camera) {
   for layer in top_level..=sea_level {
     // The sea takes the last row of its layer, so that layer's number is a little higher.
     rows_down = if layer == sea_level { 1.0 } else { 1.5 }
-    spot = shot.screen_at(Point { x: -35.0, y: layer_top(layer) + rows_down * cell_size })
-    (x, y) = (max(spot.x, 15.0), spot.y)
+    spot = shot.screen_at(Point { x: 0.0, y: layer_top(layer) + rows_down * cell_size })
+    (x, y) = (max(spot.x - 30.0, 15.0), spot.y)
     disc(pen, x, y, 13.0, tint(layer, 22))
     brush.ring(pen, x, y, 13.0, tint(layer, 72), 1.5)
     label(pen, "{layer}", x, y + 1.0, 14, "white")
