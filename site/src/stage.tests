@@ -1,0 +1,88 @@
+import test_tabs { BrowserTab, TestColor, wait }
+import ./playing { canvas, color, open_game, open_saved, point, report, save_of, spot, use, warmth }
+import ./rules/city { City, city_of }
+import ./rules/resident { Resident }
+import ./rules/sketch { at, grown_at }
+
+with test_tabs
+
+// Two rooms at level 7 go up to the line of layer 6. Ora is shut in the left one. The right one is
+// empty, and Sevu can get to it from the sea.
+fn two_rooms() -> BrowserTab {
+  lines = ["##.###.", "######.", "######.", "######D", "######."]
+  tab = open_saved(save_of(city_of(lines, [grown_at(at(2, 18), 8), grown_at(at(14, 23), 8)])))
+  tab.click("Pause")
+  tab.click("Go to level 8: 2 grown, food for 3")
+  wait(2s)
+  tab
+}
+
+fn rgb(seen: TestColor) -> (Int, Int, Int) { (seen.r, seen.g, seen.b) }
+
+// The color a few pixels inside a cell's right edge, clear of whatever is drawn in its middle.
+fn water(tab: BrowserTab, column: Int, row: Int) -> TestColor {
+  place = spot(tab, column, row)
+  tab.color_at(canvas(), place.x + 16.0, place.y + 12.0)
+}
+
+test "a cut over an occupied room is refused, and leaves the ice and the warmth as they were" {
+  tab = two_rooms()
+  use(tab, "Melt", 2, 17)
+  expect report(tab) == "This would put Ora at level 6, and they can only bear levels 7 to 8."
+  expect warmth(tab) == "40"
+  tab.click("Look")
+  point(tab, 2, 17)
+  expect report(tab) == "Solid ice, in layer 6."
+}
+
+test "a cut over an empty room goes ahead, and the whole room changes color" {
+  tab = two_rooms()
+  expect rgb(water(tab, 6, 19)) == (20, 11, 65)
+  use(tab, "Melt", 6, 17)
+  tab.click("Look")
+  wait(2s)
+
+  // This is hsl(282 70% 15%).
+  expect rgb(water(tab, 6, 19)) == (49, 11, 65)
+  expect warmth(tab) == "32"
+}
+
+test "an egg is drawn in its nursery, in the color of its level" {
+  egg = Resident { ..grown_at(at(3, 20), 7), age: 10 }
+  tab = open_saved(save_of(city_of(["###N#N", "######", "######"], [egg])))
+  tab.click("Pause")
+  tab.click("Go to level 8: food for 3")
+  wait(2s)
+
+  // Its yolk is hsl(250 70% 60%).
+  (full, empty) = (spot(tab, 3, 20), spot(tab, 5, 20))
+  expect rgb(tab.color_at(canvas(), full.x, full.y + 3.0)) == (105, 82, 224)
+  expect rgb(tab.color_at(canvas(), empty.x, empty.y + 3.0)) != (105, 82, 224)
+}
+
+test "a resident glows with the level that they hatched at, and not the one that they're in" {
+  tab = open_saved(save_of(city_of(["###D", "####", "####"], [grown_at(at(3, 20), 8)])))
+  tab.set_reduced_motion(true)
+  tab.reload()
+  tab.click("Go to level 8: 1 grown, food for 3")
+  wait(2s)
+
+  // This is hsl(212 70% 82%).
+  place = spot(tab, 3, 20)
+  expect rgb(tab.color_at(canvas(), place.x, place.y - 7.0)) == (177, 207, 241)
+}
+
+test "a pinch builds nothing" {
+  tab = open_game()
+  place = spot(tab, 3, 22)
+  tab.finger_down(canvas(), place.x, place.y)
+  tab.finger_down(canvas(), place.x + 60.0, place.y, finger: 2)
+  tab.finger_up(finger: 2)
+  tab.finger_up()
+  expect warmth(tab) == "40"
+}
+
+test "random clicks and keys never break the page" {
+  set_time_limit(120s)
+  open_game().run_random_steps(40)
+}
