@@ -3,7 +3,7 @@
 Nobody in this ocean has ever seen the sky. Melt chambers up through its frozen roof, and fit them
 with pressure doors, nurseries and farms. Each generation can live one level higher than where it
 hatched, so the city grows as a ladder of neighborhoods, until someone born near the top looks
-through the first window. A game takes about ten minutes.
+through the first window.
 
 It's a web page that draws on a 2D canvas, written in Stet. Stet's pages are experimental, and this
 one has only been tried in Chromium.
@@ -51,8 +51,7 @@ These hold for every city, whatever is built and in whatever order.
 - Chambers that share a side have the same level, which is that of their own layer or the one above.
   The sea is at level 8.
 - Everyone is in open water, at most one level up or two down from the level that they hatched at.
-  They move only to a neighboring cell that they can bear. No beat of the clock removes anyone, or
-  changes the level that they hatched at.
+  No cut and no beat of the clock removes anyone, or changes the level that they hatched at.
 - An egg is only laid where its parent has no route at all to a nursery in a higher row. The search
   for a nursery finds one whenever there's a route to one.
 - A change that the ice can take is refused on someone's behalf exactly when it would freeze them
@@ -65,7 +64,8 @@ The proofs assume that the pressure finishes settling.
 ## What's only tested
 
 - That a neighborhood's level is exactly that of its highest layer, by comparison with a flood fill.
-- That parents do set out and lay, and that someone does go to the window.
+- That people move a cell at a time, that parents do set out and lay, and that someone does go to
+  the window.
 - Prices, food, income, where the player can build, and the guide's goals.
 - That the ice can be climbed: 60 seeds have a way to the top and to every relic, and a simple
   automatic player wins on 8 of them.

@@ -50,7 +50,6 @@ pub data Generation {
   young: Int = 0,  // Eggs and children.
   food: Int = 0,   // How many the farms at this pressure can feed.
   farms: Int = 0,
-  nurseries: Int = 0,
 }
 
 pub fn Generation.size(self) -> Int { @grown + @young }
@@ -70,7 +69,6 @@ pub fn City.generation(self, level: Level) -> Generation {
     young: @habitat.residents.count(one => one.home == level and one.stage() != :grown),
     food: wild_food + farms.sum(cell => @yield_at(cell)),
     farms: farms.size,
-    nurseries: shell.cells_with(:nursery).count(cell => shell.level(cell) == level),
   }
 }
 

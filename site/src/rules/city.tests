@@ -8,7 +8,7 @@ pub fn city_of(lines: [Str], take residents: List<Resident>) -> City {
 
 test "a new city has three founders, and food for two more" {
   town = City(1)
-  expect town.generation(8) == Generation { level: 8, grown: 3, food: 5, farms: 1, nurseries: 1 }
+  expect town.generation(8) == Generation { level: 8, grown: 3, food: 5, farms: 1 }
   expect town.generation(7) == Generation { level: 7 }
   expect town.income() == 3 and town.tide() == 1
 }

@@ -107,7 +107,8 @@ pub fn Habitat.lay(edit self, parent: Size) {
   proved require nesting.is_highest_nursery(@shell, @residents[parent], @residents[parent].at)
   claim keeps_origins(old @residents, @residents)
   claim @residents.size == (old @residents).size + 1
-  claim @residents[@residents.size - 1].birthplace == @residents[parent].at
+  claim @residents.last() is some(egg) and egg.at == (old @residents)[parent].at
+  claim @residents.last() is some(egg) and egg.birthplace == egg.at and egg.stage() == :egg
 
   at = @residents[parent].at
   @residents[parent].rest = resident.rest_after_laying

@@ -32,6 +32,12 @@ test "nobody settles for a lower nursery when the highest has no food" {
   expect birthplaces(after(town, 400)) == []
 }
 
+test "a parent rests for six tides before laying again" {
+  town = city_of(["NNF", "###", "###"], [grown_at(at(0, 20), 8)])
+  expect birthplaces(after(town, 48)).size == 1
+  expect birthplaces(after(town, 52)).size == 2
+}
+
 test "parents who arrive at once don't share a nursery, or lay more than can be fed" {
   parents = [0, 0, 1, 2, 3].map(column => grown_at(at(column, 20), 8))
   town = after(city_of(["NNNNF", "#####", "#####"], parents), 20)
