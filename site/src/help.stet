@@ -12,7 +12,8 @@ pub view Help(on.close) {
     <dl class="lessons">
       <Lesson title="Pressure">
         "Chambers that share a side have one pressure: the number of the highest layer that they "
-        "reach. A door keeps two pressures apart. A neighborhood can span two layers at most."
+        "reach. A door keeps two pressures apart. A neighborhood can span two layers at most. "
+        "The pale pockets are free rooms, but mind their pressure before you break in."
       </Lesson>
       <Lesson title="Generations">
         "People can go one level up from where they hatched, and two down: hatch at 5, live from 4 "
