@@ -23,7 +23,12 @@ pub fn cell_at(column: Int, row: Int) -> Cell? {
 }
 
 // The ice lies in layers, and each is named for the pressure that the weight above it can hold.
-pub fn layer_of(cell: Cell) -> Level { row_of(cell) / rows_per_layer + top_level }
+pub fn layer_of(cell: Cell) -> Level {
+  // Layer 1 is rows 0 to 2, and layer 8 is rows 21 to 23.
+  claim 3 * (result - 1) <= row_of(cell) < 3 * result
+
+  row_of(cell) / rows_per_layer + top_level
+}
 
 pub fn first_row_of(layer: Level) -> Int { (layer - top_level) * rows_per_layer }
 

@@ -25,6 +25,8 @@ pub data Resident {
 pub Resident is Json
 
 pub fn Resident.stage(self) -> Stage {
+  claim (result == :egg) == (@age < 24) and (result == :grown) == (@age == 56)
+
   if @age < hatching_age { :egg } else if @age < grown_age { :child } else { :grown }
 }
 
@@ -32,14 +34,16 @@ pub fn Resident.is_ready_to_lay(self) -> Bool { @stage() == :grown and @rest == 
 
 // An egg can bear no change at all, so it hatches in the pressure that it was laid in.
 pub fn Resident.tolerates(self, level: Level) -> Bool {
-  claim if level == @home { result }
-  claim if result { @home - 1 <= level <= @home + 2 }
+  claim if @stage() == :egg { result == (level == @home) }
+  claim if @stage() != :egg { result == (@home - 1 <= level <= @home + 2) }
 
   if @stage() == :egg { return level == @home }
   @home - levels_up <= level <= @home + levels_down
 }
 
 pub fn Resident.can_enter(self, shell: Shell, cell: Cell) -> Bool {
+  claim result == (shell.tile(cell) is not :ice | :stone | :salt and @tolerates(shell.level(cell)))
+
   shell.tile(cell).is_open and @tolerates(shell.level(cell))
 }
 
