@@ -1,3 +1,4 @@
+import json
 import ./habitat { inhabited }
 import ./resident { Resident }
 import ./sketch { at, grown_at }
@@ -24,4 +25,12 @@ test "only grown residents who are fed give warmth" {
   child = Resident { ..grown, age: 30 }
   expect city_of(["F", "#", "#"], [grown, child]).income() == 1
   expect city_of(["F", "#", "#"], [grown, grown, grown]).income() == 2
+}
+
+// The plain player's winning city on seed 4, as the first release saved it.
+const first_release: Str = embed "golden/first-release.json"
+
+test "a city that the first release saved still loads" {
+  town = json.decode<City>(first_release)
+  expect json.encode(town) == first_release.trim() and town.habitat.stargazer is not none
 }

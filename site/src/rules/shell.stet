@@ -4,6 +4,7 @@
 // layer that it reaches. A door joins nothing, and has the pressure of its own layer.
 import json { Json }
 import ./grid { Cell, Level, cell_count, layer_of, neighbors, row_of, sea_level }
+import ./neighborhood { is_too_deep, lets_sea_up, reaches_layer, tops_out_at }
 
 pub table Tile | is_open: Bool | is_chamber: Bool {
   ice          | false         | false
@@ -34,6 +35,9 @@ pub type Shell { tiles: List<Tile>, levels: List<Level> }
       if @tiles[cell].is_chamber and @tiles[other].is_chamber { @levels[cell] == @levels[other] }
     }
   }
+  // The pressure is always the settled one, even in a shell that was loaded. `has_exact_pressure`
+  // says what that is.
+  claim @levels == settle(@tiles)
   // Each place has the pressure of its own layer, or of the one above.
   claim every cell in 0..cell_count { layer_of(cell) - 1 <= @levels[cell] <= layer_of(cell) }
   claim every cell in 0..cell_count {
@@ -47,19 +51,24 @@ pub Shell is Json
 
 // Solid ice over the sea.
 pub fn Shell.new() -> Shell {
-  Shell {
-    tiles: List.filled_by(cell_count, cell => if row_of(cell) == grid.rows - 1 {
-      Tile.sea
-    } else {
-      Tile.ice
-    }),
-    levels: List.filled_by(cell_count, cell => layer_of(cell)),
-  }
+  tiles = List.filled_by(cell_count, cell => if row_of(cell) == grid.rows - 1 {
+    Tile.sea
+  } else {
+    Tile.ice
+  })
+
+  Shell { tiles, levels: settle(tiles) }
 }
 
 pub fn Shell.tile(self, cell: Cell) -> Tile { @tiles[cell] }
 
 pub fn Shell.level(self, cell: Cell) -> Level { @levels[cell] }
+
+// A neighborhood has exactly the level of its highest layer, and a door has its own layer's.
+pub proof fn Shell.has_exact_pressure(self, cell: Cell) {
+  claim tops_out_at(@tiles, cell, @level(cell))
+  claim if not @tile(cell).is_chamber { @level(cell) == layer_of(cell) }
+}
 
 // Every cell that has this tile, from the top down.
 pub fn Shell.cells_with(self, tile: Tile) -> List<Cell> {
@@ -73,6 +82,14 @@ pub fn Shell.cells_with(self, tile: Tile) -> List<Cell> {
   found
 }
 
+// Whether the ice would hold with one tile changed.
+pub spec fn Shell.can_take(self, changed: Cell, tile: Tile) -> Bool {
+  tiles = @tiles.with_item_at(changed, tile)
+  (tile != :window or row_of(changed) == 0)
+    and not lets_sea_up(tiles)
+    and every cell: Cell { not is_too_deep(tiles, cell) }
+}
+
 // The shell as it would be with one tile changed, once the pressure had settled.
 pub fn Shell.with_tile(self, changed: Cell, tile: Tile) -> Shell fails Fault {
   claim if succeeds {
@@ -80,6 +97,15 @@ pub fn Shell.with_tile(self, changed: Cell, tile: Tile) -> Shell fails Fault {
       result.tile(cell) == (if cell == changed { tile } else { @tile(cell) })
     }
   }
+
+  claim succeeds == @can_take(changed, tile)
+
+  // The reason that's given is a true one.
+  claim if fails :window_too_deep { tile == :window and row_of(changed) > 0 }
+  claim if fails :sea_would_burst { lets_sea_up(@tiles.with_item_at(changed, tile)) }
+  claim if fails :would_cave_in(cell) { is_too_deep(@tiles.with_item_at(changed, tile), cell) }
+  claim terminates
+  claim never panics
 
   if tile == :window and row_of(changed) != 0 { fail Fault.window_too_deep }
   var tiles = copy @tiles
@@ -101,18 +127,70 @@ fn settle(tiles: [Tile]) -> List<Level> {
   require tiles.size == cell_count
   claim result.size == cell_count
   claim every cell in 0..cell_count { result[cell] <= layer_of(cell) }
-  claim every cell in 0..cell_count { is_even_around(tiles, result, cell) }
+  claim neighborhood.is_even(tiles, result)
+  claim every cell in 0..cell_count { tops_out_at(tiles, cell, result[cell]) }
+  claim terminates
+  claim never panics
 
   var levels = List.filled_by(cell_count, cell => layer_of(cell))
-  while not every cell in 0..cell_count { is_even_around(tiles, levels, cell) } {
-    for cell in 0..cell_count {
-      for other in neighbors(cell) {
-        if are_joined(tiles, cell, other) { levels[cell] = min(levels[cell], levels[other]) }
-      }
-    }
+  prove every cell in 0..cell_count { reaches_layer(tiles, cell, levels[cell]) } by {
+    neighborhood.reaches_its_own_layer(tiles, cell)
   }
 
+  while not every cell in 0..cell_count { is_even_around(tiles, levels, cell) } {
+    invariant are_reached(tiles, levels)
+    invariant levels.sum() >= 0
+    decreases levels.sum()
+
+    spec before = levels
+    for cell in 0..cell_count {
+      invariant are_reached(tiles, levels)
+      invariant levels.sum() < before.sum()
+        or (levels == before and every done in 0..cell { is_lowest_around(tiles, before, done) })
+
+      leak_into(tiles, edit levels, cell)
+    }
+
+    // A pass that lowered nothing would mean that every neighborhood was even already.
+    prove if every cell in 0..cell_count { is_lowest_around(tiles, before, cell) } {
+      neighborhood.is_even(tiles, before)
+    }
+
+    prove not neighborhood.is_even(tiles, before)
+    prove levels.sum() < before.sum()
+  }
+
+  proof neighborhood.is_even_throughout(tiles, levels)
   levels
+}
+
+// A pressure only ever falls, which is why the settling ends.
+fn leak_into(tiles: [Tile], edit levels: List<Level>, cell: Cell) {
+  proved require tiles.size == cell_count and are_reached(tiles, levels)
+  claim are_reached(tiles, levels)
+  claim levels.sum() < (old levels).sum()
+    or (levels == old levels and is_lowest_around(tiles, levels, cell))
+
+  for other in neighbors(cell) {
+    if are_joined(tiles, cell, other) {
+      proof neighborhood.reaches_what_its_neighbor_does(tiles, cell, other, levels[other])
+      levels[cell] = min(levels[cell], levels[other])
+    }
+  }
+}
+
+// No place has a lower pressure than its neighborhood gives it, or a higher one than its own
+// layer's.
+spec fn are_reached(tiles: [Tile], levels: [Level]) -> Bool {
+  levels.size == cell_count and every cell in 0..cell_count {
+    levels[cell] <= layer_of(cell) and reaches_layer(tiles, cell, levels[cell])
+  }
+}
+
+spec fn is_lowest_around(tiles: [Tile], levels: [Level], cell: Cell) -> Bool {
+  levels.size == cell_count and every other: Cell {
+    if neighborhood.flows(tiles, cell, other) { levels[cell] <= levels[other] }
+  }
 }
 
 fn are_joined(tiles: [Tile], a: Cell, b: Cell) -> Bool {
@@ -120,5 +198,7 @@ fn are_joined(tiles: [Tile], a: Cell, b: Cell) -> Bool {
 }
 
 fn is_even_around(tiles: [Tile], levels: [Level], cell: Cell) -> Bool {
+  claim if neighborhood.is_even(tiles, levels) and tiles.size == cell_count { result }
+
   neighbors(cell).all(other => not are_joined(tiles, cell, other) or levels[cell] == levels[other])
 }

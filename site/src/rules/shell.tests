@@ -1,3 +1,4 @@
+import json
 import random
 import ./sketch { at, sketch }
 
@@ -59,4 +60,24 @@ test "every neighborhood has the pressure of the highest layer that it reaches" 
   }
 
   for cell in 0..cell_count { expect cut.level(cell) == flooded_level(cut, cell) }
+}
+
+test "a lower pressure gets all the way along a passage that winds down and up again" {
+  lines = [".######", ".#...#.", ".#.#.#.", "...#...", "###", "###"]
+  expect sketch(lines).level(at(6, 18)) == 6
+  expect sketch(lines).with_tile(at(1, 20), :door).level(at(6, 18)) == 7
+}
+
+fn loaded(cut: Shell, levels: List<Level>) -> Shell? {
+  json.try_decode<Shell>(json.encode(cut).replace(json.encode(cut.levels), json.encode(levels)))
+}
+
+test "a saved shell isn't loaded unless each place has its settled pressure" {
+  cut = sketch([".D", "##", "##"])
+  expect loaded(cut, cut.levels) == cut
+
+  // A lone chamber, a door and solid ice, each with the level of the layer above.
+  var levels = copy cut.levels
+  levels[each(at(0, 20), at(1, 20), at(2, 20))] = 6
+  expect loaded(cut, levels) is none
 }
