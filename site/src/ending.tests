@@ -6,13 +6,20 @@ import ./rules/sketch { at, grown_at }
 
 with test_tabs
 
-// At tide 50, Umith is two cells under a window. Their parent is Ora, and Sevu is no relation.
+// At tide 50, Voumi is two cells under a window. Their line goes back to Ora through a room in each
+// layer, and Sevu is no relation.
 fn nearly_there() -> City {
-  lines = ["W", ".", "D", ".", "."] + List.filled(18, "#"[..])
+  lines = ["W", ".", "D", ".", ".", "#"] + ["#", "###.", "#"].repeat(5) + ["#", "#"]
   founder = grown_at(at(5, 23), 8)
-  pioneer = Resident { ..grown_at(at(0, 2), 2), parent: 0 }
+  var residents = [founder, founder].list(), parent: Size = 0
+  for (home, row) in [(7, 19), (6, 16), (5, 13), (4, 10), (3, 7)] {
+    residents.push(Resident { ..grown_at(at(3, row), home), parent })
+    parent = residents.size - 1
+  }
+
+  residents.push(Resident { ..grown_at(at(0, 2), 2), parent })
   City {
-    ..city_of(lines, [founder, founder, pioneer]),
+    ..city_of(lines, residents),
     beat: 392,
     warmth: 500,
     relics: [at(9, 9), at(9, 12)],
@@ -29,9 +36,10 @@ test "the first to reach a window ends the game, and the sky comes out" {
   expect text(tab, ".guide h2") == "Someone is on their way"
   expect tab.color_at(canvas(), 900.0, 100.0).b == 11
   wait(8s)
-  expect text(tab, ".ending h2") == "Umith sees the stars"
-  expect tab.texts(css(".line li")) == ["Ora 8", "Umith 2"]
-  expect tab.texts(css(".score dd")) == ["50", "50", "3", "1 of 3"]
+  expect text(tab, ".ending h2") == "Voumi sees the stars"
+  expect tab.texts(css(".line li"))
+    == ["Ora 8", "Umith 7", "Talo 6", "Nimen 5", "Quelara 4", "Eshis 3", "Voumi 2"]
+  expect tab.texts(css(".score dd")) == ["50", "50", "8", "1 of 3"]
   expect sky_blue(tab) > 60
 
   // A click on the ice builds nothing.

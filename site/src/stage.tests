@@ -48,10 +48,10 @@ test "a cut over an empty room goes ahead, and the whole room changes color" {
 }
 
 test "an egg is drawn in its nursery, in the color of its level" {
-  egg = Resident { ..grown_at(at(3, 20), 7), age: 10 }
-  tab = open_saved(save_of(city_of(["###N#N", "######", "######"], [egg])))
+  egg = Resident { ..grown_at(at(3, 20), 7), age: 10, parent: 0 }
+  tab = open_saved(save_of(city_of(["###N#N", "######", "######"], [grown_at(at(9, 23), 8), egg])))
   tab.click("Pause")
-  tab.click("Go to level 8: food for 3")
+  tab.click("Go to level 8: 1 grown, food for 3")
   wait(2s)
 
   // Its yolk is hsl(250 70% 60%).

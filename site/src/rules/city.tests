@@ -34,3 +34,10 @@ test "a city that the first release saved still loads" {
   town = json.decode<City>(first_release)
   expect json.encode(town) == first_release.trim() and town.habitat.stargazer is not none
 }
+
+test "a saved city isn't loaded if its stargazer hatched at level 3" {
+  town = json.decode<City>(first_release)
+  elder = town.habitat.residents.find_where(one => one.home == 3) else panic("nobody hatched at 3")
+  forged = first_release.replace(`"stargazer":24`, "\"stargazer\":{elder}")
+  expect json.try_decode<City>(forged) is none
+}

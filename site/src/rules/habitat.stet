@@ -28,9 +28,26 @@ pub type Habitat {
   claim every who, one in @residents {
     if one.parent is some(parent) { parent < who }
   }
+  // The ladder: it starts in the sea, and a child's home is at most one level above their parent's.
+  claim every one in @residents {
+    if one.parent is none { one.home == sea_level }
+  }
+  claim every one in @residents {
+    if one.parent is some(parent) { one.home >= @residents[parent].home - 1 }
+  }
+  // Only someone who hatched at level 2 or 1 can come to a window, or has ever looked through one.
+  claim every one in @residents {
+    if @shell.tile(one.at) == :window { one.home <= 2 }
+  }
+  claim if @stargazer is some(who) { who < @residents.size and @residents[who].home <= 2 }
   // Only someone who hatched in the top three layers can see the stars.
   claim if @stargazer is some(who) {
     who < @residents.size and layer_of(@residents[who].birthplace) <= 3
+  }
+  // Whatever happens, nobody is lost or changes where they came from, and the stargazer stays.
+  claim every method { keeps_origins((old self).residents, @residents) }
+  claim every method {
+    (old self).stargazer is none or @stargazer == (old self).stargazer
   }
 
 pub Habitat is Json
@@ -82,7 +99,9 @@ pub fn Habitat.with_tile(self, cell: Cell, tile: Tile) -> Habitat fails Fault | 
 // Nobody is lost, and nobody's tolerance drifts away from where they hatched.
 pub spec fn keeps_origins(before: [Resident], after: [Resident]) -> Bool {
   before.size <= after.size and every who, one in before {
-    after[who].home == one.home and after[who].birthplace == one.birthplace
+    after[who].home == one.home
+      and after[who].birthplace == one.birthplace
+      and after[who].parent == one.parent
   }
 }
 
@@ -131,7 +150,28 @@ pub fn Habitat.nests_in_use(self) -> List<Cell> {
 
 // A resident's line, from their founder down to themselves.
 pub fn Habitat.line_of(self, who: Size) -> List<Size> {
+  require who < @residents.size
+  claim result.last() == who and every one in result { one < @residents.size }
+  claim @residents[result[0]].parent is none
+  claim every step in 1..result.size { @residents[result[step]].parent == result[step - 1] }
+
+  // No rung is skipped, so a stargazer's line has someone from each level from 8 to 2.
+  claim every level in @residents[who].home..=sea_level {
+    any one in result { @residents[one].home == level }
+  }
+
+  claim terminates
+
   var line: List<Size> = [who]
-  while @residents[line[0]].parent is some(parent) { line.insert(0, parent) }
+  while @residents[line[0]].parent is some(parent) {
+    invariant every level in @residents[who].home..=@residents[line[0]].home {
+      any one in line { @residents[one].home == level }
+    }
+
+    decreases line[0]
+
+    line.insert(0, parent)
+  }
+
   line
 }

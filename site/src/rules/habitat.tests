@@ -1,5 +1,7 @@
+import json
 import ./sketch { at, grown_at, sketch }
 
+// A test may leave out its residents' ancestors, unless it saves the city and loads it again.
 pub fn inhabited(lines: [Str], take residents: List<Resident>) -> Habitat {
   Habitat { shell: sketch(lines), residents }
 }
@@ -47,4 +49,16 @@ test "an egg takes the pressure of its nursery, hatches after 24 beats and is gr
   }
 
   expect stages.find(:child) == 24 and stages.find(:grown) == 56
+}
+
+fn loads(take home: Habitat) -> Bool { json.try_decode<Habitat>(json.encode(home)) is not none }
+
+test "a saved habitat isn't loaded if it skips a rung of the ladder, or doesn't start in the sea" {
+  founder = grown_at(at(9, 23), 8)
+  expect loads(inhabited(lower_town, [founder, Resident { ..grown_at(at(1, 20), 7), parent: 0 }]))
+  expect not loads(inhabited(lower_town, [
+    founder,
+    Resident { ..grown_at(at(1, 20), 6), parent: 0 },
+  ]))
+  expect not loads(inhabited(lower_town, [founder, grown_at(at(1, 20), 7)]))
 }
