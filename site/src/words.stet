@@ -1,5 +1,6 @@
 // Names, and the sentences that describe a place.
 import ./rules/city { City }
+import ./rules/food
 import ./rules/grid { Cell, Level, layer_of, sea_level, top_level }
 import ./rules/nesting
 import ./rules/resident { Resident }
@@ -38,7 +39,7 @@ pub fn place(town: City, cell: Cell) -> Text {
     :ice if town.relics.has(cell) => "Something glints in the ice of layer {level}. Melt it out."
     :ice => "Solid ice, in layer {level}."
     :stone => "Stone. It can’t be melted."
-    :salt => "Salt. It can’t be melted, but a farm beside it feeds {city.salted_farm_yield}."
+    :salt => "Salt. It can’t be melted, but a farm beside it feeds {food.salted_farm_yield}."
     :sea => "The open sea, at level {level}."
     :hollow => "A chamber at level {level}."
     :door => "A pressure door at level {level}."

@@ -1,14 +1,12 @@
 // A whole game: the habitat, the warmth that pays for it, and what has happened so far.
 import json { Json }
-import ./grid { Cell, Level, neighbors, sea_level }
+import ./food
+import ./grid { Cell, Level, sea_level }
 import ./habitat { Habitat }
 import ./terrain
 
 pub const beats_per_tide = 8
 pub const starting_warmth = 40
-
-pub const farm_yield = 2
-pub const salted_farm_yield = 4
 
 pub type Event =
   | first_hatched(who: Size, level: Level)
@@ -60,15 +58,19 @@ pub fn Generation.has_spare_food(self) -> Bool { @size() < @food }
 pub fn Generation.income(self) -> Int { min(@grown, @food) }
 
 pub fn City.generation(self, level: Level) -> Generation {
-  shell = @habitat.shell
-  farms = shell.cells_with(:farm).filter(cell => shell.level(cell) == level)
-  wild_food = if level == sea_level { habitat.founder_count } else { 0 }
+  claim result.level == level
+  claim result.grown == @habitat.grown_at(level)
+    and result.grown + result.young == @habitat.headcount(level)
+  claim result.food == food.mouths_fed(@habitat.shell, level)
+  claim result.farms == food.farms_at(@habitat.shell, level)
+
+  harvest = food.harvest(@habitat.shell, level)
   Generation {
     level,
     grown: @habitat.residents.count(one => one.home == level and one.stage() == :grown),
     young: @habitat.residents.count(one => one.home == level and one.stage() != :grown),
-    food: wild_food + farms.sum(cell => @yield_at(cell)),
-    farms: farms.size,
+    food: harvest.food,
+    farms: harvest.farms,
   }
 }
 
@@ -77,10 +79,11 @@ pub fn City.generations(self) -> List<Generation> {
   List.filled_by(sea_level, index => @generation(index + 1))
 }
 
-pub fn City.income(self) -> Int { @generations().sum(generation => generation.income()) }
+pub fn City.income(self) -> Int {
+  claim result == @habitat.fed_grown()
+
+  @generations().sum(generation => generation.income())
+}
 
 // How many a farm in this cell would feed.
-pub fn City.yield_at(self, cell: Cell) -> Int {
-  is_salted = neighbors(cell).any(other => @habitat.shell.tile(other) == :salt)
-  if is_salted { salted_farm_yield } else { farm_yield }
-}
+pub fn City.yield_at(self, cell: Cell) -> Int { food.yield_at(@habitat.shell, cell) }

@@ -1,12 +1,11 @@
 // The shell together with everyone in it. Nothing else can move a resident, add one or change the
 // ice around them, so the claims here hold throughout a game.
 import json { Json }
+import ./food
 import ./grid { Cell, Level, columns, layer_of, neighbors, sea_level }
 import ./nesting
 import ./resident { Resident, grown_age }
 import ./shell { Fault, Shell, Tile }
-
-pub const founder_count = 3
 
 // A change is refused for the sake of the resident at this position in the list.
 pub type Danger =
@@ -60,6 +59,20 @@ pub fn Habitat.new() -> Habitat {
 
 fn founder(at: Cell) -> Resident {
   Resident { at, home: sea_level, birthplace: at, age: grown_age }
+}
+
+// How many hatched at this level, or are going to.
+pub spec fn Habitat.headcount(self, level: Level) -> Int {
+  @residents.count(one => one.home == level)
+}
+
+pub spec fn Habitat.grown_at(self, level: Level) -> Int {
+  @residents.count(one => one.home == level and one.stage() == :grown)
+}
+
+// How many are both grown and fed, at all levels.
+pub spec fn Habitat.fed_grown(self) -> Int {
+  range_list(1, 9).sum(level => min(@grown_at(level), food.mouths_fed(@shell, level)))
 }
 
 // The habitat as it would be with one tile changed.
