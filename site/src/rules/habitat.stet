@@ -23,6 +23,13 @@ pub type Habitat {
   claim every one in @residents {
     if one.stage() == :egg { @shell.tile(one.at) == :nursery }
   }
+  // No two eggs share a nursery.
+  // allow(slow-guard): only eggs are compared with the rest, and a city has a few hundred people.
+  claim every who, one in @residents {
+    if one.stage() == :egg {
+      every other in @residents[..who] { other.stage() != :egg or other.at != one.at }
+    }
+  }
   claim every one in @residents { layer_of(one.birthplace) <= one.home + 1 }
   claim every who, one in @residents {
     if one.parent is some(parent) { parent < who }
@@ -121,7 +128,7 @@ pub spec fn keeps_origins(before: [Resident], after: [Resident]) -> Bool {
 pub fn Habitat.swim(edit self, who: Size, to: Cell) {
   proved require who < @residents.size and @residents[who].stage() != :egg
   proved require neighbors(@residents[who].at).has(to) and @residents[who].can_enter(@shell, to)
-  claim keeps_origins(old @residents, @residents)
+  claim @residents == (old @residents).with_item_at(who, Resident { ..old @residents[who], at: to })
 
   @residents[who].at = to
 }
@@ -133,14 +140,23 @@ pub fn Habitat.look_out(edit self, who: Size) {
   @stargazer = who
 }
 
+// The nursery has no egg, and there's food for one more at its pressure.
+pub spec fn Habitat.has_room_in(self, nursery: Cell) -> Bool {
+  level = @shell.level(nursery)
+  @headcount(level) < food.mouths_fed(@shell, level)
+    and every one in @residents { one.stage() != :egg or one.at != nursery }
+}
+
 // Lays an egg where the parent is, which has to be the highest nursery that they can reach.
 pub fn Habitat.lay(edit self, parent: Size) {
   proved require parent < @residents.size
+  proved require @residents[parent].stage() == :grown and @residents[parent].rest == 0
   proved require nesting.is_highest_nursery(@shell, @residents[parent], @residents[parent].at)
-  claim keeps_origins(old @residents, @residents)
-  claim @residents.size == (old @residents).size + 1
-  claim @residents.last() is some(egg) and egg.at == (old @residents)[parent].at
-  claim @residents.last() is some(egg) and egg.birthplace == egg.at and egg.stage() == :egg
+  proved require @has_room_in(@residents[parent].at)
+  spec before = old @residents
+  spec nest = before[parent].at
+  spec egg = Resident { at: nest, home: (old @shell).level(nest), birthplace: nest, parent, age: 0 }
+  claim @residents == before.with_item_at(parent, Resident { ..before[parent], rest: 48 }) + [egg]
 
   at = @residents[parent].at
   @residents[parent].rest = resident.rest_after_laying
@@ -148,7 +164,10 @@ pub fn Habitat.lay(edit self, parent: Size) {
 }
 
 pub fn Habitat.grow_older(edit self) {
-  claim keeps_origins(old @residents, @residents)
+  claim @residents.size == old @residents.size
+  claim every who, one in old @residents {
+    @residents[who] == Resident { ..one, age: min(one.age + 1, 56), rest: max(one.rest - 1, 0) }
+  }
 
   for edit one in @residents {
     one.age = min(one.age + 1, grown_age)
@@ -158,6 +177,10 @@ pub fn Habitat.grow_older(edit self) {
 
 // The nurseries that have an egg in them.
 pub fn Habitat.nests_in_use(self) -> List<Cell> {
+  claim every cell: Cell {
+    result.has(cell) == any one in @residents { one.stage() == :egg and one.at == cell }
+  }
+
   @residents.filter(one => one.stage() == :egg).map(egg => egg.at)
 }
 

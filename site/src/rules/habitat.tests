@@ -39,7 +39,7 @@ test "sealing off the top of a neighborhood is refused if the pressure would ris
 }
 
 test "an egg takes the pressure of its nursery, hatches after 24 beats and is grown after 56" {
-  var town = inhabited(lower_town, [grown_at(at(0, 20), 8)])
+  var town = inhabited(["NF", "D#", ".#"], [grown_at(at(0, 20), 8)])
   town.lay(0)
   expect town.residents[1].home == 7 and town.line_of(1) == [0, 1]
   var stages = List<resident.Stage>()
@@ -61,4 +61,11 @@ test "a saved habitat isn't loaded if it skips a rung of the ladder, or doesn't 
     Resident { ..grown_at(at(1, 20), 6), parent: 0 },
   ]))
   expect not loads(inhabited(lower_town, [founder, grown_at(at(1, 20), 7)]))
+}
+
+test "a saved habitat isn't loaded if two eggs share a nursery" {
+  (founder, egg) =
+    (grown_at(at(9, 23), 8), Resident { ..grown_at(at(0, 20), 7), age: 0, parent: 0 })
+  expect loads(inhabited(lower_town, [founder, egg, Resident { ..egg, age: 24 }]))
+  expect not loads(inhabited(lower_town, [founder, egg, Resident { ..egg, age: 23 }]))
 }

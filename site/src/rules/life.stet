@@ -2,7 +2,8 @@
 // next, so a change to the ice can't leave anyone following a route that's no longer safe.
 import random { Rng }
 import ./city { City, beats_per_tide }
-import ./grid { Cell, top_level }
+import ./food
+import ./grid { Cell, Level, top_level }
 import ./habitat { Habitat }
 import ./nesting
 import ./reach
@@ -14,9 +15,21 @@ const chance_to_stray = 0.2
 // The errands that nobody has taken yet in this beat.
 data Errands { nests: List<Cell>, windows: List<Cell> }
 
+spec fn Errands.all_have_room(self, home: Habitat) -> Bool {
+  every nest in @nests { home.has_room_in(nest) }
+}
+
+// A level has more people than before only if it can feed them all.
+pub spec fn feeds_newcomers(before: Habitat, after: Habitat) -> Bool {
+  every level: Level {
+    after.headcount(level) <= max(before.headcount(level), food.mouths_fed(after.shell, level))
+  }
+}
+
 pub fn advance(edit town: City) {
   claim habitat.keeps_origins(old town.habitat.residents, town.habitat.residents)
   claim town.habitat.shell == old town.habitat.shell
+  claim feeds_newcomers(old town.habitat, town.habitat)
 
   town.beat += 1
   town.habitat.grow_older()
@@ -25,7 +38,12 @@ pub fn advance(edit town: City) {
   var rng = random.stream(town.seed, town.beat)
   var errands = errands_in(town)
   had_seen_stars = town.habitat.stargazer is not none
-  for who in 0..town.habitat.residents.size { act(edit town.habitat, who, edit errands, edit rng) }
+  for who in 0..town.habitat.residents.size {
+    invariant errands.all_have_room(town.habitat)
+    invariant feeds_newcomers(old town.habitat, town.habitat)
+
+    act(edit town.habitat, who, edit errands, edit rng)
+  }
 
   if not had_seen_stars and town.habitat.stargazer is some(who) { town.record(:stars_seen(who)) }
   if town.beat % beats_per_tide == 0 { town.warmth += town.income() }
@@ -41,6 +59,11 @@ fn record_hatchings(edit town: City) {
 
 // A nursery is ready if it's empty, and there's food for one more at its pressure.
 fn errands_in(town: City) -> Errands {
+  claim every cell: Cell {
+    result.nests.has(cell)
+      == (town.habitat.shell.tile(cell) == :nursery and town.habitat.has_room_in(cell))
+  }
+
   shell = town.habitat.shell
   in_use = town.habitat.nests_in_use()
   Errands {
@@ -52,6 +75,8 @@ fn errands_in(town: City) -> Errands {
 
 fn act(edit home: Habitat, who: Size, edit errands: Errands, edit rng: Rng) {
   require who < home.residents.size
+  proved require errands.all_have_room(home)
+  claim errands.all_have_room(home) and feeds_newcomers(old home, home)
 
   if home.residents[who].stage() == :egg { return }
   if seek_window(edit home, who, edit errands) { return }
@@ -83,6 +108,8 @@ fn seek_window(edit home: Habitat, who: Size, edit errands: Errands) -> Bool {
 // Returns false, and does nothing, unless the nursery that this resident chooses is ready.
 fn seek_nursery(edit home: Habitat, who: Size, edit errands: Errands) -> Bool {
   require who < home.residents.size
+  proved require errands.all_have_room(home)
+  claim errands.all_have_room(home) and feeds_newcomers(old home, home)
 
   parent = home.residents[who]
   if not parent.is_ready_to_lay() { return false }
