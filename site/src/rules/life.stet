@@ -3,11 +3,11 @@
 import random { Rng }
 import ./city { City, beats_per_tide }
 import ./food
-import ./grid { Cell, Level, top_level }
+import ./grid { Cell, Level, share_a_side, top_level }
 import ./habitat { Habitat }
 import ./nesting
 import ./reach
-import ./resident
+import ./resident { Resident }
 
 const chance_to_wander = 0.4
 const chance_to_stray = 0.2
@@ -16,7 +16,7 @@ const chance_to_stray = 0.2
 data Errands { nests: List<Cell>, windows: List<Cell> }
 
 spec fn Errands.all_have_room(self, home: Habitat) -> Bool {
-  every nest in @nests { home.has_room_in(nest) }
+  every nest in @nests { home.shell.tile(nest) == :nursery and home.has_room_in(nest) }
 }
 
 // A level has more people than before only if it can feed them all.
@@ -26,10 +26,36 @@ pub spec fn feeds_newcomers(before: Habitat, after: Habitat) -> Bool {
   }
 }
 
+pub spec fn is_a_step_from(before: Resident, after: Resident) -> Bool {
+  after.at == before.at or share_a_side(before.at, after.at)
+}
+
+// In their turn, someone takes a step at most, and nobody else is touched.
+spec fn took_a_turn(before: [Resident], after: [Resident], who: Size) -> Bool {
+  before.size <= after.size and every other, one in before {
+    if other == who {
+      is_a_step_from(one, after[other]) and after[other].age == one.age
+    } else {
+      after[other] == one
+    }
+  }
+}
+
 pub fn advance(edit town: City) {
   claim habitat.keeps_origins(old town.habitat.residents, town.habitat.residents)
   claim town.habitat.shell == old town.habitat.shell
   claim feeds_newcomers(old town.habitat, town.habitat)
+
+  // Everyone swims a cell at most, and gets a beat older.
+  claim every who, one in old town.habitat.residents {
+    is_a_step_from(one, town.habitat.residents[who])
+      and town.habitat.residents[who].age == min(one.age + 1, 56)
+  }
+
+  // At each eighth beat, everyone who's grown and fed gives one warmth.
+  claim town.beat == old town.beat + 1
+  claim town.warmth
+    == old town.warmth + (if town.beat % 8 == 0 { town.habitat.fed_grown() } else { 0 })
 
   town.beat += 1
   town.habitat.grow_older()
@@ -38,7 +64,14 @@ pub fn advance(edit town: City) {
   var rng = random.stream(town.seed, town.beat)
   var errands = errands_in(town)
   had_seen_stars = town.habitat.stargazer is not none
+  spec aged = town.habitat.residents
   for who in 0..town.habitat.residents.size {
+    invariant aged.size <= town.habitat.residents.size
+    invariant every other, one in aged {
+      now = town.habitat.residents[other]
+      if other < who { is_a_step_from(one, now) and now.age == one.age } else { now == one }
+    }
+
     invariant errands.all_have_room(town.habitat)
     invariant feeds_newcomers(old town.habitat, town.habitat)
 
@@ -77,6 +110,7 @@ fn act(edit home: Habitat, who: Size, edit errands: Errands, edit rng: Rng) {
   require who < home.residents.size
   proved require errands.all_have_room(home)
   claim errands.all_have_room(home) and feeds_newcomers(old home, home)
+  claim took_a_turn(old home.residents, home.residents, who)
 
   if home.residents[who].stage() == :egg { return }
   if seek_window(edit home, who, edit errands) { return }
@@ -87,6 +121,11 @@ fn act(edit home: Habitat, who: Size, edit errands: Errands, edit rng: Rng) {
 // Returns false, and does nothing, if there's no window for this resident to go to.
 fn seek_window(edit home: Habitat, who: Size, edit errands: Errands) -> Bool {
   require who < home.residents.size and home.residents[who].stage() != :egg
+  spec before = old home.residents[who]
+  claim result
+    == (old home.stargazer is none
+      and before.home <= 2
+      and any window in old errands.windows { reach.can_reach(home.shell, before, window) })
 
   one = home.residents[who]
   if errands.windows.is_empty() or home.stargazer is not none or not one.tolerates(top_level) {
@@ -110,6 +149,20 @@ fn seek_nursery(edit home: Habitat, who: Size, edit errands: Errands) -> Bool {
   require who < home.residents.size
   proved require errands.all_have_room(home)
   claim errands.all_have_room(home) and feeds_newcomers(old home, home)
+  spec before = old home.residents[who]
+
+  // A parent who's grown and rested does go, if one of the highest nurseries in reach is ready.
+  claim result
+    == (before.stage() == :grown
+      and before.rest == 0
+      and any nest in old errands.nests { nesting.would_choose(home.shell, before, nest) })
+
+  // They lay at once if they're in it, and otherwise they swim.
+  claim if result {
+    home.residents.size > old home.residents.size or home.residents[who].at != before.at
+  }
+
+  claim if not result { home == old home }
 
   parent = home.residents[who]
   if not parent.is_ready_to_lay() { return false }

@@ -1,6 +1,6 @@
 // Where a parent chooses to lay.
 import ./grid { Cell, row_of }
-import ./reach { is_route, leads_to }
+import ./reach { can_reach, is_route, leads_to }
 import ./resident { Resident }
 import ./shell { Shell }
 
@@ -15,6 +15,11 @@ pub spec fn is_highest_nursery(shell: Shell, parent: Resident, cell: Cell) -> Bo
   }
 }
 
+// There may be several of these, all in one row.
+pub spec fn would_choose(shell: Shell, parent: Resident, cell: Cell) -> Bool {
+  is_highest_nursery(shell, parent, cell) and can_reach(shell, parent, cell)
+}
+
 pub data Choice { nursery: Cell, route: List<Cell> }
 
 // The highest nursery that the parent can reach, even if it's taken. Only among those in the same
@@ -23,6 +28,13 @@ pub fn choose(shell: Shell, parent: Resident, taken: [Cell]) -> Choice? {
   claim if result is some(choice) {
     is_highest_nursery(shell, parent, choice.nursery)
       and leads_to(shell, parent, choice.route, choice.nursery)
+  }
+
+  // They only wait for one that's taken if all the highest ones are.
+  claim if result is some(choice) and taken.has(choice.nursery) {
+    every cell: Cell {
+      if would_choose(shell, parent, cell) { taken.has(cell) }
+    }
   }
 
   claim if result is none {

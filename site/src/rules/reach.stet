@@ -14,9 +14,14 @@ pub spec fn leads_to(shell: Shell, swimmer: Resident, route: [Cell], end: Cell) 
   is_route(shell, swimmer, route) and route[route.size - 1] == end
 }
 
+pub spec fn can_reach(shell: Shell, swimmer: Resident, cell: Cell) -> Bool {
+  any route: List<Cell> { leads_to(shell, swimmer, route, cell) }
+}
+
 // For each cell, a shortest route to it, or an empty list if there's none.
 pub fn routes(shell: Shell, swimmer: Resident) -> List<List<Cell>> {
   claim are_routes(shell, swimmer, result)
+  claim every cell: Cell { result[cell].is_empty() != can_reach(shell, swimmer, cell) }
 
   // No place is missed, however it could be reached.
   claim every route: List<Cell> {

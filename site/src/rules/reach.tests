@@ -1,3 +1,5 @@
+import random
+import ./shell { Tile }
 import ./sketch { at, sketch }
 
 fn swimmer_in_the_sea(home: grid.Level) -> Resident {
@@ -26,4 +28,33 @@ test "nobody swims through ice, or off one side and onto the other" {
     routes(sketch(["##############.", ".##############", ".##############"]), swimmer_in_the_sea(8))
   expect found[at(0, 21)].size == 3
   expect found[at(14, 20)].is_empty() and found[at(1, 21)].is_empty()
+}
+
+// The slow way to count steps: grow the reached cells by one ring at a time.
+fn steps_to(shell: Shell, swimmer: Resident) -> Map<Cell, Int> {
+  var steps = Map<Cell, Int>(), ring: List<Cell> = [swimmer.at], distance = 0
+  while not ring.is_empty() {
+    for cell in ring { steps[cell] = distance }
+    ring = ring
+      .flat_map(cell => neighbors(cell))
+      .filter(cell => not steps.has(cell) and swimmer.can_enter(shell, cell))
+    ring = Set.of(ring).keys()
+    distance += 1
+  }
+
+  steps
+}
+
+// A parent finds their route afresh at each beat, so a longer one could keep them going in circles.
+test "every route is a shortest one" (seed: u16) {
+  var rng = random.new(seed), maze = Shell()
+  for _ in 0..50 {
+    tile = if rng.chance(0.4) { Tile.door } else { Tile.hollow }
+    maze = maze.with_tile(at(rng.below(5), 16 + rng.below(7)), tile) catch _ { continue }
+  }
+
+  steps = steps_to(maze, swimmer_in_the_sea(7))
+  for cell, route in routes(maze, swimmer_in_the_sea(7)) {
+    expect route.size - 1 == (steps.get(cell) else -1)
+  }
 }
