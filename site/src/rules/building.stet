@@ -1,9 +1,10 @@
 // The player's tools: what each one costs, and when it's refused.
 import ./city { City }
-import ./grid { Cell, Level, cell_count, layer_of, neighbors }
+import ./grid { Cell, Level, cell_count, layer_of, neighbors, share_a_side }
 import ./habitat { Danger, Habitat }
 import ./reach
-import ./shell { Fault, Tile }
+import ./resident { Resident }
+import ./shell { Fault, Shell, Tile }
 
 pub table Tool | makes: Tile | price: Size {
   melt         | :hollow     | 0
@@ -87,6 +88,14 @@ pub fn build(edit town: City, tool: Tool, cell: Cell) fails Obstacle | Fault | D
 
 // The cells that are worth pointing out for a tool. The pressure may still rule some of them out.
 pub fn sites_for(town: City, tool: Tool) -> List<Cell> {
+  claim every cell: Cell {
+    result.has(cell)
+      == (tool != :refreeze
+        and (tool != :window or grid.row_of(cell) == 0)
+        and works_on(tool, town.habitat.shell.tile(cell))
+        and has_a_worker(town.habitat.shell, town.habitat.residents, cell))
+  }
+
   if tool == :refreeze { return [] }
   var cells = List<Cell>()
   for cell, is_site in work_sites(town.habitat) {
@@ -97,20 +106,102 @@ pub fn sites_for(town: City, tool: Tool) -> List<Cell> {
   cells
 }
 
+pub spec fn is_at_or_beside(place: Cell, cell: Cell) -> Bool {
+  opaque
+
+  place == cell or share_a_side(place, cell)
+}
+
+pub spec fn can_get_beside(shell: Shell, one: Resident, cell: Cell) -> Bool {
+  any place: Cell {
+    reach.can_reach(shell, one, place) and is_at_or_beside(place, cell)
+  }
+}
+
+pub spec fn has_a_worker(shell: Shell, residents: [Resident], cell: Cell) -> Bool {
+  any one in residents { one.stage() == :grown and can_get_beside(shell, one, cell) }
+}
+
 // For each cell, whether a grown resident can get to it or beside it.
 fn work_sites(home: Habitat) -> List<Bool> {
+  claim result.size == cell_count
+  claim every cell: Cell {
+    result[cell] == has_a_worker(home.shell, home.residents, cell)
+  }
+
   var sites = List.filled(cell_count, false)
   var searched = Set<(Level, Cell)>()
-  for one in home.residents {
+  for who, one in home.residents {
+    invariant sites.size == cell_count
+    invariant every cell: Cell {
+      if sites[cell] { has_a_worker(home.shell, home.residents, cell) }
+    }
+
+    invariant every other, peer in home.residents {
+      if peer.stage() == :grown and (other < who or searched.has((peer.home, peer.at))) {
+        every cell: Cell {
+          if can_get_beside(home.shell, peer, cell) { sites[cell] }
+        }
+      }
+    }
+
     // Those of one generation who can reach each other can reach the same places.
     if one.stage() != :grown or searched.has((one.home, one.at)) { continue }
-    for cell, route in reach.routes(home.shell, one) {
-      if route.is_empty() { continue }
-      searched.add((one.home, cell))
-      sites[cell] = true
-      for other in neighbors(cell) { sites[other] = true }
-    }
+    add_sites(home.shell, one, edit sites, edit searched)
   }
 
   sites
+}
+
+fn add_sites(
+  shell: Shell,
+  one: Resident,
+  edit sites: List<Bool>,
+  edit searched: Set<(Level, Cell)>,
+) {
+  proved require sites.size == cell_count
+  claim sites.size == cell_count
+  claim every cell: Cell {
+    sites[cell] == ((old sites)[cell] or can_get_beside(shell, one, cell))
+  }
+
+  claim every peer: Resident {
+    if peer.stage() == one.stage()
+        and searched.has((peer.home, peer.at))
+        and not (old searched).has((peer.home, peer.at)) {
+      every cell: Cell {
+        if can_get_beside(shell, peer, cell) { sites[cell] }
+      }
+    }
+  }
+
+  routes = reach.routes(shell, one)
+  for cell, route in routes {
+    invariant sites.size == cell_count
+    invariant every site: Cell {
+      sites[site]
+        == ((old sites)[site] or any place in 0..cell {
+          not routes[place].is_empty() and is_at_or_beside(place, site)
+        })
+    }
+
+    invariant every (level, place) in searched {
+      (old searched).has((level, place)) or (level == one.home and not routes[place].is_empty())
+    }
+
+    if route.is_empty() { continue }
+    searched.add((one.home, cell))
+    mark_around(edit sites, cell)
+  }
+}
+
+fn mark_around(edit sites: List<Bool>, place: Cell) {
+  proved require sites.size == cell_count
+  claim sites.size == cell_count
+  claim every cell: Cell {
+    sites[cell] == ((old sites)[cell] or is_at_or_beside(place, cell))
+  }
+
+  sites[place] = true
+  for other in neighbors(place) { sites[other] = true }
 }

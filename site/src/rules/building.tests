@@ -64,3 +64,10 @@ test "the sites that are pointed out are those beside somewhere that a resident 
   expect sites_for(town, :farm) == [at(0, 19), at(1, 19), at(1, 20), at(2, 20), at(1, 21)]
   expect sites_for(town, :window) == []
 }
+
+test "each room that has a grown resident has its sites, even if they're of one generation" {
+  rooms = [at(0, 19), at(0, 19), at(4, 19)].map(cell => grown_at(cell, 7))
+  town = city_of([".###.###.", "###", "###", "###"], rooms)
+  expect sites_for(town, :melt)
+    == [at(0, 18), at(4, 18), at(1, 19), at(3, 19), at(5, 19), at(0, 20), at(4, 20)]
+}

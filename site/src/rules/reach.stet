@@ -28,6 +28,9 @@ pub fn routes(shell: Shell, swimmer: Resident) -> List<List<Cell>> {
     if is_route(shell, swimmer, route) { not result[route[route.size - 1]].is_empty() }
   }
 
+  // Anyone of their generation who's in one of these places can reach no others.
+  claim every peer: Resident { covers_peer(shell, swimmer, result, peer) }
+
   var found = List.filled(cell_count, List<Cell>())
   found[swimmer.at] = [swimmer.at]
   var waiting: List<Cell> = [swimmer.at]
@@ -45,7 +48,19 @@ pub fn routes(shell: Shell, swimmer: Resident) -> List<List<Cell>> {
   prove every route: List<Cell> {
     if is_route(shell, swimmer, route) { not found[route[route.size - 1]].is_empty() }
   } by {
-    route_stays_in(shell, swimmer, found, route, route.size - 1)
+    route_stays_in(shell, swimmer, found, swimmer, route, route.size - 1)
+  }
+
+  prove every peer: Resident {
+    every route: List<Cell> {
+      if are_alike(swimmer, peer)
+          and not found[peer.at].is_empty()
+          and is_route(shell, peer, route) {
+        not found[route[route.size - 1]].is_empty()
+      }
+    }
+  } by {
+    route_stays_in(shell, swimmer, found, peer, route, route.size - 1)
   }
 
   found
@@ -84,6 +99,24 @@ pub spec fn are_routes(shell: Shell, swimmer: Resident, found: [List<Cell>]) -> 
   }
 }
 
+pub spec fn are_alike(a: Resident, b: Resident) -> Bool {
+  a.home == b.home and a.stage() == b.stage()
+}
+
+pub spec fn covers_peer(
+  shell: Shell,
+  swimmer: Resident,
+  found: [List<Cell>],
+  peer: Resident,
+) -> Bool {
+  found.size == cell_count
+    and if are_alike(swimmer, peer) and not found[peer.at].is_empty() {
+      every cell: Cell {
+        if can_reach(shell, peer, cell) { not found[cell].is_empty() }
+      }
+    }
+}
+
 // If there's a route to this cell, there's one to each neighbor that can be entered.
 spec fn is_explored(shell: Shell, swimmer: Resident, found: [List<Cell>], cell: Cell) -> Bool {
   found[cell].is_empty() or every other in neighbors(cell) {
@@ -96,14 +129,16 @@ proof fn route_stays_in(
   shell: Shell,
   swimmer: Resident,
   found: [List<Cell>],
+  peer: Resident,
   route: [Cell],
   step: Int,
 ) {
   require are_routes(shell, swimmer, found)
-    and is_route(shell, swimmer, route)
+    and is_route(shell, peer, route)
     and 0 <= step < route.size
+  require are_alike(swimmer, peer) and not found[peer.at].is_empty()
   require every cell in 0..cell_count { is_explored(shell, swimmer, found, cell) }
   claim not found[route[step]].is_empty()
 
-  if step > 0 { route_stays_in(shell, swimmer, found, route, step - 1) }
+  if step > 0 { route_stays_in(shell, swimmer, found, peer, route, step - 1) }
 }
