@@ -1,5 +1,6 @@
 // The player's tools: what each one costs, and when it's refused.
 import ./city { City }
+import ./food
 import ./grid { Cell, Level, cell_count, layer_of, neighbors, share_a_side }
 import ./habitat { Danger, Habitat }
 import ./reach
@@ -26,6 +27,16 @@ pub table works_on(tool: Tool, tile: Tile) -> Bool {
   _         | _                       => false
 }
 
+claim every tool: Tool {
+  every tile: Tile {
+    works_on(tool, tile) == match tool {
+      :melt => tile is :ice | :door
+      :refreeze => tile is :hollow | :door | :nursery | :farm | :window
+      else => tile is :ice | :hollow
+    }
+  }
+}
+
 // The ice gets colder toward the sky.
 pub table melting_cost(layer: Level) -> Size {
   8    => 2
@@ -45,9 +56,42 @@ pub type Obstacle = wrong_tile(Tile) | out_of_reach | too_little_warmth(cost: Si
 // What would come of using a tool.
 pub data Plan { habitat: Habitat, cost: Size, reward: Size }
 
+// Apart from its price, these are the only things that can stop a tool.
+pub spec fn is_allowed(home: Habitat, tool: Tool, cell: Cell) -> Bool {
+  works_on(tool, home.shell.tile(cell))
+    and (tool == :refreeze or has_a_worker(home.shell, home.residents, cell))
+    and home.can_take(cell, tool.makes)
+}
+
+// The tool's price, which for a farm is multiplied by its place among those at its pressure, and
+// the melting if the cell is still ice.
+pub spec fn cost_of(home: Habitat, tool: Tool, cell: Cell) -> Int {
+  level = home.shell.after(cell, tool.makes).level(cell)
+  fitting = if tool == :farm {
+    Tool.farm.price * (food.farms_at(home.shell, level) + 1)
+  } else {
+    tool.price
+  }
+
+  fitting + (if home.shell.tile(cell) == :ice { melting_cost(layer_of(cell)) } else { 0 })
+}
+
+pub spec fn can_build(town: City, tool: Tool, cell: Cell) -> Bool {
+  is_allowed(town.habitat, tool, cell) and cost_of(town.habitat, tool, cell) <= town.warmth
+}
+
 // Looks at everything but whether the city can pay, so that the page can show a price to save for.
 pub fn plan(town: City, tool: Tool, cell: Cell) -> Plan fails Obstacle | Fault | Danger {
   claim if succeeds { result.habitat == town.habitat.with_tile(cell, tool.makes) }
+  claim succeeds == is_allowed(town.habitat, tool, cell)
+  claim if succeeds { result.cost == cost_of(town.habitat, tool, cell) }
+  claim if succeeds {
+    result.reward == (if town.relics.has(cell) { 5 * melting_cost(layer_of(cell)) } else { 0 })
+  }
+
+  claim if fails Obstacle.out_of_reach {
+    not has_a_worker(town.habitat.shell, town.habitat.residents, cell)
+  }
 
   tile = town.habitat.shell.tile(cell)
   if not works_on(tool, tile) { fail Obstacle.wrong_tile(tile) }
@@ -73,6 +117,28 @@ pub fn build(edit town: City, tool: Tool, cell: Cell) fails Obstacle | Fault | D
   claim if plan(old town, tool, cell) returns planned {
     succeeds == (planned.cost <= (old town).warmth)
       and (fails or town.warmth == (old town).warmth - planned.cost + planned.reward)
+  }
+
+  claim succeeds == can_build(old town, tool, cell)
+
+  // The harm: no tool leaves anyone unsafe, or touches another cell, or the sea, stone or salt.
+  claim town.habitat.residents == old town.habitat.residents
+  claim every one in town.habitat.residents { habitat.is_safe_in(town.habitat.shell, one) }
+  claim every other: Cell {
+    was = (old town).habitat.shell.tile(other)
+    if other != cell or was is :sea | :stone | :salt { town.habitat.shell.tile(other) == was }
+  }
+
+  // A mistake can be mended with no warmth and nobody near, as long as that's safe.
+  claim if tool == :refreeze and works_on(tool, (old town).habitat.shell.tile(cell)) {
+    succeeds == (old town).habitat.can_take(cell, :ice) and town.warmth >= old town.warmth
+  }
+
+  // A relic pays once.
+  claim if succeeds {
+    every other: Cell {
+      town.relics.has(other) == (other != cell and (old town).relics.has(other))
+    }
   }
 
   planned = plan(town, tool, cell)

@@ -82,6 +82,21 @@ pub spec fn Habitat.fed_grown(self) -> Int {
   range_list(1, 9).sum(level => min(@grown_at(level), food.mouths_fed(@shell, level)))
 }
 
+// Whether someone would still be safe, where they are, in this shell.
+pub spec fn is_safe_in(shell: Shell, one: Resident) -> Bool {
+  if one.stage() == :egg {
+    return shell.tile(one.at) == :nursery and shell.level(one.at) == one.home
+  }
+
+  shell.tile(one.at).is_open and -1 <= shell.level(one.at) - one.home <= 2
+}
+
+// Whether the ice would hold with one tile changed, and everyone would be safe.
+pub spec fn Habitat.can_take(self, cell: Cell, tile: Tile) -> Bool {
+  @shell.can_take(cell, tile)
+    and every one in @residents { is_safe_in(@shell.after(cell, tile), one) }
+}
+
 // The habitat as it would be with one tile changed.
 pub fn Habitat.with_tile(self, cell: Cell, tile: Tile) -> Habitat fails Fault | Danger {
   claim if succeeds {
@@ -104,6 +119,29 @@ pub fn Habitat.with_tile(self, cell: Cell, tile: Tile) -> Habitat fails Fault | 
       one.can_enter(changed, one.at) and (one.stage() != :egg or changed.tile(one.at) == :nursery)
     }
   }
+
+  claim succeeds == @can_take(cell, tile)
+
+  // Whoever is named would really come to that harm.
+  claim if fails Danger.frozen_in(who) {
+    who < @residents.size and @residents[who].at == cell and not tile.is_open
+  }
+
+  claim if fails Danger.nest_lost(who) {
+    who < @residents.size
+      and @residents[who].at == cell
+      and @residents[who].stage() == :egg
+      and tile != :nursery
+  }
+
+  claim if fails Danger.wrong_pressure(who, level) {
+    who < @residents.size
+      and not @residents[who].tolerates(level)
+      and level == @shell.after(cell, tile).level(@residents[who].at)
+  }
+
+  claim terminates
+  claim never panics
 
   changed = @shell.with_tile(cell, tile)
   for who, one in @residents {

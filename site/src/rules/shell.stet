@@ -90,6 +90,11 @@ pub spec fn Shell.can_take(self, changed: Cell, tile: Tile) -> Bool {
     and every cell: Cell { not is_too_deep(tiles, cell) }
 }
 
+// What a change that the ice can take would make of it.
+pub spec fn Shell.after(self, changed: Cell, tile: Tile) -> Shell {
+  @with_tile(changed, tile) catch _ { self }
+}
+
 // The shell as it would be with one tile changed, once the pressure had settled.
 pub fn Shell.with_tile(self, changed: Cell, tile: Tile) -> Shell fails Fault {
   claim if succeeds {
