@@ -13,6 +13,9 @@ import ./rules/grid
 import ./sound
 import ./stage { Stage }
 
+// A city can't be got back, so the page only gives one up after asking.
+claim before game.start_over() { dialog.confirm returned true }
+
 view Page() {
   <main class="game dark" on.keydown={commands.press(event)}>
     <header class="bar">

@@ -3,7 +3,7 @@ import ./rules/building { Obstacle, Plan, Tool }
 import ./rules/city { City }
 import ./rules/grid { Cell, Level, cell_count }
 import ./rules/habitat { Danger }
-import ./rules/shell { Fault }
+import ./rules/shell { Fault, Shell }
 import ./words
 
 pub type Verdict = neutral | allowed | costly | refused
@@ -19,8 +19,46 @@ pub data Preview {
   at_risk: Size? = none,     // The resident for whose sake it's refused.
 }
 
+// These are all the other places whose pressure would change, and what it would change to.
+pub spec fn are_shifts(before: Shell, after: Shell, changed: Cell, shifts: [Shift]) -> Bool {
+  every shift: Shift {
+    shifts.has(shift)
+      == (shift.cell != changed
+        and shift.level == after.level(shift.cell)
+        and shift.level != before.level(shift.cell))
+  }
+}
+
 // With no tool, the player is only looking.
 pub fn of(town: City, tool: Tool?, cell: Cell) -> Preview {
+  claim result.cell == cell
+
+  // A cut is shown as allowed exactly when it would be built, and with the price that it would
+  // have.
+  claim (result.verdict == :allowed)
+    == (tool is some(held) and building.can_build(town, held, cell))
+  claim if tool is some(held) and building.is_allowed(town.habitat, held, cell) {
+    result.verdict is :allowed | :costly
+      and result.cost == building.cost_of(town.habitat, held, cell)
+      and are_shifts(
+        town.habitat.shell,
+        town.habitat.shell.after(cell, held.makes),
+        cell,
+        result.shifts,
+      )
+  } else {
+    result.cost is none and result.shifts.is_empty()
+  }
+
+  // Whoever is pointed out would really be harmed.
+  claim if result.at_risk is some(who) and tool is some(held) {
+    who < town.habitat.residents.size
+      and not habitat.is_safe_in(
+        town.habitat.shell.after(cell, held.makes),
+        town.habitat.residents[who],
+      )
+  }
+
   held = tool else return Preview { cell, verdict: :neutral, sentence: words.look_at(town, cell) }
   planned = building.plan(town, held, cell) catch refusal {
     return match refusal {
@@ -66,6 +104,8 @@ fn price(cost: Size) -> Text {
 }
 
 fn shifts_in(town: City, planned: Plan, changed: Cell) -> List<Shift> {
+  claim are_shifts(town.habitat.shell, planned.habitat.shell, changed, result)
+
   (before, after) = (town.habitat.shell, planned.habitat.shell)
   var shifts = List<Shift>()
   for cell in 0..cell_count {

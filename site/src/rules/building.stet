@@ -89,6 +89,7 @@ pub fn plan(town: City, tool: Tool, cell: Cell) -> Plan fails Obstacle | Fault |
     result.reward == (if town.relics.has(cell) { 5 * melting_cost(layer_of(cell)) } else { 0 })
   }
 
+  claim if fails Danger(danger) { town.habitat.would_suffer(danger, cell, tool.makes) }
   claim if fails Obstacle.out_of_reach {
     not has_a_worker(town.habitat.shell, town.habitat.residents, cell)
   }

@@ -97,6 +97,20 @@ pub spec fn Habitat.can_take(self, cell: Cell, tile: Tile) -> Bool {
     and every one in @residents { is_safe_in(@shell.after(cell, tile), one) }
 }
 
+// Whoever is named would really come to that harm.
+pub spec fn Habitat.would_suffer(self, danger: Danger, cell: Cell, tile: Tile) -> Bool {
+  changed = @shell.after(cell, tile)
+  @shell.can_take(cell, tile) and match danger {
+    :frozen_in(who) => who < @residents.size and not changed.tile(@residents[who].at).is_open
+    :wrong_pressure(who, level) => who < @residents.size
+      and level == changed.level(@residents[who].at)
+      and not @residents[who].tolerates(level)
+    :nest_lost(who) => who < @residents.size
+      and @residents[who].stage() == :egg
+      and changed.tile(@residents[who].at) != :nursery
+  }
+}
+
 // The habitat as it would be with one tile changed.
 pub fn Habitat.with_tile(self, cell: Cell, tile: Tile) -> Habitat fails Fault | Danger {
   claim if succeeds {
@@ -122,24 +136,7 @@ pub fn Habitat.with_tile(self, cell: Cell, tile: Tile) -> Habitat fails Fault | 
 
   claim succeeds == @can_take(cell, tile)
 
-  // Whoever is named would really come to that harm.
-  claim if fails Danger.frozen_in(who) {
-    who < @residents.size and @residents[who].at == cell and not tile.is_open
-  }
-
-  claim if fails Danger.nest_lost(who) {
-    who < @residents.size
-      and @residents[who].at == cell
-      and @residents[who].stage() == :egg
-      and tile != :nursery
-  }
-
-  claim if fails Danger.wrong_pressure(who, level) {
-    who < @residents.size
-      and not @residents[who].tolerates(level)
-      and level == @shell.after(cell, tile).level(@residents[who].at)
-  }
-
+  claim if fails Danger(danger) { @would_suffer(danger, cell, tile) }
   claim terminates
   claim never panics
 
