@@ -73,7 +73,9 @@ fn farm(pen: Pen, cell: Cell, fruits: Int, time: F64) {
   stalks = fruits + 1
   for stalk in 0..stalks {
     x = -14.0 + 28.0 * F64(stalk) / F64(stalks - 1)
-    height = 26.0 + 14.0 * noise(cell, stalk)
+
+    // Those on the left stay short, so that a neighborhood's number can't hide their fruit.
+    height = min(26.0 + 14.0 * noise(cell, stalk), 41.0 + x)
     sway = 4.0 * (time * 1.1 + F64(cell + stalk)).sin()
     pen.begin_path()
     pen.move_to(x, 22)

@@ -42,7 +42,15 @@ pub type Ink = dark | light
 
 // Reads a line of digits, which is centered on the place and `width` wide at most. `size` is the
 // font's. Whatever doesn't look like any of the glyphs is read as "?".
-pub fn Sight.read(self, cell: Cell, across: F64, down: F64, width: F64, size: F64, ink: Ink) -> Text {
+pub fn Sight.read(
+  self,
+  cell: Cell,
+  across: F64,
+  down: F64,
+  width: F64,
+  size: F64,
+  ink: Ink,
+) -> Text {
   step = size / 20.0
   half = (width / step / 2.0).ceil().to_int_clamped()
   var text = "", strokes = List<List<Bool>>()

@@ -1,0 +1,76 @@
+import test_tabs { wait }
+import ../rules/grid { Cell }
+import ../rules/city { City, city_of }
+import ../rules/sketch { at, grown_at }
+import ./reading { Rgb, Sight, look_over }
+
+with test_tabs
+
+const white: Rgb = (255, 255, 255)
+const green: Rgb = (157, 255, 207)
+const amber: Rgb = (255, 212, 121)
+const red: Rgb = (255, 107, 122)
+
+// Two rooms at level 7 go up to the line of layer 6. Sevu is shut in the left one. The right one is
+// empty, and Ora can get to it from the sea.
+fn two_rooms() -> Sight {
+  lines = ["###.##.", "###.##.", "######.", "######D", "######."]
+  town = city_of(lines, [grown_at(at(14, 23), 8), grown_at(at(3, 19), 8)])
+  look_over(City { ..town, warmth: 15 })
+}
+
+fn outline_of(sight: Sight, cell: Cell) -> Rgb { sight.color(cell, -29.0, 0.0) }
+
+fn price_over(sight: Sight, cell: Cell) -> Text { sight.read(cell, 0.0, -31.0, 21.0, 15.0, :dark) }
+
+fn shift_in(sight: Sight, cell: Cell) -> Text { sight.read(cell, 0.0, 0.0, 36.0, 20.0, :light) }
+
+test "the cursor is green, amber or red as a cut is allowed, too dear or refused, under its price" {
+  set_time_limit(120s)
+  sight = two_rooms()
+  cell = at(5, 20)
+  expect outline_of(sight, cell) != white
+  sight.point("Look", cell)
+  expect outline_of(sight, cell) == white
+  sight.point("Farm", cell)
+  expect outline_of(sight, cell) == green and price_over(sight, cell) == "10"
+  sight.point("Nursery", cell)
+  expect outline_of(sight, cell) == amber and price_over(sight, cell) == "16"
+  sight.point("Window", cell)
+  expect outline_of(sight, cell) == red
+}
+
+test "each chamber that a cut would change shows its new pressure, and no other does" {
+  set_time_limit(120s)
+  sight = two_rooms()
+  expect shift_in(sight, at(6, 19)) == ""
+  sight.point("Melt", at(6, 17))
+  expect [18, 19, 20, 22].map(row => shift_in(sight, at(6, row))) == ["→6", "→6", "→6", ""]
+  expect price_over(sight, at(6, 17)) == "8"
+}
+
+// Whether a line across this cell meets a red ring on both sides of whoever is in it.
+fn is_ringed(sight: Sight, cell: Cell) -> Bool {
+  is_red = List.filled_by(81, across => sight.color(cell, F64(across - 40), 0.0) == red)
+  (is_red.find_last(true) else 0) - (is_red.find(true) else 0) > 30
+}
+
+test "whoever a cut would harm is ringed in red, and nobody is for a safe one" {
+  set_time_limit(120s)
+  sight = two_rooms()
+  sight.point("Melt", at(3, 17))
+  expect outline_of(sight, at(3, 17)) == red
+  expect is_ringed(sight, at(3, 19))
+  sight.point("Door", at(3, 17))
+  expect not is_ringed(sight, at(3, 19))
+}
+
+test "the cells that a tool could go in are marked, and the rest aren't" {
+  set_time_limit(120s)
+  sight = two_rooms()
+  cells = [at(5, 20), at(4, 21), at(4, 19), at(6, 19), at(6, 16), at(10, 22)]
+  plain = cells.map(cell => sight.color(cell, -23.0, 8.0))
+  sight.point("Melt", at(0, 0))
+  marked = List.filled_by(cells.size, i => sight.color(cells[i], -23.0, 8.0) != plain[i])
+  expect marked == [true, false, true, false, false, true]
+}
