@@ -1,10 +1,10 @@
 import ./rules/city { city_of }
 import ./rules/resident { Resident }
-import ./rules/sketch { at, grown_at }
+import ./rules/sketch { ancestors, at, grown_at, heir_at }
 
 // Its level 7 neighborhood has four chambers, and goes right up to the layer above. The first
 // resident is called Ora.
-fn lower_town(take residents: List<Resident>) -> City {
+fn lower_town(residents: List<Resident>) -> City {
   city_of([".#", ".*", "N.", "D#", ".#"], residents)
 }
 
@@ -15,7 +15,7 @@ test "a cut that would endanger someone says who, and why" {
 }
 
 test "a cut that changes the pressure of other chambers says so first" {
-  shown = of(lower_town([grown_at(at(1, 20), 7)]), :melt, at(0, 17))
+  shown = of(lower_town(ancestors(8) + [heir_at(at(1, 20), 7)]), :melt, at(0, 17))
   expect shown.verdict == :allowed
   expect shown.shifts.map(shift => shift.cell) == [at(0, 18), at(0, 19), at(0, 20), at(1, 20)]
   expect shown.sentence

@@ -1,6 +1,6 @@
 import ./city { city_of }
 import ./resident { Resident }
-import ./sketch { at, grown_at }
+import ./sketch { ancestors, at, grown_at, heir_at }
 
 fn founders_town(lines: [Str]) -> City { city_of(lines, [grown_at(at(0, 23), 8)]) }
 
@@ -32,10 +32,10 @@ test "work needs a grown resident who can get beside it, but refreezing doesn't"
   expect plan(founders_town(lines), :farm, at(0, 17)).cost == 6
   expect plan(founders_town(["F", "#", "#"]), :refreeze, at(0, 20)).cost == 0
 
-  grown = grown_at(at(0, 20), 7)
+  grown = heir_at(at(0, 20), 7)
   child = Resident { ..grown, age: 30 }
   expect plan(city_of(lines, [grown_at(at(0, 20), 8), grown]), :melt, at(0, 16)).cost == 8
-  expect plan(city_of(lines, [child]), :melt, at(0, 16)) fails Obstacle.out_of_reach
+  expect plan(city_of(lines, ancestors(8) + [child]), :melt, at(0, 16)) fails Obstacle.out_of_reach
 }
 
 test "stone, salt and the sea can't be changed, and one fitting doesn't replace another" {
@@ -66,8 +66,8 @@ test "the sites that are pointed out are those beside somewhere that a resident 
 }
 
 test "each room that has a grown resident has its sites, even if they're of one generation" {
-  rooms = [at(0, 19), at(0, 19), at(4, 19)].map(cell => grown_at(cell, 7))
-  town = city_of([".###.###.", "###", "###", "###"], rooms)
-  expect sites_for(town, :melt)
+  rooms = [at(0, 19), at(0, 19), at(4, 19)].map(cell => heir_at(cell, 7))
+  town = city_of([".###.###.", "###", "###", "###"], ancestors(8) + rooms)
+  expect sites_for(town, :melt).filter(cell => grid.column_of(cell) < 13)
     == [at(0, 18), at(4, 18), at(1, 19), at(3, 19), at(5, 19), at(0, 20), at(4, 20)]
 }

@@ -1,9 +1,9 @@
 import json
 import ./habitat { inhabited }
 import ./resident { Resident }
-import ./sketch { at, grown_at }
+import ./sketch { ancestors, at, grown_at, heir_at }
 
-pub fn city_of(lines: [Str], take residents: List<Resident>) -> City {
+pub fn city_of(lines: [Str], residents: List<Resident>) -> City {
   City { seed: 1, habitat: inhabited(lines, residents), relics: [] }
 }
 
@@ -21,10 +21,12 @@ test "a farm feeds those who hatched at its pressure, and twice as many beside s
 }
 
 test "only grown residents who are fed give warmth" {
-  grown = grown_at(at(0, 20), 7)
+  grown = heir_at(at(0, 20), 7)
   child = Resident { ..grown, age: 30 }
-  expect city_of(["F", "#", "#"], [grown, child]).income() == 1
-  expect city_of(["F", "#", "#"], [grown, grown, grown]).income() == 2
+
+  // Their founder gives one too.
+  expect city_of(["F", "#", "#"], ancestors(8) + [grown, child]).income() == 1 + 1
+  expect city_of(["F", "#", "#"], ancestors(8) + [grown, grown, grown]).income() == 2 + 1
 }
 
 // The plain player's winning city on seed 4, as the first release saved it.

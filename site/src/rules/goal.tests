@@ -1,6 +1,6 @@
 import ./city { city_of }
 import ./player
-import ./sketch { at, grown_at }
+import ./sketch { ancestors, at, grown_at, heir_at }
 
 fn founders_goal(lines: [Str]) -> Goal { next_goal(city_of(lines, [grown_at(at(5, 23), 8)])) }
 
@@ -16,7 +16,7 @@ test "a neighborhood that nobody can get to doesn't count" {
 }
 
 test "a nursery doesn't count if parents would choose a higher one at the old pressure" {
-  town = city_of(["##.", "N#F", ".#.", ".DN", "###", "###"], [grown_at(at(0, 20), 7)])
+  town = city_of(["##.", "N#F", ".#.", ".DN", "###", "###"], ancestors(8) + [heir_at(at(0, 20), 7)])
   expect next_goal(town) == :fit_nursery(6)
 }
 

@@ -1,6 +1,6 @@
 import ./building { Tool }
 import ./city { city_of }
-import ./sketch { at, grown_at }
+import ./sketch { ancestors, at, grown_at, heir_at }
 
 fn after(take town: City, beats: Int) -> City {
   for _ in 0..beats { advance(edit town) }
@@ -44,17 +44,17 @@ test "parents who arrive at once don't share a nursery, or lay more than can be 
   expect birthplaces(town).size == 2 and birthplaces(town)[0] != birthplaces(town)[1]
 }
 
-// A window at level 1, over a door and a chamber at level 2.
-fn observatory(take residents: List<resident.Resident>) -> City {
-  city_of(["W", ".", "D", ".", "."] + List.filled(18, "#"[..]), residents)
+// A window at level 1, over a door and a chamber at level 2. Five ancestors come first.
+fn observatory(residents: List<resident.Resident>) -> City {
+  city_of(["W", ".", "D", ".", "."] + List.filled(18, "#"[..]), ancestors(4) + residents)
 }
 
 test "only someone who hatched at level 2 or above goes to the window, and only once" {
-  elder = grown_at(at(0, 3), 3)
+  elder = heir_at(at(0, 3), 3)
   expect after(observatory([elder]), 200).habitat.stargazer is none
-  town = after(observatory([elder, grown_at(at(0, 4), 2), grown_at(at(0, 4), 2)]), 200)
-  expect town.habitat.stargazer == 1
-  expect town.chronicle == [city.Entry { tide: 1, event: :stars_seen(1) }]
+  town = after(observatory([elder, heir_at(at(0, 4), 2), heir_at(at(0, 4), 2)]), 200)
+  expect town.habitat.stargazer == 6
+  expect town.chronicle == [city.Entry { tide: 1, event: :stars_seen(6) }]
 }
 
 test "however the player builds, people only take single steps and never change their home" (

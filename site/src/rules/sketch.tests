@@ -9,6 +9,19 @@ pub fn grown_at(cell: Cell, home: Level) -> Resident {
   Resident { at: cell, home, birthplace: cell, age: resident.grown_age }
 }
 
+// A founder and their descendants down to one level, each shut in a room at the right edge.
+pub fn ancestors(last: Level) -> List<Resident> {
+  List.filled_by(9 - last, who => {
+    one = grown_at(at(14, grid.first_row_of(8 - who)), 8 - who)
+    Resident { ..one, parent: Size.of(who - 1) }
+  })
+}
+
+// Someone grown, whose parent is the one from the level below in a list of `ancestors`.
+pub fn heir_at(cell: Cell, home: Level) -> Resident {
+  Resident { ..grown_at(cell, home), parent: Size.of(7 - home) }
+}
+
 table tile_for(mark: u8) -> Tile {
   '.'  => :hollow
   'D'  => :door
