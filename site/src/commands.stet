@@ -34,7 +34,9 @@ fn choosing(tool: Tool?, keys: shortcuts.Keys) -> Command<Order> {
 var listener = shortcuts.Listener()
 
 pub fn press(key: KeyEvent) {
-  order = @listener.press(key, @all) else return
+  // Many keyboards need Shift for a plus, which the help needn't list twice.
+  shifted_plus = Command { id: Order.zoom(1.25), label: "Zoom in", keys: "shift+plus" }
+  order = @listener.press(key, @all + [shifted_plus]) else return
   match order {
     :choose(tool) => hand.choose(tool)
     :step(across, down) => stage.step(across, down)

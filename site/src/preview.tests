@@ -59,3 +59,26 @@ test "an idle nursery says why" {
   fed = city_of(["NF", "D#", "N#"], founders)
   expect of(fed, none, at(0, 20)).sentence == "A nursery at level 7."
 }
+
+test "each other refusal gives its own reason" {
+  town = lower_town([grown_at(at(1, 20), 8), Resident { ..heir_at(at(0, 20), 7), age: 0 }])
+  expect of(town, :refreeze, at(1, 20)).sentence == "Ora would be frozen in."
+  expect of(town, :refreeze, at(0, 20)).sentence == "Ora’s egg would be frozen in."
+  expect of(town, :window, at(0, 19)).sentence == "A window has to be in the very top row."
+
+  shaft = city_of([".", ".", ".", ".", "#", "#", "#", "#"], ancestors(8) + [heir_at(at(0, 16), 7)])
+  shown = of(shaft, :melt, at(0, 14))
+  expect shown.verdict == :refused and shown.sentence.contains("spans three layers would cave in")
+}
+
+test "refreezing a room's top is free, and says that the pressure under it would rise" {
+  town = city_of([".", ".", "#", "#", "#", "#"], [grown_at(at(0, 23), 8)])
+  expect of(town, :refreeze, at(0, 17)).sentence
+    == "Let this freeze solid, for nothing. 1 other chamber would go from level 6 to 7."
+}
+
+test "taking out a door says what it would do to the chambers under it" {
+  town = city_of([".#", "D#", ".#", ".#", ".#", "D#", ".#"], ancestors(8) + [heir_at(at(0, 20), 7)])
+  expect of(town, :melt, at(0, 17)).sentence
+    == "Take out this door, for nothing. 3 other chambers would go from level 7 to 6."
+}

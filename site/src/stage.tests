@@ -86,3 +86,25 @@ test "random clicks and keys never break the page" {
   set_time_limit(120s)
   open_game().run_random_steps(40)
 }
+
+test "after a scroll or a zoom, the pointer is on the cell that's now under it" {
+  tab = open_game()
+  tab.click("Pause")
+  tab.click("Look")
+  place = spot(tab, 7, 23)
+  tab.scroll_by(canvas(), 0.0, -4000.0)
+  tab.point_at(canvas(), place.x, place.y)
+  expect report(tab).ends_with("layer 1.")
+
+  // Three presses take the nursery about twice as far from the middle of the screen.
+  tab.scroll_by(canvas(), 0.0, 4000.0)
+  (box, nursery) = (tab.bounding_box(canvas()), spot(tab, 6, 21))
+  for _ in 0..3 { tab.press("+") }
+  zoom = 1.25 * 1.25 * 1.25
+  tab.point_at(
+    canvas(),
+    box.width / 2.0 + (nursery.x - box.width / 2.0) * zoom,
+    box.height / 2.0 + (nursery.y - box.height / 2.0) * zoom,
+  )
+  expect report(tab) == "A nursery at level 8."
+}

@@ -72,3 +72,8 @@ test "however the player builds, people only take single steps and never change 
     }
   }
 }
+
+test "someone who's shut away from the window doesn't stop another from going to it" {
+  town = observatory([heir_at(at(14, 6), 3), heir_at(at(14, 3), 2), heir_at(at(0, 4), 2)])
+  expect after(town, 200).habitat.stargazer == 7
+}
