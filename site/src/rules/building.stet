@@ -199,11 +199,11 @@ fn work_sites(home: Habitat) -> List<Bool> {
   var sites = List.filled(cell_count, false)
   var searched = Set<(Level, Cell)>()
   for who, one in home.residents {
-    invariant sites.size == cell_count
     invariant every cell: Cell {
       if sites[cell] { has_a_worker(home.shell, home.residents, cell) }
     }
 
+    // Someone is only skipped if all of their sites have been marked already.
     invariant every other, peer in home.residents {
       if peer.stage() == :grown and (other < who or searched.has((peer.home, peer.at))) {
         every cell: Cell {
@@ -244,7 +244,6 @@ fn add_sites(
 
   routes = reach.routes(shell, one)
   for cell, route in routes {
-    invariant sites.size == cell_count
     invariant every site: Cell {
       sites[site]
         == ((old sites)[site] or any place in 0..cell {

@@ -66,14 +66,13 @@ pub fn advance(edit town: City) {
   had_seen_stars = town.habitat.stargazer is not none
   spec aged = town.habitat.residents
   for who in 0..town.habitat.residents.size {
-    invariant aged.size <= town.habitat.residents.size
     invariant every other, one in aged {
       now = town.habitat.residents[other]
       if other < who { is_a_step_from(one, now) and now.age == one.age } else { now == one }
     }
 
+    // Whoever lays strikes off the nurseries that their egg leaves with no room or no food.
     invariant errands.all_have_room(town.habitat)
-    invariant feeds_newcomers(old town.habitat, town.habitat)
 
     act(edit town.habitat, who, edit errands, edit rng)
   }

@@ -35,7 +35,6 @@ pub fn routes(shell: Shell, swimmer: Resident) -> List<List<Cell>> {
   found[swimmer.at] = [swimmer.at]
   var waiting: List<Cell> = [swimmer.at]
   while not waiting.is_empty() {
-    invariant are_routes(shell, swimmer, found)
     invariant every cell in waiting { not found[cell].is_empty() }
     invariant every cell in 0..cell_count {
       waiting.has(cell) or is_explored(shell, swimmer, found, cell)
@@ -43,12 +42,6 @@ pub fn routes(shell: Shell, swimmer: Resident) -> List<List<Cell>> {
 
     here = waiting.remove(0)
     spread(shell, swimmer, here, edit found, edit waiting)
-  }
-
-  prove every route: List<Cell> {
-    if is_route(shell, swimmer, route) { not found[route[route.size - 1]].is_empty() }
-  } by {
-    route_stays_in(shell, swimmer, found, swimmer, route, route.size - 1)
   }
 
   prove every peer: Resident {

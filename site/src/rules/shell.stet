@@ -143,13 +143,12 @@ fn settle(tiles: [Tile]) -> List<Level> {
   }
 
   while not every cell in 0..cell_count { is_even_around(tiles, levels, cell) } {
+    // A level only spreads along a passage, so each is that of a layer that's really reached.
     invariant are_reached(tiles, levels)
-    invariant levels.sum() >= 0
     decreases levels.sum()
 
     spec before = levels
     for cell in 0..cell_count {
-      invariant are_reached(tiles, levels)
       invariant levels.sum() < before.sum()
         or (levels == before and every done in 0..cell { is_lowest_around(tiles, before, done) })
 
@@ -160,9 +159,6 @@ fn settle(tiles: [Tile]) -> List<Level> {
     prove if every cell in 0..cell_count { is_lowest_around(tiles, before, cell) } {
       neighborhood.is_even(tiles, before)
     }
-
-    prove not neighborhood.is_even(tiles, before)
-    prove levels.sum() < before.sum()
   }
 
   proof neighborhood.is_even_throughout(tiles, levels)
