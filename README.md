@@ -39,8 +39,8 @@ Where the brief is silent:
 - A door takes a cell of its own, and has the pressure of its layer.
 - The sea stays at level 8, and a neighborhood can span two layers at most, so one tall room can't
   stand in for the ladder. A window goes in the top row.
-- A farm feeds two who hatched at its level, or four beside salt. Each grown resident who's fed gives
-  one warmth a tide. Nobody dies: the hungry only stop giving warmth.
+- A farm feeds two who hatched at its level, or four beside salt, and the sea feeds three. Each grown
+  resident who's fed gives one warmth a tide. Nobody dies: the hungry only stop giving warmth.
 - Building needs a grown resident who can get beside the cell. Refreezing is free and needs nobody,
   so that a mistake can be mended wherever it is.
 
@@ -48,36 +48,86 @@ Where the brief is silent:
 
 These hold for every city, whatever is built and in whatever order.
 
-- Chambers that share a side have the same level, which is that of their own layer or the one above.
-  The sea is at level 8.
-- Everyone is in open water, at most one level up or two down from the level that they hatched at.
-  No cut and no beat of the clock removes anyone, or changes the level that they hatched at.
-- An egg is only laid where its parent has no route at all to a nursery in a higher row. The search
-  for a nursery finds one whenever there's a route to one.
-- A change that the ice can take is refused on someone's behalf exactly when it would freeze them
-  in, put them at a level that they can't bear, or take the nursery from around their egg. A refused
-  tool leaves the city as it was, and an accepted one costs what its plan said.
-- Whoever first looks through a window hatched in the top three layers.
+**Pressure**
 
-The proofs assume that the pressure finishes settling.
+- The pressure always finishes settling. A neighborhood then has exactly the level of the highest
+  layer that it reaches, and a door has its own layer's. The sea is at level 8, and no neighborhood
+  spans three layers.
+
+**Cuts**
+
+- A tool is refused exactly when one of these is so, and then it leaves the city as it was:
+  - It doesn't work on what's in the cell, or it's a window below the top row.
+  - No grown resident can get to the cell or beside it, unless the tool is Refreeze.
+  - It would let the sea into a higher layer, or make a neighborhood span three.
+  - It would freeze someone in, put them at a level that they can't bear, or take the nursery from
+    around their egg.
+  - The city can't pay.
+- A cut changes only its own cell and the pressure, and never the sea, stone or salt. It costs the
+  tool's price and any melting, each farm at a level costs more than the last, and a relic pays once.
+- A preview allows a cut exactly when it would be built. It has the cut's real price, and every other
+  chamber whose level would change. Anyone whom it points out would really be harmed.
+
+**Residents**
+
+- Everyone is in open water, at a level that they can bear. That's exactly one level up and two down
+  from where they hatched, and for an egg, only the level that it was laid at.
+- No cut and no beat of the clock removes anyone, or changes their parent or the level that they
+  hatched at. In a beat, everyone swims one cell at most.
+- An egg is only laid by a parent who's grown and rested, in a nursery with no other egg, at a level
+  with food for one more, and where the parent has no route at all to a nursery in a higher row.
+  The search for a nursery finds one whenever there's a route to one.
+- A farm feeds two, or four beside salt. At each tide, everyone who's grown and fed gives one warmth.
+
+**The ladder**
+
+- Every line starts at level 8, and a child hatches at most one level above their parent's home.
+- Only someone who hatched at level 2 or 1 is ever at a window, or is the first to look through one.
+  So their line has someone from each level from 8 to 2.
+
+**The page** only starts a new city after a yes to its question.
+
+### Where the proofs stop
+
+- They're about the rules and the preview's figures. That the page passes on the cell that was
+  pointed at, and what it then draws and says, is only tested.
+- They say nothing of a call that panics, or runs out of memory. Settling the pressure and checking a
+  cut for danger are proved to end and never to panic. The search for routes isn't.
+- They take the tables of prices, and of what each tool makes, as they're written.
+- In their turn, a parent is proved to swim or lay if one of their highest nurseries is ready and
+  nobody else has made for it in that beat. That they ever get there is only tested.
+- The proof about a new city rests on Stet's experimental model of a page.
+
+## What's checked as it runs
+
+A saved city is checked as it's loaded: its pressures, where everyone is, its eggs, its ladder and
+its stargazer. If it breaks one of those rules, the page starts a new city instead. Its warmth, relics
+and chronicle are taken on trust.
 
 ## What's only tested
 
-- That a neighborhood's level is exactly that of its highest layer, by comparison with a flood fill.
-- That people move a cell at a time, that parents do set out and lay, and that someone does go to
-  the window.
-- Prices, food, income, where the player can build, and the guide's goals.
+- That routes are the shortest, that parents do arrive and lay, and that someone does get to the
+  window.
+- The prices themselves, the chronicle and the guide's goals.
 - That the ice can be climbed: 60 seeds have a way to the top and to every relic, and a simple
   automatic player wins on 8 of them.
+- That a city which the first release saved still loads.
 - The page: its figures and sentences, the mouse, touch and keys, saving, two tabs, a phone's screen
-  and the ending. Of the drawing, tests read back the colors of the water, an egg, a resident and the
-  sky. The rest was checked by eye, and nothing checks how the chimes sound.
+  and the ending.
+- The drawing. Tests read back the numbers on neighborhoods and layers, a door and the pressure on
+  each side of it, a farm's fruit, a nursery, a window, and a preview's color, price, new levels,
+  sites and warning ring. They also read the colors of the water, an egg, a resident and the sky.
+  Digits are read by their shapes, which are DejaVu Sans Bold's, so a machine with a very different
+  system font may need others in site/src/draw/reading.tests.
+
+The rest of the drawing was checked by eye, and nothing checks how the chimes sound.
 
 ## The code
 
-- site/src/rules has the game, with no page in it. `shell` settles the pressure, `reach` and
-  `nesting` find routes and nurseries, and `habitat` is the only place where a resident or the ice
-  around them can change. `building` has the player's tools, and `life` moves everything on a beat.
+- site/src/rules has the game, with no page in it. `shell` settles the pressure, and `neighborhood`
+  says what that should come to. `reach` and `nesting` find routes and nurseries, `food` counts what
+  the farms grow, and `habitat` is the only place where a resident or the ice around them can change.
+  `building` has the player's tools, and `life` moves everything on a beat.
 - site/src/draw paints the canvas.
 - In site/src, `game` has the clock and the saved city, `hand` the tool and the cursor, and `stage`
   the canvas and its gestures. The rest are views and words.
