@@ -85,7 +85,7 @@ These hold for every city, whatever is built and in whatever order.
 - Only someone who hatched at level 2 or 1 is ever at a window, or is the first to look through one.
   So their line has someone from each level from 8 to 2.
 
-**The page** only starts a new city after a yes to its question.
+**Starting over** only happens after a yes to a question on the page.
 
 ### Where the proofs stop
 
@@ -94,9 +94,10 @@ These hold for every city, whatever is built and in whatever order.
 - They say nothing of a call that panics, or runs out of memory. Settling the pressure and checking a
   cut for danger are proved to end and never to panic. The search for routes isn't.
 - They take the tables of prices, and of what each tool makes, as they're written.
-- In their turn, a parent is proved to swim or lay if one of their highest nurseries is ready and
-  nobody else has made for it in that beat. That they ever get there is only tested.
-- The proof about a new city rests on Stet's experimental model of a page.
+- The step that sends a parent to a nursery is proved to make them swim or lay, if one of their
+  highest is still ready in that beat. That each beat takes that step, and that they ever get there,
+  is only tested.
+- The proof about starting over rests on Stet's experimental model of a page.
 
 ## What's checked as it runs
 
