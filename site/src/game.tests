@@ -1,5 +1,5 @@
 import test_tabs { wait }
-import ./playing { open_game, open_saved, point, report, save_of, text, use, warmth }
+import ./playing { open_game, open_saved, point, report, save_key, save_of, text, use, warmth }
 
 with test_tabs
 
@@ -32,6 +32,18 @@ test "a second tab follows the first, and pauses so as not to save over it" {
   use(second, "Melt", 5, 22)
   wait(500ms)
   expect warmth(first) == "36" and first.is_visible("Paused. You can still build.")
+}
+
+test "a tab that was frozen while another played on shows the newer city when it wakes" {
+  tab = open_game()
+  tab.hide()
+  tab.store(:local, save_key, save_of(City { ..City(first_seed), warmth: 777 }), is_heard: false)
+  tab.show()
+  wait(600ms)
+  expect warmth(tab) == "777" and tab.is_visible("Paused. You can still build.")
+  wait(5s)
+  tab.reload()
+  expect warmth(tab) == "777"
 }
 
 test "starting over asks first" {
