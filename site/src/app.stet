@@ -16,6 +16,10 @@ import ./stage { Stage }
 // A city can't be got back, so the page only gives one up after asking.
 claim before game.start_over() { dialog.confirm returned true }
 
+// Nothing else replaces the city, or writes over the one that's saved.
+claim never uses game.replace_town except [game.start_over, game.follow_other_tab]
+claim never uses Storage.set except [game.save, sound.toggle]
+
 view Page() {
   <main class="game dark" on.keydown={commands.press(event)}>
     <header class="bar">

@@ -8,7 +8,7 @@ with test_tabs
 
 // At tide 50, Voumi is two cells under a window. Their line goes back to Ora through a room in each
 // layer, and Sevu is no relation.
-fn nearly_there() -> City {
+pub fn nearly_there() -> City {
   lines = ["W", ".", "D", ".", ".", "#"] + ["#", "###.", "#"].repeat(5) + ["#", "#"]
   founder = grown_at(at(5, 23), 8)
   var residents = [founder, founder].list(), parent: Size = 0

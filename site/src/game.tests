@@ -1,4 +1,5 @@
 import test_tabs { wait }
+import ./ending { nearly_there }
 import ./playing { open_game, open_saved, point, report, save_key, save_of, text, use, warmth }
 
 with test_tabs
@@ -44,6 +45,46 @@ test "a tab that was frozen while another played on shows the newer city when it
   wait(5s)
   tab.reload()
   expect warmth(tab) == "777"
+}
+
+// Everything that makes a tab save, apart from starting over.
+type Occasion = cut | tide | stars
+
+test "whatever a tab does, it leaves a save that it hadn't heard of as it is" {
+  occasion = each(Occasion.cut, :tide, :stars)
+  tab = open_saved(save_of(if occasion == :stars { nearly_there() } else { City(first_seed) }))
+  theirs = save_of(City { ..City(first_seed), warmth: 777 })
+  tab.store(:local, save_key, theirs, is_heard: false)
+  if occasion == :cut { use(tab, "Melt", 6, 22) } else { wait(5s) }
+  expect tab.stored(:local, save_key) == theirs and warmth(tab) == "777"
+}
+
+test "starting over keeps a best score that the tab hadn't heard of" {
+  tab = open_game()
+  tab.click("New city")
+  theirs = save_of(City { ..City(first_seed), warmth: 777 })
+  tab.store(
+    :local,
+    save_key,
+    theirs.replace(`{"town"`, `{"best_tide": 41, "town"`),
+    is_heard: false,
+  )
+  tab.click("Start over")
+  tab.reload()
+  expect warmth(tab) == "40" and (tab.stored(:local, save_key) else "").contains(`"best_tide":41`)
+}
+
+test "while the browser's storage is full the city goes on, and it's saved once there's room" {
+  tab = open_game()
+  tab.click("Pause")
+  use(tab, "Melt", 6, 22)
+  tab.set_storage_full(true)
+  use(tab, "Melt", 5, 22)
+  use(tab, "Melt", 4, 22)
+  tab.set_storage_full(false)
+  use(tab, "Melt", 3, 22)
+  tab.reload()
+  expect warmth(tab) == "32"
 }
 
 test "starting over asks first" {
