@@ -20,7 +20,7 @@ pinch to zoom. On a keyboard, 1 to 7 choose a tool, the arrows move, Enter build
 opens the help.
 
 The city is saved in the browser at every tide and every cut. If two tabs have it open, the one that
-didn't save last pauses and follows the other.
+didn't save last pauses and follows the other, even if the browser had frozen it meanwhile.
 
 ## The rules
 

@@ -56,6 +56,7 @@ pub fn build(tool: Tool, cell: Cell) {
 }
 
 pub fn start_over() {
+  catch_up()
   replace_town(City(Random.below(1_000_000)))
   @pace = :steady
   save()
@@ -67,6 +68,17 @@ fn follow_other_tab() {
   @pace = :paused
 }
 
+// A tab that the browser has frozen hears nothing of other tabs' saves. If there's been one, this
+// follows it at once.
+fn catch_up() { @saved.read_again() }
+
+task catch_up_on_waking {
+  loop {
+    await Window.wait_for(["visibilitychange"])
+    catch_up()
+  }
+}
+
 fn replace_town(take next: City) {
   @town = next
   @stride = Stride {}
@@ -74,6 +86,7 @@ fn replace_town(take next: City) {
 }
 
 fn save() {
+  catch_up()
   best = [@best_tide, @town.tide_of_stars()].filter_map(tide => tide).min()
   @saved.set(Save { town: @town, best_tide: best })
 }
