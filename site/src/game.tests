@@ -16,12 +16,28 @@ test "the city is still there after a reload" {
   expect warmth(tab) == "31" and text(tab, ".tide b") == "2"
 }
 
-test "a saved city that breaks a rule gives way to a new one" {
+const unreadable_notice = "Your saved city can’t be read"
+
+test "a saved city that breaks a rule isn't loaded, and only gives way to a new one after a yes" {
+  set_time_limit(120s)
   rich = save_of(City { ..City(first_seed), warmth: 77 })
   expect warmth(open_saved(rich)) == "77"
 
   // This puts founders who hatched at level 3 in the sea.
-  expect warmth(open_saved(rich.replace(`"home":8`, `"home":3`))) == "40"
+  broken = rich.replace(`"home":8`, `"home":3`)
+  tab = open_saved(broken)
+  expect warmth(tab) == "40"
+  wait(5s)
+  expect tab.stored(:local, save_key) == broken and tab.is_visible(unreadable_notice)
+  tab.click("Give it up")
+  tab.click("Cancel")
+  expect tab.stored(:local, save_key) == broken and tab.is_visible(unreadable_notice)
+
+  tab.click("Give it up")
+  tab.click("Start over")
+  use(tab, "Melt", 6, 22)
+  tab.reload()
+  expect warmth(tab) == "38" and not tab.is_visible(unreadable_notice)
 }
 
 test "a second tab follows the first, and pauses so as not to save over it" {
