@@ -75,6 +75,26 @@ test "whatever a tab does, it leaves a save that it hadn't heard of as it is" {
   expect tab.stored(:local, save_key) == theirs and warmth(tab) == "777"
 }
 
+test "whatever a tab does, it leaves another tab's save as it is if it can't read it" {
+  set_time_limit(120s)
+  (occasion, is_heard) = each(
+    (Occasion.tide, true),
+    (Occasion.cut, false),
+    (Occasion.tide, false),
+    (Occasion.stars, false),
+  )
+  tab = open_saved(save_of(if occasion == :stars { nearly_there() } else { City(first_seed) }))
+  theirs = `{"town": {"from": "a newer version"}}`
+  tab.store(:local, save_key, theirs, is_heard: is_heard)
+  if occasion == :cut { use(tab, "Melt", 6, 22) } else { wait(5s) }
+  expect tab.stored(:local, save_key) == theirs and tab.is_visible(unreadable_notice)
+
+  // Nothing goes on that couldn't be saved.
+  tide = text(tab, ".tide b")
+  wait(5s)
+  expect text(tab, ".tide b") == tide
+}
+
 test "starting over keeps a best score that the tab hadn't heard of" {
   tab = open_game()
   tab.click("New city")
