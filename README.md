@@ -85,7 +85,9 @@ These hold for every city, whatever is built and in whatever order.
 - Only someone who hatched at level 2 or 1 is ever at a window, or is the first to look through one.
   So their line has someone from each level from 8 to 2.
 
-**Starting over** only happens after a yes to a question on the page.
+**Starting over** only happens after a yes to a question on the page. Otherwise the city is only
+replaced to follow another tab, and only saved after a check of what's there. That the check notices
+another tab's save, or one that can't be read, is only tested.
 
 ### Where the proofs stop
 
@@ -97,13 +99,13 @@ These hold for every city, whatever is built and in whatever order.
 - The step that sends a parent to a nursery is proved to make them swim or lay, if one of their
   highest is still ready in that beat. That each beat takes that step, and that they ever get there,
   is only tested.
-- The proof about starting over rests on Stet's experimental model of a page.
+- The proofs about starting over and saving rest on Stet's experimental model of a page.
 
 ## What's checked as it runs
 
 A saved city is checked as it's loaded: its pressures, where everyone is, its eggs, its ladder and
-its stargazer. If it breaks one of those rules, the page starts a new city instead. Its warmth, relics
-and chronicle are taken on trust.
+its stargazer. If it breaks one of those rules, or can't be read at all, the page says so, and leaves
+it as it is until the player gives it up. Its warmth, relics and chronicle are taken on trust.
 
 ## What's only tested
 

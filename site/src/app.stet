@@ -1,3 +1,4 @@
+import browser
 import icons { Icon }
 import widgets/dialog
 import widgets/toasts
@@ -15,10 +16,11 @@ import ./stage { Stage }
 
 // A city can't be got back, so the page only gives one up after asking.
 claim before game.start_over() { dialog.confirm returned true }
+claim before game.write_save() { dialog.confirm returned true or game.can_save returned true }
 
 // Nothing else replaces the city, or writes over the one that's saved.
 claim never uses game.replace_town except [game.start_over, game.follow_other_tab]
-claim never uses Storage.set except [game.save, sound.toggle]
+claim never uses Storage.set except [game.write_save, sound.toggle]
 
 view Page() {
   <main class="game dark" on.keydown={commands.press(event)}>
@@ -40,6 +42,7 @@ view Page() {
     }
     if game.overlay == :help { <Help on.close={game.cover(none)}/> }
     if game.overlay == :records { <RecordsSheet on.close={game.cover(none)}/> }
+    if game.is_save_unreadable { <UnreadableSave/> }
     <dialog.ConfirmDialog/>
     <toasts.ToastList/>
     <tooltips.Tooltips/>
@@ -66,6 +69,21 @@ fn begin_again() {
   game.start_over()
   hand.choose(:melt)
   stage.visit_layer(grid.sea_level)
+}
+
+// This can't be closed, since nothing that was built behind it would be saved.
+view UnreadableSave() {
+  <dialog.AlertDialog aria-label="Your saved city can’t be read" on.close={}>
+    <h2>"Your saved city can’t be read"</h2>
+    <p>
+      "It may be damaged, or a newer version of this page may have saved it. It’s been left as it "
+      "is. If you give it up, your best score goes with it."
+    </p>
+    <footer>
+      <button class="primary" on.click={window.location.reload()}>"Try again"</button>
+      <button on.click={offer_new_city()}>"Give it up"</button>
+    </footer>
+  </dialog.AlertDialog>
 }
 
 view Figures() {

@@ -38,6 +38,11 @@ pub var is_ending = false
 // The soonest that any of this player's cities has seen the stars.
 pub live best_tide = @saved.value.best_tide
 
+// It may be damaged, or from a newer version of the page. It's kept until the player gives it up,
+// and is still there after that if there was no room to store the new city.
+pub live is_save_unreadable = @saved.is_unreadable and not @is_save_given_up
+var is_save_given_up = false
+
 // Goes to this pace, or back to the usual one if it's there already.
 pub fn toggle(wanted: Pace) {
   @pace = if @pace == wanted { :steady } else { wanted }
@@ -59,7 +64,7 @@ pub fn start_over() {
   catch_up()
   replace_town(City(Random.below(1_000_000)))
   @pace = :steady
-  save()
+  write_save()
 }
 
 // Only one tab can run the city, so this one waits and watches while another is saving it.
@@ -86,13 +91,22 @@ fn replace_town(take next: City) {
 }
 
 fn save() {
+  if can_save() { write_save() }
+}
+
+fn can_save() -> Bool {
   catch_up()
+  not @is_save_unreadable
+}
+
+fn write_save() {
   best = [@best_tide, @town.tide_of_stars()].filter_map(tide => tide).min()
   @saved.set(Save { town: @town, best_tide: best })
+  @is_save_given_up = @saved.is_unreadable
 }
 
 task keep_time {
-  run while @pace != :paused and @overlay is none and not @is_ending
+  run while @pace != :paused and @overlay is none and not @is_ending and not @is_save_unreadable
 
   var last_frame = await Window.next_frame()
   loop {

@@ -40,6 +40,28 @@ test "a saved city that breaks a rule isn't loaded, and only gives way to a new 
   expect warmth(tab) == "38" and not tab.is_visible(unreadable_notice)
 }
 
+test "the notice of an unreadable city stays through Escape, and trying again loads a mended one" {
+  tab = open_saved("damaged")
+  for _ in 0..3 { tab.press("escape") }
+  expect tab.is_visible(unreadable_notice)
+  tab.store(:local, save_key, save_of(City { ..City(first_seed), warmth: 77 }), is_heard: false)
+  tab.click("Try again")
+  wait(600ms)
+  expect warmth(tab) == "77" and not tab.is_visible(unreadable_notice)
+}
+
+test "an unreadable city can be given up even if the browser's storage is full" {
+  tab = open_saved("damaged")
+  tab.set_storage_full(true)
+  tab.click("Give it up")
+  tab.click("Start over")
+  use(tab, "Melt", 6, 22)
+  tab.set_storage_full(false)
+  use(tab, "Melt", 5, 22)
+  tab.reload()
+  expect warmth(tab) == "36"
+}
+
 test "a second tab follows the first, and pauses so as not to save over it" {
   first = open_game()
   second = open_game()
