@@ -1,4 +1,4 @@
-import test_tabs { BrowserTab, TestColor, wait }
+import test_tabs { BrowserTab, TestColor, becomes_true, open_blank_tab, wait }
 import ./playing { canvas, color, open_game, open_saved, point, report, save_of, spot, use, warmth }
 import ./rules/city { City, city_of }
 import ./rules/resident { Resident }
@@ -70,6 +70,41 @@ test "a resident glows with the level that they hatched at, and not the one that
   // This is hsl(212 70% 82%).
   place = spot(tab, 3, 20)
   expect rgb(tab.color_at(canvas(), place.x, place.y - 7.0)) == (177, 207, 241)
+}
+
+// Ora has just left column 6 of row 20 for column 5, on the way to a nursery.
+fn mid_stroke() -> BrowserTab {
+  town = city_of(["N......F", "########", "########"], [grown_at(at(6, 20), 8)])
+  tab = open_blank_tab()
+  tab.store(:local, playing.save_key, save_of(town))
+  tab.visit("/")
+  tab.click("Look")
+  point(tab, 5, 20)
+  expect becomes_true(1s, () => report(tab).contains("Ora is here"))
+  tab
+}
+
+// Looks for the color of a founder's body, which is hsl(212 70% 82%).
+fn shows_a_founder(tab: BrowserTab, column: Int, row: Int) -> Bool {
+  place = spot(tab, column, row)
+  offsets = [-18.0, -12.0, -6.0, 0.0, 6.0, 12.0, 18.0]
+  offsets.any(across => offsets.any(down => {
+    rgb(tab.color_at(canvas(), place.x + across, place.y + down)) == (177, 207, 241)
+  }))
+}
+
+test "a pause leaves a swimmer drawn where they are, and not in the cell that they've left" {
+  set_time_limit(120s)
+  tab = mid_stroke()
+  tab.press("p")
+  tab.set_frame_rate(2)
+  if each(true, false) {
+    use(tab, "Refreeze", 6, 20)
+    expect report(tab) == "Solid ice, in layer 7."
+  }
+
+  wait(2s)
+  expect not shows_a_founder(tab, 6, 20) and shows_a_founder(tab, 5, 20)
 }
 
 test "a pinch builds nothing" {
