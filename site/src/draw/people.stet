@@ -11,10 +11,20 @@ import ./scenery { Bounds }
 // Where everyone was a beat ago, and how far they've come since, from 0 to 1.
 pub data Stride { from: List<Cell> = [], progress: F64 = 0.0 }
 
+// The cell that someone is drawn swimming from.
+fn Stride.start_of(self, home: Habitat, who: Size) -> Cell {
+  require who < home.residents.size
+
+  // Nobody is seen in ice, or at a pressure that they can't bear, whatever has just been cut.
+  claim home.residents[who].can_enter(home.shell, result)
+
+  @from.get(who) else home.residents[who].at
+}
+
 pub fn place_of(home: Habitat, who: Size, stride: Stride, time: F64) -> Point {
   one = home.residents[who]
   to = spot_in(home, who, one.at, time)
-  from = spot_in(home, who, stride.from.get(who) else one.at, time)
+  from = spot_in(home, who, stride.start_of(home, who), time)
   eased = 0.5 - 0.5 * (pi * stride.progress).cos()
   Point { x: from.x + (to.x - from.x) * eased, y: from.y + (to.y - from.y) * eased }
 }
