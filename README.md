@@ -72,6 +72,7 @@ These hold for every city, whatever is built and in whatever order.
 
 - Everyone is in open water, at a level that they can bear. That's exactly one level up and two down
   from where they hatched, and for an egg, only the level that it was laid at.
+- A swimmer is only drawn coming from such a place, whatever has just been cut.
 - No cut and no beat of the clock removes anyone, or changes their parent or the level that they
   hatched at. In a beat, everyone swims one cell at most.
 - An egg is only laid by a parent who's grown and rested, in a nursery with no other egg, at a level
@@ -91,8 +92,9 @@ another tab's save, or one that can't be read, is only tested.
 
 ### Where the proofs stop
 
-- They're about the rules and the preview's figures. That the page passes on the cell that was
-  pointed at, and what it then draws and says, is only tested.
+- They're about the rules, the preview's figures and the cell that a swimmer's drawing starts from.
+  That the page passes on the cell that was pointed at, and what it then draws and says, is only
+  tested.
 - They say nothing of a call that panics, or runs out of memory. Settling the pressure and checking a
   cut for danger are proved to end and never to panic. The search for routes isn't.
 - They take the tables of prices, and of what each tool makes, as they're written.

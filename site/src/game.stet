@@ -46,6 +46,9 @@ var is_save_given_up = false
 // Goes to this pace, or back to the usual one if it's there already.
 pub fn toggle(wanted: Pace) {
   @pace = if @pace == wanted { :steady } else { wanted }
+
+  // Swimmers finish their strokes, so that the player plans around where they really are.
+  if @pace == :paused { @stride.from.clear() }
 }
 
 pub fn cover(shown: Overlay?) { @overlay = shown }

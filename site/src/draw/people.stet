@@ -18,7 +18,8 @@ fn Stride.start_of(self, home: Habitat, who: Size) -> Cell {
   // Nobody is seen in ice, or at a pressure that they can't bear, whatever has just been cut.
   claim home.residents[who].can_enter(home.shell, result)
 
-  @from.get(who) else home.residents[who].at
+  one = home.residents[who]
+  if @from.get(who) is some(cell) and one.can_enter(home.shell, cell) { cell } else { one.at }
 }
 
 pub fn place_of(home: Habitat, who: Size, stride: Stride, time: F64) -> Point {
