@@ -1,5 +1,5 @@
-import test_tabs { wait }
-import ./playing { open_game, report, text, use, warmth }
+import test_tabs { BrowserTab, css, wait }
+import ./playing { canvas, open_game, report, text, use, warmth }
 
 with test_tabs
 
@@ -16,6 +16,27 @@ test "a door can be fitted with the keyboard alone, even after a button had the 
   expect report(tab) == "Fit a pressure door at level 7, for 12 warmth."
   tab.press("enter")
   expect warmth(tab) == "28" and report(tab) == "A pressure door at level 7."
+}
+
+// Refreeze is held over the founders' farm.
+fn over_the_farm() -> BrowserTab {
+  tab = open_game()
+  for key in ["p", "6", "up", "down", "right"] { tab.press(key) }
+  expect report(tab) == "Let this freeze solid, for nothing."
+  tab
+}
+
+fn has_its_farm(tab: BrowserTab) -> Bool { tab.texts(css(".census"))[7] == "3 grown, food for 5" }
+
+test "Enter doesn't use the tool on a cell that the ladder has left out of view" {
+  tab = over_the_farm()
+  tab.press_in("Go to level 1: Nobody yet", "enter")
+  wait(2s)
+  tab.press_in(canvas(), "enter")
+  expect has_its_farm(tab)
+
+  // The cursor has come to the middle of the view instead.
+  expect report(tab) == "Solid ice, in layer 1."
 }
 
 test "the cursor stops at the top of the ice" {
