@@ -3,6 +3,7 @@ import icons { Icon }
 import widgets/dialog
 import widgets/toasts
 import widgets/tooltips
+import ./camera
 import ./commands
 import ./dock { Dock }
 import ./ending { Ending }
@@ -21,6 +22,11 @@ claim before game.write_save() { dialog.confirm returned true or game.can_save r
 // Nothing else replaces the city, or writes over the one that's saved.
 claim never uses game.replace_town except [game.start_over, game.follow_other_tab]
 claim never uses Storage.set except [game.write_save, sound.toggle]
+
+// A tool is only used on a cell that's under the pointer, or in view.
+claim before game.build(_, cell) {
+  camera.Camera.cell_under returned some(cell) or stage.is_in_view(cell) returned true
+}
 
 view Page() {
   <main class="game dark" on.keydown={commands.press(event)}>

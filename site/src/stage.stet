@@ -37,10 +37,12 @@ task reveal_sky {
   }
 }
 
+fn is_in_view(cell: Cell) -> Bool { @shot.sees(camera.center_of(cell)) }
+
 // Moves the cursor by a cell. If it's not on the screen, it starts again from the middle.
 pub fn step(across: Int, down: Int) {
   glide_to.stop()
-  next = if hand.cursor is some(cell) and @shot.sees(camera.center_of(cell)) {
+  next = if hand.cursor is some(cell) and is_in_view(cell) {
     grid.cell_at(grid.column_of(cell) + across, grid.row_of(cell) + down) else cell
   } else {
     camera.nearest_cell(@shot.center)
