@@ -86,6 +86,9 @@ These hold for every city, whatever is built and in whatever order.
 - Only someone who hatched at level 2 or 1 is ever at a window, or is the first to look through one.
   So their line has someone from each level from 8 to 2.
 
+**A tool** is only used on a cell that the camera has found under the pointer, or in view. The camera's
+own sums are only tested.
+
 **Starting over** only happens after a yes to a question on the page. Otherwise the city is only
 replaced to follow another tab, and only saved after a check of what's there. That the check notices
 another tab's save, or one that can't be read, is only tested.
@@ -101,7 +104,8 @@ another tab's save, or one that can't be read, is only tested.
 - The step that sends a parent to a nursery is proved to make them swim or lay, if one of their
   highest is still ready in that beat. That each beat takes that step, and that they ever get there,
   is only tested.
-- The proofs about starting over and saving rest on Stet's experimental model of a page.
+- The proofs about where a tool is used, starting over and saving rest on Stet's experimental model
+  of a page.
 
 ## What's checked as it runs
 

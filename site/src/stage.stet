@@ -53,6 +53,11 @@ pub fn step(across: Int, down: Int) {
   Window.focus("ice")
 }
 
+// A cursor that's out of view comes back first, so that the player sees what they'd cut.
+fn use_at_cursor() {
+  if hand.cursor is some(cell) and is_in_view(cell) { hand.use_on(cell) } else { step(0, 0) }
+}
+
 pub fn zoom(factor: F64) {
   follow(gestures.Motion { x: @shot.width / 2.0, y: @shot.height / 2.0, scale: factor })
 }
@@ -148,7 +153,7 @@ pub view Stage() {
     tabindex="0"
     aria-label="The ice"
     on.mount={await animate(element)}
-    on.keydown.enter={if hand.cursor is some(cell) { hand.use_on(cell) }}
+    on.keydown.enter={use_at_cursor()}
     on.pointerdown={if event.button == 0 { @pointers.press(event) }}
     on.pointermove={move(event)}
     on.pointerup={lift(event)}
