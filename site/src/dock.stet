@@ -28,9 +28,9 @@ pub const tools: List<Tool?> = [:melt, :door, :nursery, :farm, :window, :refreez
 pub view Dock() {
   <div class="dock">
     if hand.shown is some(shown) {
-      <p class="report verdict-{shown.verdict.name}" role="status">{shown.sentence}</p>
+      <p class="report verdict-{shown.verdict.name}" role="status"><span>{shown.sentence}</span></p>
     } else {
-      <p class="report" role="status">{purpose_of(hand.tool)}</p>
+      <p class="report" role="status"><span>{purpose_of(hand.tool)}</span></p>
     }
     <div class="tools" role="group" aria-label="Tools">
       for index, tool in tools key index { <ToolButton tool={tool}/> }
