@@ -1,5 +1,5 @@
 import test_tabs { BrowserTab, css, wait }
-import ./playing { open_saved, report, save_of }
+import ./playing { canvas, open_saved, report, save_of }
 import ./rules/city { City, city_of }
 import ./rules/sketch { at, grown_at }
 
@@ -29,4 +29,24 @@ test "a long preview can be read in full on a phone" {
   tab.resize(320, 568)
   wait(600ms)
   expect shows_whole_report(tab)
+}
+
+test "on any screen a report shows in full, and its length never moves the ice" {
+  set_time_limit(120s)
+  tab = over_a_wordy_cut()
+
+  // There's a size or two for each of the style sheet's layouts.
+  for (width, height) in [
+    (1280, 800), (1060, 700), (810, 700), (360, 640), (667, 375), (480, 320),
+  ] {
+    tab.resize(width, height)
+    tab.press("7")
+    wait(600ms)
+    ice = tab.bounding_box(canvas())
+    expect shows_whole_report(tab)
+    tab.press("4")
+    wait(600ms)
+    expect report(tab).ends_with("You need 11 more.")
+    expect shows_whole_report(tab) and tab.bounding_box(canvas()) == ice
+  }
 }
