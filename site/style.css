@@ -82,15 +82,25 @@ body { background: var(--deep) }
 
 /* The tools */
 
-.dock { grid-area: dock; padding: 0 0.75rem 0.6rem; border-top: 1px solid var(--edge) }
+.dock {
+  --report-height: 2.7rem;
+  grid-area: dock;
+  position: relative;
+  padding: var(--report-height) 0.75rem 0.6rem;
+  border-top: 1px solid var(--edge);
+}
 
-/* Its height is fixed, so that a long sentence can't move the ice under the pointer. */
+/* A long sentence grows up over the ice, so that it can't move the ice under the pointer. */
 .report {
+  position: absolute;
+  inset: auto 0 calc(100% - var(--report-height));
   display: grid;
   place-content: center;
-  height: 2.7rem;
+  min-height: var(--report-height);
   margin: 0;
-  overflow: hidden;
+  padding: 0.1rem 0.3rem;
+  background: var(--panel);
+  pointer-events: none;
   color: var(--faint);
   font-size: 0.95rem;
   line-height: 1.2;
@@ -269,8 +279,8 @@ dialog { border: 1px solid var(--edge); background: var(--panel); color: var(--i
   .guide h2 { margin: 0; font-size: 1.05rem }
   .guide p { font-size: 0.8rem; line-height: 1.3 }
 
-  .dock { padding: 0 0.3rem 0.4rem }
-  .report { height: 3.1rem; font-size: 0.8rem }
+  .dock { --report-height: 3.1rem; padding: var(--report-height) 0.3rem 0.4rem }
+  .report { font-size: 0.8rem }
 
   .ending { grid-area: dock; gap: 0.6rem; max-height: 50dvh; padding: 0.75rem; border: 0 }
   .ending h2 { font-size: 1.5rem }
@@ -288,7 +298,7 @@ dialog { border: 1px solid var(--edge); background: var(--panel); color: var(--i
 @media (height < 30rem) {
   .guide { height: auto; padding-block: 0.1rem }
   .guide h2, .guide p { display: inline; margin-inline-end: 0.5rem; font-size: 0.8rem }
-  .report { height: 1.6rem }
+  .dock { --report-height: 1.6rem }
   .tool { padding: 0.15rem 0 }
   .tool svg { display: none }
 }
