@@ -98,8 +98,8 @@ another tab's save, or one that can't be read, is only tested.
 - They're about the rules, the preview's figures and the cell that a swimmer's drawing starts from.
   That the page passes on the cell that was pointed at, and what it then draws and says, is only
   tested.
-- They say nothing of a call that panics, or runs out of memory. Settling the pressure and checking a
-  cut for danger are proved to end and never to panic. The search for routes isn't.
+- They say nothing of a call that panics, or runs out of memory. Settling the pressure, checking a
+  cut for danger and the search for routes are proved to end and never to panic. The rest isn't.
 - They take the tables of prices, and of what each tool makes, as they're written.
 - The step that sends a parent to a nursery is proved to make them swim or lay, if one of their
   highest is still ready in that beat. That each beat takes that step, and that they ever get there,

@@ -43,7 +43,7 @@ spec fn took_a_turn(before: [Resident], after: [Resident], who: Size) -> Bool {
 
 pub fn advance(edit town: City) {
   claim habitat.keeps_origins(old town.habitat.residents, town.habitat.residents)
-  claim town.habitat.shell == old town.habitat.shell
+  claim town.habitat.shell == old town.habitat.shell and town.relics == old town.relics
   claim feeds_newcomers(old town.habitat, town.habitat)
 
   // Everyone swims a cell at most, and gets a beat older.

@@ -30,6 +30,8 @@ pub fn routes(shell: Shell, swimmer: Resident) -> List<List<Cell>> {
 
   // Anyone of their generation who's in one of these places can reach no others.
   claim every peer: Resident { covers_peer(shell, swimmer, result, peer) }
+  claim terminates
+  claim never panics
 
   var found = List.filled(cell_count, List<Cell>())
   found[swimmer.at] = [swimmer.at]
@@ -39,6 +41,8 @@ pub fn routes(shell: Shell, swimmer: Resident) -> List<List<Cell>> {
     invariant every cell in 0..cell_count {
       waiting.has(cell) or is_explored(shell, swimmer, found, cell)
     }
+
+    decreases searches_left(found, waiting)
 
     here = waiting.remove(0)
     spread(shell, swimmer, here, edit found, edit waiting)
@@ -78,12 +82,19 @@ fn spread(
       == ((old waiting).has(cell) or found[cell].is_empty() != (old found)[cell].is_empty())
   }
 
+  claim searches_left(found, waiting) == searches_left(old found, old waiting)
+
   for cell in neighbors(here) {
     if found[cell].is_empty() and swimmer.can_enter(shell, cell) {
       found[cell] = found[here] + [cell]
       waiting.push(cell)
     }
   }
+}
+
+// Each cell waits once at most, which is why the search ends.
+spec fn searches_left(found: [List<Cell>], waiting: [Cell]) -> Int {
+  found.count(route => route.is_empty()) + waiting.size
 }
 
 pub spec fn are_routes(shell: Shell, swimmer: Resident, found: [List<Cell>]) -> Bool {
