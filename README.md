@@ -116,11 +116,12 @@ it as it is until the player gives it up. Its warmth, relics and chronicle are t
 ## What's only tested
 
 - That routes are the shortest, that parents do arrive and lay, and that someone does get to the
-  window.
+  window. That's also tried in cities that are built at random.
 - The prices themselves, the chronicle and the guide's goals.
-- That the ice can be climbed: 60 seeds have a way to the top and to every relic, and a simple
-  automatic player wins on 8 of them.
-- That a city which the first release saved still loads.
+- That the ice can be climbed: 60 fixed seeds and some drawn ones have a way to the top and to every
+  relic, and a simple automatic player wins on 8 of them.
+- That a city which the first release saved still loads, and that with any one number changed it's
+  either refused or plays on.
 - The page: its figures and sentences, the mouse, touch and keys, saving, two tabs, a phone's screen
   and the ending.
 - The drawing. Tests read back the numbers on neighborhoods and layers, a door and the pressure on

@@ -1,5 +1,8 @@
 import json
+import random
 import ./habitat { inhabited }
+import ./goal
+import ./life
 import ./resident { Resident }
 import ./sketch { ancestors, at, grown_at, heir_at }
 
@@ -42,4 +45,24 @@ test "a saved city isn't loaded if its stargazer hatched at level 3" {
   elder = town.habitat.residents.find_where(one => one.home == 3) else panic("nobody hatched at 3")
   forged = first_release.replace(`"stargazer":24`, "\"stargazer\":{elder}")
   expect json.try_decode<City>(forged) is none
+}
+
+// Each number in the text starts at one of these places.
+fn number_starts(text: Str) -> List<Int> {
+  List
+    .filled_by(text.size - 1, index => index + 1)
+    .filter(index => text[index].is_digit() and not text[index - 1].is_digit())
+}
+
+test "a saved city with one number changed either isn't loaded, or plays on" (
+  seed: u32,
+  number: u16,
+) {
+  starts = number_starts(first_release)
+  start = starts[random.new(seed).below(starts.size)]
+  end = first_release.bytes.skip(start, ascii_set("0123456789"))
+  var town =
+    json.try_decode<City>("{first_release[..start]}{number}{first_release[end..]}") else return
+  for _ in 0..beats_per_tide { life.advance(edit town) }
+  expect json.try_decode<City>(json.encode(town)) == town and goal.next_goal(town) == :done
 }

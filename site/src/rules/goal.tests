@@ -1,4 +1,8 @@
+import json
+import random { Rng }
+import ./building { Tool }
 import ./city { city_of }
+import ./life
 import ./player
 import ./sketch { ancestors, at, grown_at, heir_at }
 
@@ -31,4 +35,44 @@ test "the goals lead through every level to the window" {
   expect goals.filter(goal => goal is :raise_young(_))
     == [7, 6, 5, 4, 3, 2].map(level => Goal.raise_young(level))
   expect goals[goals.size - 3..] == [:fit_window, :await_stargazer, :done]
+}
+
+// Uses any tool anywhere that it might work, with a leaning toward the top of the city.
+fn build_at_random(edit town: City, edit rng: Rng) {
+  tools: List<Tool> = [:melt, :door, :door, :nursery, :farm, :farm, :window, :refreeze]
+  tool = tools[rng.below(tools.size)]
+  sites = if tool == :refreeze {
+    List
+      .filled_by(cell_count, cell => Cell(cell))
+      .filter(cell => town.habitat.shell.tile(cell).is_open)
+  } else {
+    building.sites_for(town, tool)
+  }
+
+  if sites.is_empty() { return }
+  site = sites[min(rng.below(sites.size), min(rng.below(sites.size), rng.below(sites.size)))]
+  building.build(edit town, tool, site) catch _ {}
+}
+
+test "however the player builds, what the guide says to wait for comes, and the city loads" (
+  seed: u32,
+) {
+  set_time_limit(120s)
+  var town = City { ..City(seed), warmth: 1_000_000 }, rng = random.new(seed)
+  for _ in 0..30 {
+    for _ in 0..12 {
+      build_at_random(edit town, edit rng)
+      life.advance(edit town)
+    }
+
+    goal = next_goal(town)
+    deadline = town.beat + 400
+    while goal is :await_parent(_) | :raise_young(_) | :await_stargazer
+        and next_goal(town) == goal {
+      expect town.beat < deadline
+      life.advance(edit town)
+    }
+
+    expect json.try_decode<City>(json.encode(town)) == town
+  }
 }

@@ -14,12 +14,19 @@ fn meltable(made: Terrain) -> List<Cell> {
   found
 }
 
-test "any ice has a way to the top, and a relic within reach in each layer" {
-  made = generate(each(0..60))
+fn expect_climbable(made: Terrain) {
   open = meltable(made)
   expect open.any(cell => row_of(cell) == 0)
   expect made.relics.map(cell => grid.layer_of(cell)) == [7, 6, 5, 4, 3, 2, 1]
   expect made.relics.all(cell => made.habitat.shell.tile(cell) == :ice and open.has(cell))
+}
+
+test "any ice has a way to the top, and a relic within reach in each layer" {
+  expect_climbable(generate(each(0..60)))
+}
+
+test "so does the ice of any seed that starting over could pick" (seed: u32) {
+  expect_climbable(generate(seed))
 }
 
 test "a seed always gives the same ice, and another gives different ice" {
