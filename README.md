@@ -12,12 +12,28 @@ one has only been tried in Chromium.
     stet test           # runs the tests, some of them in Chromium
     stet prove          # proves the claims
 
+## Questions for the owner
+
+- **Is taking away a level's food a danger?** A cut is refused only for ice, pressure or an egg's
+  nursery. So one may shut people in, or lift a room's farms to another level and leave those who
+  hatched there hungry, and the preview doesn't mention food. It could warn, or refuse.
+- **Is the highest nursery the one in the highest row?** It is now. So a nursery at level 7 beats one
+  at level 6 in a lower row, and one with no food stops all who can reach it from laying. They could
+  go by pressure instead, or pass over one with no food.
+- **Should a tap show the preview first?** A finger can't hover, so a tap pays for a cut before its
+  price or its warning has been seen. A second tap could confirm it.
+- **Should a farm's price count the farms that it brings with it?** One that lifts a room to a new
+  level is priced by the farms that were at that level before, so a fourth can cost what a first does.
+- **Should the save outlast a crash?** A browser that's killed can lose the last minute of play.
+  Stet's `:unsent` storage wouldn't, but saved cities would have to be moved there.
+
 ## Playing
 
-Choose a tool, and click or tap a cell. The line over the tools says what a cut would cost and
-change, or why it's refused, and the guide always has the next step. Drag or scroll to move, and
-pinch to zoom. On a keyboard, 1 to 7 choose a tool, the arrows move, Enter builds, P pauses and ?
-opens the help.
+Choose a tool, and click or tap a cell. Under the mouse or the keyboard's cursor, the line over the
+tools says what a cut would cost and change, or why it's refused. The guide always has the next
+step. Drag or scroll to move, and pinch to zoom. On a keyboard, 1 to 7 choose a tool, the arrows
+move, Enter builds, P pauses and ? opens the help. If the cursor is out of view, Enter only brings it
+back.
 
 The city is saved in the browser at every tide and every cut. If two tabs have it open, the one that
 didn't save last pauses and follows the other, even if the browser had frozen it meanwhile.
@@ -64,7 +80,8 @@ These hold for every city, whatever is built and in whatever order.
     around their egg.
   - The city can't pay.
 - A cut changes only its own cell and the pressure, and never the sea, stone or salt. It costs the
-  tool's price and any melting, each farm at a level costs more than the last, and a relic pays once.
+  tool's price and any melting, a farm costs more for each one that's already at its level, and a
+  relic pays once.
 - A preview allows a cut exactly when it would be built. It has the cut's real price, and every other
   chamber whose level would change. Anyone whom it points out would really be harmed.
 
@@ -111,7 +128,8 @@ another tab's save, or one that can't be read, is only tested.
 
 A saved city is checked as it's loaded: its pressures, where everyone is, its eggs, its ladder and
 its stargazer. If it breaks one of those rules, or can't be read at all, the page says so, and leaves
-it as it is until the player gives it up. Its warmth, relics and chronicle are taken on trust.
+it as it is until the player gives it up. Its warmth, relics and chronicle are taken on trust, so
+a warmth that's been edited by hand to 2^56 makes the next tide panic.
 
 ## What's only tested
 
