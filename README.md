@@ -89,7 +89,7 @@ These hold for every city, whatever is built and in whatever order.
 
 - Everyone is in open water, at a level that they can bear. That's exactly one level up and two down
   from where they hatched, and for an egg, only the level that it was laid at.
-- A swimmer is only drawn coming from such a place, whatever has just been cut.
+- The cell that a swimmer's drawing starts from is such a place too, whatever has just been cut.
 - No cut and no beat of the clock removes anyone, or changes their parent or the level that they
   hatched at. In a beat, everyone swims one cell at most.
 - An egg is only laid by a parent who's grown and rested, in a nursery with no other egg, at a level
