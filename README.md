@@ -12,21 +12,6 @@ one has only been tried in Chromium.
     stet test           # runs the tests, some of them in Chromium
     stet prove          # proves the claims
 
-## Questions for the owner
-
-- **Is taking away a level's food a danger?** A cut is refused only for ice, pressure or an egg's
-  nursery. So one may shut people in, or lift a room's farms to another level and leave those who
-  hatched there hungry, and the preview doesn't mention food. It could warn, or refuse.
-- **Is the highest nursery the one in the highest row?** It is now. So a nursery at level 7 beats one
-  at level 6 in a lower row, and one with no food stops all who can reach it from laying. They could
-  go by pressure instead, or pass over one with no food.
-- **Should a tap show the preview first?** A finger can't hover, so a tap pays for a cut before its
-  price or its warning has been seen. A second tap could confirm it.
-- **Should a farm's price count the farms that it brings with it?** One that lifts a room to a new
-  level is priced by the farms that were at that level before, so a fourth can cost what a first does.
-- **Should the save outlast a crash?** A browser that's killed can lose the last minute of play.
-  Stet's `:unsent` storage wouldn't, but saved cities would have to be moved there.
-
 ## Playing
 
 Choose a tool, and click or tap a cell. Under the mouse or the keyboard's cursor, the line over the
@@ -46,8 +31,9 @@ From the brief:
   of the highest layer that they reach, from 8 at the sea to 1 at the top.
 - **Nobody enters a level beyond their tolerance,** which is one level up from where they hatched and
   two down. An egg can bear no change at all.
-- **Parents choose the highest nursery that they can reach.** If it's taken, or there's no food for
-  another egg, they wait. Only between nurseries in one row do they prefer a free one.
+- **Parents choose the highest nursery that they can reach.** That's the one in the highest row,
+  whatever its pressure. They wait for it, even if it's taken or has no food. Only between nurseries
+  in one row do they prefer a free one.
 - **A cut that would endanger an occupied room is refused.** So is any other change that would.
 
 Where the brief is silent:
@@ -59,6 +45,10 @@ Where the brief is silent:
   resident who's fed gives one warmth a tide. Nobody dies: the hungry only stop giving warmth.
 - Building needs a grown resident who can get beside the cell. Refreezing is free and needs nobody,
   so that a mistake can be mended wherever it is.
+- A cut may shut people in, with no warning, since they can melt their way out.
+- A farm is priced by the farms that were at its level before the cut, and not by any that the cut
+  brings there.
+- The save is in the browser's local storage. A browser that's killed may lose the last minute.
 
 ## What's proved
 
