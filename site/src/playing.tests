@@ -25,6 +25,20 @@ pub fn open_saved(saved: Str) -> BrowserTab {
   tab
 }
 
+// The city is paused before its first beat, on a screen that a finger can use too.
+pub fn open_paused(town: City) -> BrowserTab {
+  tab = open_blank_tab()
+  tab.add_touch_screen()
+  tab.store(:local, save_key, save_of(town))
+  tab.visit("/")
+  tab.click("Pause")
+  tab.set_frame_rate(2)
+  wait(600ms)
+  tab
+}
+
+pub fn first_city() -> City { City(4) }
+
 pub fn save_of(town: City) -> Text { json.fill(`{"town": ?}`, town) }
 
 // Where a cell is on the canvas, as long as the view hasn't been moved.
@@ -43,6 +57,12 @@ pub fn use(tab: BrowserTab, tool: Str, column: Int, row: Int) {
   point(tab, column, row)
   tab.pointer_down()
   tab.pointer_up()
+}
+
+pub fn tap(tab: BrowserTab, column: Int, row: Int) {
+  place = spot(tab, column, row)
+  tab.finger_down(canvas(), place.x, place.y)
+  tab.finger_up()
 }
 
 // A door, with a nursery and a farm at level 7 beyond it.
