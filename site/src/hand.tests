@@ -1,5 +1,12 @@
-import test_tabs
-import ./playing { first_city, open_paused, report, tap, warmth }
+import json
+import random
+import test_tabs { BrowserTab, wait }
+import ./dock
+import ./playing {
+  canvas, first_city, open_paused, point, report, save_key, save_of, spot, tap, warmth,
+}
+import ./rules/city { City }
+import ./rules/sketch { at }
 
 with test_tabs
 
@@ -19,4 +26,102 @@ test "a first tap only shows the preview, and a second builds" {
   expect report(tab) == "Let this freeze solid, for nothing." + asking
   tab.tap("Look")
   expect report(tab) == "A pressure door at level 7."
+}
+
+// Whatever can come between two taps. The first few are at a column of row 20.
+type Step =
+  | tap(Int)
+  | hover(Int)
+  | click(Int)
+  | enter(Int)
+  | choose(Tool?)
+  | arrows
+  | drag
+  | pinch(spread: F64)
+  | other_tab_saves
+  | linger
+
+// Each gesture ends where it began, so that the cells stay where `spot` says.
+fn take_step(tab: BrowserTab, step: Step, town: City) {
+  place = spot(tab, 7, 20)
+  match step {
+    :tap(column) => tap(tab, column, 20)
+    :hover(column) | :click(column) | :enter(column) => {
+      point(tab, column, 19)
+      point(tab, column, 20)
+      if step is :enter(_) { tab.press_in(canvas(), "enter") }
+      if step is :click(_) {
+        tab.pointer_down()
+        tab.pointer_up()
+      }
+    }
+    :choose(tool) => tab.tap(dock.title_of(tool))
+    :arrows => for key in ["left", "right"] { tab.press(key) }
+    :drag => {
+      tab.finger_down(canvas(), place.x, place.y)
+      for down in [20.0, 0.0] { tab.finger_move(canvas(), place.x, place.y + down) }
+      tab.finger_up()
+    }
+    :pinch(spread) => {
+      tab.finger_down(canvas(), place.x, place.y)
+      tab.finger_down(canvas(), place.x + 200.0, place.y, finger: 2)
+      if spread > 0.0 {
+        for across in [200.0 + spread, 200.0] {
+          tab.finger_move(canvas(), place.x + across, place.y, finger: 2)
+        }
+      }
+
+      tab.finger_up(finger: 2)
+      tab.finger_up()
+    }
+    :other_tab_saves => tab.store(:local, save_key, save_of(town))
+    :linger => wait(3s)
+  }
+}
+
+fn is_saved(tab: BrowserTab, town: City) -> Bool {
+  (tab.stored(:local, save_key) else "").contains(json.encode(town))
+}
+
+const other_steps: List<Step> = [
+  :tap(6), :hover(6), :hover(7), :click(7), :enter(7), :choose(:door), :choose(:door),
+  :choose(:refreeze), :choose(:refreeze), :choose(none), :arrows, :drag, :pinch(0.0), :pinch(20.0),
+  :other_tab_saves, :linger,
+]
+
+test "whatever comes between taps, a finger builds just the cut that the line asks to confirm" {
+  set_time_limit(120s)
+  var rng = random.new(each(0..3)), town = City { ..first_city(), warmth: 5000 }
+  var held: Tool? = :melt, tapped: Int? = none
+  tab = open_paused(town)
+  for _ in 0..120 {
+    step = if rng.chance(0.55) { Step.tap(7) } else { other_steps[rng.below(other_steps.size)] }
+    used: Int? = match step {
+      :tap(column) if tapped == column => column
+      :click(column) | :enter(column) => column
+      else => none
+    }
+
+    if used is some(column) and held is some(tool) {
+      building.build(edit town, tool, at(column, 20)) catch _ {}
+    }
+
+    if step is :choose(tool) { held = tool }
+    if step == :other_tab_saves { town.warmth += 1 }
+    tapped = match step {
+      :tap(column) if used is none => column
+      :linger => tapped
+      else => none
+    }
+
+    take_step(tab, step, town)
+    expect is_saved(tab, town)
+    if tapped is some(column) {
+      expected = preview.of(town, held, at(column, 20))
+      if expected.verdict == :allowed { expect report(tab) == expected.sentence + asking }
+      expect report(tab).ends_with(asking) == (expected.verdict == :allowed)
+    } else {
+      expect not report(tab).ends_with(asking)
+    }
+  }
 }
