@@ -14,11 +14,17 @@ one has only been tried in Chromium.
 
 ## Playing
 
-Choose a tool, and click or tap a cell. Under the mouse or the keyboard's cursor, the line over the
+Choose a tool, and click a cell. Under the mouse or the keyboard's cursor, the line over the
 tools says what a cut would cost and change, or why it's refused. The guide always has the next
 step. Drag or scroll to move, and pinch to zoom. On a keyboard, 1 to 7 choose a tool, the arrows
 move, Enter builds, P pauses and ? opens the help. If the cursor is out of view, Enter only brings it
 back.
+
+A finger never builds a cut whose preview wasn't showing. A first tap only shows the line, which
+ends "Tap again to confirm." while the cut could be built. A second tap on that cell, however much
+later, uses the tool on the city as it is by then. The next tap is a first one again after using a
+tool, choosing one, dragging, pinching, pointing with the mouse or the keys, or a change of city.
+A pen counts as a mouse.
 
 The city is saved in the browser at every tide and every cut. If two tabs have it open, the one that
 didn't save last pauses and follows the other, even if the browser had frozen it meanwhile.
@@ -94,7 +100,8 @@ These hold for every city, whatever is built and in whatever order.
   So their line has someone from each level from 8 to 2.
 
 **A tool** is only used on a cell that the camera has found under the pointer, or in view. The camera's
-own sums are only tested.
+own sums are only tested. A finger only uses a tool after a check that it's a second tap on that cell.
+What makes a tap a first one again, and that its preview shows meanwhile, is only tested.
 
 **Starting over** only happens after a yes to a question on the page. Otherwise the city is only
 replaced to follow another tab, and only saved after a check of what's there. That the check notices

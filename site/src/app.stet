@@ -28,6 +28,13 @@ claim before game.build(_, cell) {
   camera.Camera.cell_under returned some(cell) or stage.is_in_view(cell) returned true
 }
 
+// Only a mouse or the keys can use a tool at once. A finger has to have seen the preview.
+claim before game.build(_, cell) {
+  stage.is_finger returned false
+    or stage.is_in_view(cell) returned true
+    or hand.is_second_tap(cell) returned true
+}
+
 view Page() {
   <main class="game dark" on.keydown={commands.press(event)}>
     <header class="bar">

@@ -67,8 +67,9 @@ test "a drag moves the view and builds nothing" {
   expect report(tab) == "A nursery at level 8."
 }
 
-test "a touch that's interrupted builds nothing, and a tap does" {
+test "a touch that's interrupted builds nothing, and a second tap does" {
   tab = open_game()
+  playing.tap(tab, 6, 22)
   place = spot(tab, 6, 22)
   tab.finger_down(canvas(), place.x, place.y)
   tab.cancel_touch()

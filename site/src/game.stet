@@ -3,6 +3,7 @@ import json { Json }
 import storage
 import widgets/toasts
 import ./draw/people { Stride }
+import ./hand
 import ./rules/building { Tool }
 import ./rules/city { City }
 import ./rules/grid { Cell }
@@ -91,6 +92,7 @@ fn replace_town(take next: City) {
   @town = next
   @stride = Stride {}
   @is_ending = false
+  hand.forget_tap()
 }
 
 fn save() {

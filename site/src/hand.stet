@@ -14,7 +14,15 @@ pub var bursts: List<Burst> = []
 // The last refusal. It stays up for a while, even if whoever it was about swims away.
 var refusal: Preview? = none
 
-live under_cursor = @cursor.map(cell => preview.of(game.town, @tool, cell))
+// A finger can't hover, so its first tap only puts the cursor down. Then a second tap uses the
+// tool.
+var is_tapped = false
+
+live under_cursor = @cursor.map(cell => if @is_tapped {
+  preview.of_tap(game.town, @tool, cell)
+} else {
+  preview.of(game.town, @tool, cell)
+})
 
 // The tools are put away during the ending.
 pub live shown: Preview? = if game.is_ending { none } else { @refusal else @under_cursor }
@@ -28,13 +36,28 @@ pub live sites: List<Cell> = if not game.is_ending and @tool is some(held) {
 pub fn choose(chosen: Tool?) {
   @tool = chosen
   @refusal = none
+  forget_tap()
 }
 
 pub fn point_at(cell: Cell?) {
+  forget_tap()
   if cell == @cursor { return }
   @cursor = cell
   @refusal = none
 }
+
+// Makes the next tap a first one.
+pub fn forget_tap() { @is_tapped = false }
+
+pub fn tap_on(cell: Cell) {
+  if game.is_ending { return }
+  if is_second_tap(cell) { return use_on(cell) }
+  @cursor = cell
+  @refusal = none
+  @is_tapped = true
+}
+
+fn is_second_tap(cell: Cell) -> Bool { @is_tapped and @cursor == cell }
 
 pub fn use_on(cell: Cell) {
   if game.is_ending { return }

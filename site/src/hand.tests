@@ -2,11 +2,12 @@ import json
 import random
 import test_tabs { BrowserTab, wait }
 import ./dock
+import ./ending
 import ./playing {
   canvas, first_city, open_paused, point, report, save_key, save_of, spot, tap, warmth,
 }
-import ./rules/city { City }
-import ./rules/sketch { at }
+import ./rules/city { City, city_of }
+import ./rules/sketch { at, grown_at }
 
 with test_tabs
 
@@ -26,6 +27,70 @@ test "a first tap only shows the preview, and a second builds" {
   expect report(tab) == "Let this freeze solid, for nothing." + asking
   tab.tap("Look")
   expect report(tab) == "A pressure door at level 7."
+}
+
+test "a tap on another cell, or a drag, starts again, but a mouse builds at once" {
+  tab = open_paused(first_city())
+  tab.tap("Door")
+  for column in [7, 6, 7] { tap(tab, column, 20) }
+  place = spot(tab, 7, 20)
+  tab.finger_down(canvas(), place.x, place.y)
+  tab.finger_move(canvas(), place.x, place.y + 20.0)
+  tab.finger_up()
+  tab.finger_down(canvas(), place.x, place.y + 20.0)
+  tab.finger_up()
+  expect report(tab) == door_offer + asking and warmth(tab) == "40"
+
+  tab.point_at(canvas(), place.x, place.y + 20.0)
+  tab.pointer_down()
+  tab.pointer_up()
+  expect report(tab) == "A pressure door at level 7." and warmth(tab) == "28"
+}
+
+test "a second tap is refused if someone has swum into danger since the first" {
+  // Ora is on the way to lay in the empty room.
+  lines = ["######N", "######F", "######.", "######D", "######."]
+  tab = open_paused(city_of(lines, [grown_at(at(6, 23), 8)]))
+  tap(tab, 6, 17)
+  expect report(tab).starts_with("Melt a chamber at level 6") and report(tab).ends_with(asking)
+  tab.tap("Pause")
+  wait(2s)
+  tab.tap("Pause")
+  reason = "This would put Ora at level 6, and they can only bear levels 7 to 8."
+  expect report(tab) == reason
+  tap(tab, 6, 17)
+  expect report(tab) == reason and warmth(tab) == "40"
+  tab.tap("Look")
+  expect report(tab) == "Solid ice, in layer 6."
+}
+
+test "a tap waits as long as it takes, and asks to confirm once the city can pay" {
+  tab = open_paused(City { ..first_city(), warmth: 10 })
+  tab.tap("Door")
+  tap(tab, 7, 20)
+  expect report(tab) == door_offer + " You need 2 more."
+  tab.tap("Pause")
+  wait(4500ms)
+  tab.tap("Pause")
+  wait(20s)
+  expect report(tab) == door_offer + asking and warmth(tab) == "13"
+  tap(tab, 7, 20)
+  expect warmth(tab) == "1"
+}
+
+test "a tap during the ending, when there's no line to read, doesn't count as a first" {
+  tab = open_paused(ending.nearly_there())
+  tab.resize(1280, 800)
+  tab.tap("Pause")
+  wait(8s)
+  tab.finger_down(canvas(), 150.0, 600.0)
+  tab.finger_up()
+  tab.tap("Keep building")
+  tab.tap("Pause")
+  expect report(tab) == "Melt the ice beside a chamber. It costs more the higher you go."
+  tab.finger_down(canvas(), 150.0, 600.0)
+  tab.finger_up()
+  expect report(tab) == "Melt a chamber at level 2, for 44 warmth." + asking
 }
 
 // Whatever can come between two taps. The first few are at a column of row 20.
@@ -64,9 +129,9 @@ fn take_step(tab: BrowserTab, step: Step, town: City) {
     }
     :pinch(spread) => {
       tab.finger_down(canvas(), place.x, place.y)
-      tab.finger_down(canvas(), place.x + 200.0, place.y, finger: 2)
+      tab.finger_down(canvas(), place.x + 80.0, place.y, finger: 2)
       if spread > 0.0 {
-        for across in [200.0 + spread, 200.0] {
+        for across in [80.0 + spread, 80.0] {
           tab.finger_move(canvas(), place.x + across, place.y, finger: 2)
         }
       }
@@ -91,11 +156,14 @@ const other_steps: List<Step> = [
 
 test "whatever comes between taps, a finger builds just the cut that the line asks to confirm" {
   set_time_limit(120s)
-  var rng = random.new(each(0..3)), town = City { ..first_city(), warmth: 5000 }
-  var held: Tool? = :melt, tapped: Int? = none
+  var rng = random.new(each(0..2)), order = copy other_steps
+  rng.shuffle(edit order)
+  var town = City { ..first_city(), warmth: 5000 }, held: Tool? = :door, tapped: Int? = none
   tab = open_paused(town)
-  for _ in 0..120 {
-    step = if rng.chance(0.55) { Step.tap(7) } else { other_steps[rng.below(other_steps.size)] }
+  tab.tap("Door")
+
+  // Three taps use the tool once, and leave a first tap for the next step to interrupt.
+  for step in order.flat_map(other => [Step.tap(7), :tap(7), :tap(7), other]) {
     used: Int? = match step {
       :tap(column) if tapped == column => column
       :click(column) | :enter(column) => column

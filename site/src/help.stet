@@ -29,8 +29,9 @@ pub view Help(on.close) {
       </Lesson>
     </dl>
     <p>
-      "Click or tap to use a tool. Drag or scroll to move, and pinch to zoom. With a keyboard, "
-      "move with the arrows and press Enter."
+      "Click to use a tool. With a finger, tap once to see what it would do, and again to confirm. "
+      "Drag or scroll to move, and pinch to zoom. With a keyboard, move with the arrows and press "
+      "Enter."
     </p>
     <details>
       <summary>"Keys"</summary>

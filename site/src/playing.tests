@@ -25,10 +25,11 @@ pub fn open_saved(saved: Str) -> BrowserTab {
   tab
 }
 
-// The city is paused before its first beat, on a screen that a finger can use too.
+// The city is paused before its first beat, on a phone that has a mouse and keys too.
 pub fn open_paused(town: City) -> BrowserTab {
   tab = open_blank_tab()
   tab.add_touch_screen()
+  tab.resize(390, 640)
   tab.store(:local, save_key, save_of(town))
   tab.visit("/")
   tab.click("Pause")

@@ -84,6 +84,13 @@ pub fn of(town: City, tool: Tool?, cell: Cell) -> Preview {
   }
 }
 
+// What a first tap shows.
+pub fn of_tap(town: City, tool: Tool?, cell: Cell) -> Preview {
+  var shown = of(town, tool, cell)
+  if shown.verdict == :allowed { shown.sentence.add(" Tap again to confirm.") }
+  shown
+}
+
 fn refused(cell: Cell, sentence: Str) -> Preview { Preview { cell, verdict: :refused, sentence } }
 
 fn offer(town: City, tool: Tool, planned: Plan, cell: Cell) -> Text {

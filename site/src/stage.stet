@@ -125,19 +125,29 @@ fn fit(canvas: HTMLCanvasElement) -> F64 {
   sharpness
 }
 
+// Any other pointer is taken to hover, as a mouse does.
+fn is_finger(event: PointerEvent) -> Bool { event.touch }
+
+fn press(event: PointerEvent) {
+  if event.button == 0 { @pointers.press(event) }
+
+  // Two fingers are a pinch, even if they never move.
+  if @pointers.count() > 1 { hand.forget_tap() }
+}
+
 fn move(event: PointerEvent) {
   if @pointers.move(event) is some(motion) {
     follow(motion)
     hand.point_at(none)
-  } else if not event.touch {
+  } else if not is_finger(event) {
     hand.point_at(@shot.cell_under(event.x, event.y))
   }
 }
 
-// A press uses the tool only if it ends as a tap, and not as a drag or a pinch.
+// A press counts only if it ends as a tap or a click, and not as a drag or a pinch.
 fn lift(event: PointerEvent) {
   if @pointers.lift(event) and @shot.cell_under(event.x, event.y) is some(cell) {
-    hand.use_on(cell)
+    if is_finger(event) { hand.tap_on(cell) } else { hand.use_on(cell) }
   }
 }
 
@@ -154,10 +164,10 @@ pub view Stage() {
     aria-label="The ice"
     on.mount={await animate(element)}
     on.keydown.enter={use_at_cursor()}
-    on.pointerdown={if event.button == 0 { @pointers.press(event) }}
+    on.pointerdown={press(event)}
     on.pointermove={move(event)}
     on.pointerup={lift(event)}
-    on.pointerleave={if not event.touch { hand.point_at(none) }}
+    on.pointerleave={if not is_finger(event) { hand.point_at(none) }}
     on.pointercancel={@pointers.cancel(event)}
     on.wheel.prevent={scroll(event)}
   ></canvas>

@@ -109,6 +109,7 @@ test "a pause leaves a swimmer drawn where they are, and not in the cell that th
 
 test "a pinch builds nothing" {
   tab = open_game()
+  playing.tap(tab, 3, 22)
   place = spot(tab, 3, 22)
   tab.finger_down(canvas(), place.x, place.y)
   tab.finger_down(canvas(), place.x + 60.0, place.y, finger: 2)
