@@ -1,4 +1,6 @@
+import random
 import ./rules/city { city_of }
+import ./rules/habitat { Habitat }
 import ./rules/resident { Resident }
 import ./rules/sketch { ancestors, at, grown_at, heir_at }
 
@@ -98,4 +100,62 @@ test "a cut that takes away a level's food warns of it, and is still allowed" {
   expect of(City { ..one_farm_for_two(), warmth: 5 }, :melt, at(7, 17)).sentence
     == "Melt a chamber at level 6, for 8 warmth. 3 other chambers would go from level 7 to 6. "
       + "Level 7 would have food for 0 of its 2. You need 3 more."
+}
+
+// This counts from the ticket's words, and shares nothing with `food`.
+fn fed_at(home: Habitat, level: Int) -> Int {
+  var fed = if level == 8 { 3 } else { 0 }
+  for farm in home.shell.cells_with(:farm) {
+    is_salted = grid.neighbors(farm).any(cell => home.shell.tile(cell) == :salt)
+    if home.shell.level(farm) == level {
+      fed += if is_salted { 4 } else { 2 }
+    }
+  }
+
+  fed
+}
+
+// Random rooms in rows 16 to 22 of three columns, and up to six more of each of levels 6 to 8, who
+// are in the rooms wherever they can be.
+fn drawn_town(edit rng: random.Rng) -> City {
+  marks = "FFFF..D*###"
+  lines = List.filled_by(7, index => {
+    row = List.filled_by(3, _ => "{Char(marks[rng.below(marks.size)])}").join("")
+    if index == 1 or index == 4 { row.replace("F", "D").replace(".", "#") } else { row }
+  })
+
+  ice = sketch.sketch(lines)
+  var residents = ancestors(6)
+  for ancestor in ancestors(6) {
+    for _ in 0..rng.below(7) {
+      cell = at(rng.below(3), 16 + rng.below(8))
+      one = Resident { ..ancestor, age: if rng.chance(0.7) { resident.grown_age } else { 30 } }
+      residents.push(if one.can_enter(ice, cell) { Resident { ..one, at: cell } } else { one })
+    }
+  }
+
+  City { ..city_of(lines, residents), warmth: rng.below(30) }
+}
+
+test "in any city, a preview warns of just the hunger that its cut would bring" (seed: u32) {
+  set_time_limit(120s)
+  var rng = random.new(seed)
+  town = drawn_town(edit rng)
+  for cell in List.filled_by(8 * 3, index => at(index % 3, 15 + index / 3)) {
+    for tool in [Tool.melt, :farm, :refreeze] {
+      var cut = City { ..town, warmth: 1000 }
+      building.build(edit cut, tool, cell) catch _ { continue }
+      var expected = List<Text>()
+      for level in 1..=8 {
+        (before, after) = (fed_at(town.habitat, level), fed_at(cut.habitat, level))
+        mouths = town.habitat.residents.count(one => one.home == level)
+        if after < before and after < mouths {
+          expected.push("Level {level} would have food for {after} of its {mouths}")
+        }
+      }
+
+      said = of(town, tool, cell).sentence.split('.').list().map(part => Text(part.trim()))
+      expect said.filter(part => part.contains("food")) == expected
+    }
+  }
 }
