@@ -51,6 +51,9 @@ Where the brief is silent:
   resident who's fed gives one warmth a tide. Nobody dies: the hungry only stop giving warmth.
 - Building needs a grown resident who can get beside the cell. Refreezing is free and needs nobody,
   so that a mistake can be mended wherever it is.
+- Hunger isn't a danger, so a cut that causes it is allowed. But if a cut would lower a level's food,
+  and leave it below the number who hatched or were laid there, the preview turns orange and adds
+  "Level 7 would have food for 0 of its 2." It does so even if the city can't pay yet.
 - A cut may shut people in, with no warning, since they can melt their way out.
 - A farm is priced by the farms that were at its level before the cut, and not by any that the cut
   brings there.
@@ -80,6 +83,9 @@ These hold for every city, whatever is built and in whatever order.
   relic pays once.
 - A preview allows a cut exactly when it would be built. It has the cut's real price, and every other
   chamber whose level would change. Anyone whom it points out would really be harmed.
+- The preview of a cut that's allowed, or lacks only warmth, lists a level as short of food exactly
+  when the cut would lower its food and leave it short, with the true figures. So an allowed cut
+  that lists none takes the food from nobody who had it. Putting that into words is only tested.
 
 **Residents**
 

@@ -28,7 +28,13 @@ pub const tools: List<Tool?> = [:melt, :door, :nursery, :farm, :window, :refreez
 pub view Dock() {
   <div class="dock">
     if hand.shown is some(shown) {
-      <p class="report verdict-{shown.verdict.name}" role="status"><span>{shown.sentence}</span></p>
+      warns = not shown.shortages.is_empty()
+      <p class="report verdict-{shown.verdict.name}" class.hunger={warns} role="status">
+        <span>
+          if warns { <Icon name={icons.triangle_alert}/> }
+          {shown.sentence}
+        </span>
+      </p>
     } else {
       <p class="report" role="status"><span>{purpose_of(hand.tool)}</span></p>
     }

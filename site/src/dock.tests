@@ -1,19 +1,26 @@
 import test_tabs { BrowserTab, css, wait }
-import ./playing { canvas, open_saved, report, save_of }
+import ./playing {
+  canvas, first_city, open_paused, open_saved, point, report, save_key, save_of, use, warmth,
+}
+import ./preview { one_farm_for }
+import ./rules/life
 import ./rules/city { City, city_of }
-import ./rules/sketch { at, grown_at }
+import ./rules/resident { Resident }
+import ./rules/sketch { at, grown_at, heir_at }
 
 with test_tabs
 
 // The cursor is on a cut whose preview has every part that one can have.
 fn over_a_wordy_cut() -> BrowserTab {
-  lines = ["#######.", "#######.", "#######.", "#######D", "#######."]
-  town = City { ..city_of(lines, [grown_at(at(14, 23), 8)]), warmth: 3, relics: [at(7, 17)] }
+  lines = ["#######.", "#######F", "###N###.", "#######D", "#######."]
+  residents = [grown_at(at(14, 23), 8), Resident { ..heir_at(at(3, 20), 7), age: 0 }]
+  town = City { ..city_of(lines, residents), warmth: 3, relics: [at(7, 17)] }
   tab = open_saved(save_of(town))
   for key in ["p", "4", "up", "up", "up", "up"] { tab.press(key) }
   expect report(tab)
     == "Plant a farm that feeds 2 at level 6, for 14 warmth. A relic here will give 40. "
-      + "3 other chambers would go from level 7 to 6, which nobody can bear yet. You need 11 more."
+      + "3 other chambers would go from level 7 to 6, which nobody can bear yet. "
+      + "Level 7 would have food for 0 of its 1. You need 11 more."
   tab
 }
 
@@ -49,4 +56,43 @@ test "on any screen a report shows in full, and its length never moves the ice" 
     expect report(tab).ends_with("You need 11 more.")
     expect shows_whole_report(tab) and tab.bounding_box(canvas()) == ice
   }
+}
+
+fn warns(tab: BrowserTab) -> Bool { tab.is_visible(css(".report.hunger svg")) }
+
+test "refreezing the founders' farm warns once there's an egg to feed, and a click builds it" {
+  tab = open_paused(first_city())
+  tab.click("Refreeze")
+  point(tab, 8, 21)
+  expect report(tab) == "Let this freeze solid, for nothing." and not warns(tab)
+
+  var town = first_city()
+  while town.generation(8).size() < 4 or town.habitat.residents.any(one => one.at == at(8, 21)) {
+    life.advance(edit town)
+  }
+
+  tab.store(:local, save_key, save_of(town))
+  expect report(tab)
+    == "Let this freeze solid, for nothing. Level 8 would have food for 3 of its 4."
+  expect warns(tab)
+  use(tab, "Refreeze", 8, 21)
+  expect report(tab) == "Solid ice, in layer 8." and not warns(tab)
+}
+
+test "a warning of hunger shows in full on a phone" {
+  tab = open_paused(City { ..one_farm_for(2), warmth: 5 })
+  playing.tap(tab, 7, 17)
+  tab.resize(320, 568)
+  wait(600ms)
+  expect report(tab)
+    == "Melt a chamber at level 6, for 8 warmth. 3 other chambers would go from level 7 to 6. "
+      + "Level 7 would have food for 0 of its 2. You need 3 more."
+  expect warns(tab) and shows_whole_report(tab)
+}
+
+test "a warning's figures keep up with the city, even just after a click that it couldn't pay for" {
+  tab = open_paused(City { ..one_farm_for(2), warmth: 5 })
+  use(tab, "Melt", 7, 17)
+  tab.store(:local, save_key, save_of(City { ..one_farm_for(3), warmth: 5 }))
+  expect report(tab).contains("food for 0 of its 3.") and warmth(tab) == "5"
 }

@@ -68,7 +68,11 @@ pub fn use_on(cell: Cell) {
   game.build(held, cell) catch _ {
     @bursts.push(Burst { cell, is_refusal: true })
     sound.refused()
-    return hold_refusal(preview.of(game.town, held, cell))
+
+    // A cut that only lacks warmth isn't held, so that its figures keep up with the city.
+    reason = preview.of(game.town, held, cell)
+    if reason.verdict != :costly { hold_refusal(reason) }
+    return
   }
 
   @bursts.push(Burst { cell, is_refusal: false, caption: signed(game.town.warmth - warmth_before) })

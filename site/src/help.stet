@@ -21,7 +21,8 @@ pub view Help(on.close) {
       </Lesson>
       <Lesson title="Nurseries and farms">
         "Parents choose the highest nursery they can reach, and lay once the farms at its level "
-        "have food to spare. So fill a level before you build above it, if you want it full."
+        "have food to spare. So fill a level before you build above it, if you want it full. "
+        "A cut that would leave a level hungry is allowed, but its preview turns orange."
       </Lesson>
       <Lesson title="Warmth">
         "Everyone who’s grown and fed gives 1 warmth a tide, and relics give more. You can only "

@@ -1,8 +1,9 @@
 // What the player is told about a cell, before and after they use a tool on it.
 import ./rules/building { Obstacle, Plan, Tool }
 import ./rules/city { City }
-import ./rules/grid { Cell, Level, cell_count }
-import ./rules/habitat { Danger }
+import ./rules/food
+import ./rules/grid { Cell, Level, cell_count, sea_level, top_level }
+import ./rules/habitat { Danger, Habitat }
 import ./rules/shell { Fault, Shell }
 import ./words
 
@@ -10,13 +11,17 @@ pub type Verdict = neutral | allowed | costly | refused
 
 pub data Shift { cell: Cell, level: Level }
 
+// The food that a level would be left with, and how many hatched or were laid there.
+pub data Shortage { level: Level, food: Int, mouths: Int }
+
 pub data Preview {
   cell: Cell,
   verdict: Verdict,
   sentence: Text,
   cost: Size? = none,
   shifts: List<Shift> = [],  // The other chambers whose pressure would change.
-  at_risk: Size? = none,     // The resident for whose sake it's refused.
+  shortages: List<Shortage> = [],
+  at_risk: Size? = none,  // The resident for whose sake it's refused.
 }
 
 // These are all the other places whose pressure would change, and what it would change to.
@@ -26,6 +31,17 @@ pub spec fn are_shifts(before: Shell, after: Shell, changed: Cell, shifts: [Shif
       == (shift.cell != changed
         and shift.level == after.level(shift.cell)
         and shift.level != before.level(shift.cell))
+  }
+}
+
+// These are all the levels whose food would fall, and be too little for their people.
+pub spec fn are_shortages(before: Habitat, after: Shell, shortages: [Shortage]) -> Bool {
+  every shortage: Shortage {
+    shortages.has(shortage)
+      == (shortage.food == food.mouths_fed(after, shortage.level)
+        and shortage.mouths == before.headcount(shortage.level)
+        and shortage.food < food.mouths_fed(before.shell, shortage.level)
+        and shortage.food < shortage.mouths)
   }
 }
 
@@ -50,6 +66,20 @@ pub fn of(town: City, tool: Tool?, cell: Cell) -> Preview {
     result.cost is none and result.shifts.is_empty()
   }
 
+  claim if tool is some(held) and building.is_allowed(town.habitat, held, cell) {
+    are_shortages(town.habitat, town.habitat.shell.after(cell, held.makes), result.shortages)
+  } else {
+    result.shortages.is_empty()
+  }
+
+  // The harm: a cut with no warning takes the food from nobody who had it.
+  claim if tool is some(held) and result.verdict == :allowed and result.shortages.is_empty() {
+    every level: Level {
+      min(town.habitat.headcount(level), food.mouths_fed(town.habitat.shell, level))
+        <= food.mouths_fed(town.habitat.shell.after(cell, held.makes), level)
+    }
+  }
+
   // Whoever is pointed out would really be harmed.
   claim if result.at_risk is some(who) and tool is some(held) {
     who < town.habitat.residents.size
@@ -70,10 +100,15 @@ pub fn of(town: City, tool: Tool?, cell: Cell) -> Preview {
   }
 
   shifts = shifts_in(town, planned, cell)
+  shortages = shortages_in(town, planned)
   shortfall = planned.cost - town.warmth
   var sentence = "{offer(town, held, planned, cell)}, {price(planned.cost)}."
   if planned.reward > 0 { sentence.add(" A relic here will give {planned.reward}.") }
   if shifts.first() is some(shift) { sentence.add(" {shift_sentence(town, shifts, shift)}") }
+  for short in shortages {
+    sentence.add(" Level {short.level} would have food for {short.food} of its {short.mouths}.")
+  }
+
   if shortfall > 0 { sentence.add(" You need {shortfall} more.") }
   Preview {
     cell,
@@ -81,6 +116,7 @@ pub fn of(town: City, tool: Tool?, cell: Cell) -> Preview {
     sentence,
     cost: planned.cost,
     shifts,
+    shortages,
   }
 }
 
@@ -128,6 +164,21 @@ fn shift_sentence(town: City, shifts: [Shift], first: Shift) -> Text {
   is_bearable = town.habitat.residents.any(one => one.tolerates(first.level))
   warning = if is_bearable { "" } else { ", which nobody can bear yet" }
   "{chambers} would go from level {town.habitat.shell.level(first.cell)} to {first.level}{warning}."
+}
+
+fn shortages_in(town: City, planned: Plan) -> List<Shortage> {
+  claim are_shortages(town.habitat, planned.habitat.shell, result)
+
+  var shortages = List<Shortage>()
+  for level in top_level..=sea_level {
+    now = town.generation(level)
+    left = food.harvest(planned.habitat.shell, level).food
+    if left < now.food and left < now.size() {
+      shortages.push(Shortage { level, food: left, mouths: now.size() })
+    }
+  }
+
+  shortages
 }
 
 table fault_sentence(fault: Fault) -> Str {

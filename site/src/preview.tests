@@ -85,21 +85,33 @@ test "taking out a door says what it would do to the chambers under it" {
     == "Take out this door, for nothing. 3 other chambers would go from level 7 to 6."
 }
 
-// Two who hatched at level 7 are in the sea. Its only farm is in an empty room of three chambers,
+// Those who hatched at level 7 are in the sea. Its only farm is in an empty room of three chambers,
 // which goes right up to the layer above.
-pub fn one_farm_for_two() -> City {
+pub fn one_farm_for(mouths: Size) -> City {
   lines = ["#######.", "#######F", "#######.", "#######D", "#######."]
-  city_of(lines, [grown_at(at(9, 23), 8), heir_at(at(3, 23), 7), heir_at(at(4, 23), 7)])
+  city_of(lines, [grown_at(at(9, 23), 8)] + [heir_at(at(3, 23), 7)].repeat(mouths))
 }
 
 test "a cut that takes away a level's food warns of it, and is still allowed" {
-  shown = of(one_farm_for_two(), :refreeze, at(7, 19))
+  shown = of(one_farm_for(2), :refreeze, at(7, 19))
   expect shown.verdict == :allowed
   expect shown.sentence
     == "Let this freeze solid, for nothing. Level 7 would have food for 0 of its 2."
-  expect of(City { ..one_farm_for_two(), warmth: 5 }, :melt, at(7, 17)).sentence
+  expect of(City { ..one_farm_for(2), warmth: 5 }, :melt, at(7, 17)).sentence
     == "Melt a chamber at level 6, for 8 warmth. 3 other chambers would go from level 7 to 6. "
       + "Level 7 would have food for 0 of its 2. You need 3 more."
+}
+
+test "a level that's short already is only warned of by a cut that lowers its food" {
+  town = one_farm_for(3)
+  expect of(town, :melt, at(6, 20)).sentence == "Melt a chamber at level 7, for 4 warmth."
+  expect of(town, :refreeze, at(7, 20)).sentence == "Let this freeze solid, for nothing."
+  expect of(town, :refreeze, at(7, 19)).sentence.ends_with("would have food for 0 of its 3.")
+}
+
+test "a warning of hunger comes before the request to tap again" {
+  expect of_tap(one_farm_for(2), :refreeze, at(7, 19)).sentence
+    .ends_with("Level 7 would have food for 0 of its 2. Tap again to confirm.")
 }
 
 // This counts from the ticket's words, and shares nothing with `food`.
