@@ -98,3 +98,17 @@ test "the sound stays muted after a reload" {
   tab.reload()
   expect tab.attribute("Mute", "aria-pressed") == "true"
 }
+
+test "a tool that's used on the wrong kind of cell says why, and pointing only names the cell" {
+  tab = playing.open_paused(playing.first_city())
+  tab.click("Farm")
+  point(tab, 6, 21)
+  expect report(tab) == "A nursery at level 8."
+  use(tab, "Farm", 6, 21)
+  expect report(tab) == "A nursery is in the way. Refreeze it first."
+  use(tab, "Door", 7, 23)
+  expect report(tab) == "Nothing can be fitted in the open sea. Build in the ice, or in a chamber."
+  use(tab, "Refreeze", 6, 22)
+  expect report(tab) == "This ice is solid already, so there’s nothing to refreeze."
+  expect warmth(tab) == "40"
+}
