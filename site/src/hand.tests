@@ -1,11 +1,12 @@
 import json
 import random
-import test_tabs { BrowserTab, wait }
+import test_tabs { BrowserTab, css, wait }
 import ./dock
 import ./ending
 import ./playing {
   canvas, first_city, open_paused, point, report, save_key, save_of, spot, tap, warmth,
 }
+import ./words
 import ./rules/city { City, city_of }
 import ./rules/sketch { at, grown_at }
 
@@ -192,4 +193,39 @@ test "whatever comes between taps, a finger builds just the cut that the line as
       expect not report(tab).ends_with(asking)
     }
   }
+}
+
+test "every tool that doesn't work on a kind of cell says so as a refusal, to a mouse or a finger" {
+  set_time_limit(120s)
+  held = each(Tool.melt, :door, :nursery, :farm, :window, :refreeze)
+
+  // This has every kind of cell, and a tall screen has them all in view.
+  lines = ["#######W"] + ["#"].repeat(20) + ["####O*.DFN", "#"]
+  town = city_of(lines, [grown_at(at(0, 23), 8)])
+  tab = open_paused(town)
+  tab.resize(390, 1300)
+  wait(600ms)
+  tab.tap(dock.title_of(held))
+  for (column, row) in [(7, 0), (7, 23)] + List.filled_by(7, index => (index + 3, 21)) {
+    tile = town.habitat.shell.tile(at(column, row))
+    if building.works_on(held, tile) { continue }
+    point(tab, column, row)
+    name = words.place(town, at(column, row))
+    expect report(tab) == name
+
+    tab.pointer_down()
+    tab.pointer_up()
+    reason = report(tab)
+    expect reason != name and tab.is_visible(css(".verdict-refused"))
+    if tile is :door | :nursery | :farm | :window {
+      expect reason.lower_ascii().contains("refreeze it")
+    }
+
+    tab.tap(dock.title_of(held))
+    expect report(tab) == name
+    tap(tab, column, row)
+    expect report(tab) == reason and tab.is_visible(css(".verdict-refused"))
+  }
+
+  expect is_saved(tab, town)
 }
