@@ -20,6 +20,9 @@ step. Drag or scroll to move, and pinch to zoom. On a keyboard, 1 to 7 choose a 
 move, Enter builds, P pauses and ? opens the help. If the cursor is out of view, Enter only brings it
 back.
 
+If a tool is used or tapped on a cell that it doesn't work on, the line says why, and how to clear a
+fitting that's in the way. Pointing there only names the cell.
+
 A finger never builds a cut whose preview wasn't showing. A first tap only shows the line, which
 ends "Tap again to confirm." while the cut could be built. A second tap on that cell, however much
 later, uses the tool on the city as it is by then. The next tap is a first one again after using a
@@ -86,6 +89,8 @@ These hold for every city, whatever is built and in whatever order.
 - The preview of a cut that's allowed, or lacks only warmth, lists a level as short of food exactly
   when the cut would lower its food and leave it short, with the true figures. So an allowed cut
   that lists none takes the food from nobody who had it. Putting that into words is only tested.
+- What's shown for a tool that's been tried is a refusal exactly when something other than warmth
+  stops it. The reason's words are only tested.
 
 **Residents**
 

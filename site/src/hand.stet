@@ -70,7 +70,7 @@ pub fn use_on(cell: Cell) {
     sound.refused()
 
     // A cut that only lacks warmth isn't held, so that its figures keep up with the city.
-    reason = preview.of(game.town, held, cell)
+    reason = preview.of_attempt(game.town, held, cell)
     if reason.verdict != :costly { hold_refusal(reason) }
     return
   }

@@ -4,7 +4,7 @@ import ./rules/city { City }
 import ./rules/food
 import ./rules/grid { Cell, Level, cell_count, sea_level, top_level }
 import ./rules/habitat { Danger, Habitat }
-import ./rules/shell { Fault, Shell }
+import ./rules/shell { Fault, Shell, Tile }
 import ./words
 
 pub type Verdict = neutral | allowed | costly | refused
@@ -80,6 +80,12 @@ pub fn of(town: City, tool: Tool?, cell: Cell) -> Preview {
     }
   }
 
+  // Where the tool works on what's in the cell, anything but a want of warmth is shown as a
+  // refusal.
+  claim if tool is some(held) and building.works_on(held, town.habitat.shell.tile(cell)) {
+    (result.verdict == :refused) == not building.is_allowed(town.habitat, held, cell)
+  }
+
   // Whoever is pointed out would really be harmed.
   claim if result.at_risk is some(who) and tool is some(held) {
     who < town.habitat.residents.size
@@ -120,9 +126,26 @@ pub fn of(town: City, tool: Tool?, cell: Cell) -> Preview {
   }
 }
 
+// What's shown when a tool is tried on a cell. Pointing only names a cell that the tool doesn't
+// work on, but this says why it doesn't.
+pub fn of_attempt(town: City, tool: Tool?, cell: Cell) -> Preview {
+  claim if tool is some(held) {
+    (result.verdict == :refused) == not building.is_allowed(town.habitat, held, cell)
+  }
+
+  claim if result.verdict != :refused { result == of(town, tool, cell) }
+
+  tile = town.habitat.shell.tile(cell)
+  if tool is some(held) and not building.works_on(held, tile) {
+    return refused(cell, wrong_tile_sentence(held, tile))
+  }
+
+  of(town, tool, cell)
+}
+
 // What a first tap shows.
 pub fn of_tap(town: City, tool: Tool?, cell: Cell) -> Preview {
-  var shown = of(town, tool, cell)
+  var shown = of_attempt(town, tool, cell)
   if shown.verdict == :allowed { shown.sentence.add(" Tap again to confirm.") }
   shown
 }
@@ -179,6 +202,26 @@ fn shortages_in(town: City, planned: Plan) -> List<Shortage> {
   }
 
   shortages
+}
+
+table wrong_tile_sentence(tool: Tool, tile: Tile) -> Str {
+  :melt     | :sea     => "The open sea has no ice to melt."
+  :refreeze | :sea     => "The open sea can’t be frozen."
+  _         | :sea     => "Nothing can be fitted in the open sea. Build in the ice, or in a chamber."
+  :refreeze | :stone   => "Stone is solid already, so there’s nothing to refreeze."
+  _         | :stone   => "Stone can’t be melted or built in. Go around it."
+  :refreeze | :salt    => "Salt is solid already, so there’s nothing to refreeze."
+  _         | :salt    => "Salt can’t be melted or built in. Build beside it."
+  _         | :ice     => "This ice is solid already, so there’s nothing to refreeze."
+  _         | :hollow  => "This chamber is melted already."
+  :door     | :door    => "There’s a door here already. To clear it, melt it or refreeze it."
+  _         | :door    => "A door is in the way. Melt it or refreeze it first."
+  :nursery  | :nursery => "There’s a nursery here already. To clear it, refreeze it."
+  _         | :nursery => "A nursery is in the way. Refreeze it first."
+  :farm     | :farm    => "There’s a farm here already. To clear it, refreeze it."
+  _         | :farm    => "A farm is in the way. Refreeze it first."
+  :window   | :window  => "There’s a window here already. To clear it, refreeze it."
+  _         | :window  => "A window is in the way. Refreeze it first."
 }
 
 table fault_sentence(fault: Fault) -> Str {
