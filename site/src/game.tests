@@ -40,6 +40,15 @@ test "a saved city that breaks a rule isn't loaded, and only gives way to a new 
   expect warmth(tab) == "38" and not tab.is_visible(unreadable_notice)
 }
 
+test "a saved city with over a trillion warmth or beats can't be read, and is left as it is" {
+  set_time_limit(120s)
+  (first, too_many) = (City(first_seed), 1_000_000_000_001)
+  damaged = save_of(each(City { ..first, warmth: too_many }, City { ..first, beat: too_many }))
+  tab = open_saved(damaged)
+  wait(5s)
+  expect tab.is_visible(unreadable_notice) and tab.stored(:local, save_key) == damaged
+}
+
 test "the notice of an unreadable city stays through Escape, and trying again loads a mended one" {
   tab = open_saved("damaged")
   for _ in 0..3 { tab.press("escape") }
