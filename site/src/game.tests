@@ -49,6 +49,45 @@ test "a saved city with over a trillion warmth or beats can't be read, and is le
   expect tab.is_visible(unreadable_notice) and tab.stored(:local, save_key) == damaged
 }
 
+// The save with the first number under this name changed, or with the first in its list.
+fn with_number(saved_text: Str, name: Str, number: Int) -> Text {
+  named = saved_text.find_bytes("\"{name}\":") else panic("the save has no {name}")
+  digits = ascii_set("0123456789")
+  start = named + (saved_text.bytes[named..].find_in(digits) else panic("{name} has no number"))
+  "{saved_text[..start]}{number}{saved_text[saved_text.bytes.skip(start, digits)..]}"
+}
+
+test "a save with any kind of number at its largest either can't be read, or plays on" {
+  set_time_limit(120s)
+  var lived = City { ..City(first_seed), beat: 6 }
+  for event in [city.Event.first_hatched(0, 8), :relic_found(7), :stars_seen(0)] {
+    lived.record(event)
+  }
+
+  whole = save_of(lived).replace(`{"town"`, `{"best_tide": 41, "town"`)
+
+  // The habitat's numbers have claims of their own, which rules/city.tests tries.
+  name = each(
+    "best_tide",
+    "seed",
+    "relics",
+    "warmth",
+    "beat",
+    "tide",
+    "first_hatched",
+    "relic_found",
+    "stars_seen",
+  )
+  damaged = with_number(whole, name, 1 << 56)
+  tab = open_saved(damaged)
+  wait(2s)
+  if tab.is_visible(unreadable_notice) {
+    expect tab.stored(:local, save_key) == damaged
+  } else {
+    expect text(tab, ".tide b") == "2" and warmth(tab) == "43"
+  }
+}
+
 test "the notice of an unreadable city stays through Escape, and trying again loads a mended one" {
   tab = open_saved("damaged")
   for _ in 0..3 { tab.press("escape") }
