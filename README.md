@@ -135,9 +135,10 @@ another tab's save, or one that can't be read, is only tested.
 ## What's checked as it runs
 
 A saved city is checked as it's loaded: its pressures, where everyone is, its eggs, its ladder and
-its stargazer. If it breaks one of those rules, or can't be read at all, the page says so, and leaves
-it as it is until the player gives it up. Its warmth, relics and chronicle are taken on trust, so
-a warmth that's been edited by hand to 2^56 makes the next tide panic.
+its stargazer. Its warmth and its count of beats can each be a trillion (1,000,000,000,000) at most.
+If it breaks one of those rules, or can't be read at all, the page says so, and leaves it as it is
+until the player gives it up. The limit is only on loading, so a city that's edited to be at it plays
+on past it, and then won't load again. Relics and the chronicle are taken on trust.
 
 ## What's only tested
 
@@ -147,7 +148,8 @@ a warmth that's been edited by hand to 2^56 makes the next tide panic.
 - That the ice can be climbed: 60 fixed seeds and some drawn ones have a way to the top and to every
   relic, and a simple automatic player wins on 8 of them.
 - That a city which the first release saved still loads, and that with any one number changed it's
-  either refused or plays on.
+  either refused or plays on. So is a save whose seed, warmth, beats, best score or a number in its
+  relics or chronicle is 2^56.
 - The page: its figures and sentences, the mouse, touch and keys, saving, two tabs, a phone's screen
   and the ending.
 - The drawing. Tests read back the numbers on neighborhoods and layers, a door and the pressure on

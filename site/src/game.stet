@@ -28,7 +28,22 @@ pub type Overlay = help | records | starting_over
 data Save { town: City? = none, best_tide: Int? = none }
 Save is Json
 
-live saved = storage.slot("upward-through-the-ice", Save {}, on.outside_change: follow_other_tab())
+// No real game comes near this much warmth or this many beats, and it leaves both room to grow.
+const most_saved_count = 1_000_000_000_000
+
+// The limit isn't on the type, since a city that's loaded at the limit has to play on past it.
+fn read_save(text: Str) -> Save? {
+  found = try json.try_decode<Save>(text)
+  if found.town is some(kept) and max(kept.warmth, kept.beat) > most_saved_count { return none }
+  found
+}
+
+live saved = storage.slot(
+  "upward-through-the-ice",
+  Save {},
+  from_text: read_save,
+  on.outside_change: follow_other_tab(),
+)
 
 pub var town = @saved.value.town else City(first_seed)
 pub var stride = Stride {}

@@ -49,6 +49,23 @@ test "a saved city with over a trillion warmth or beats can't be read, and is le
   expect tab.is_visible(unreadable_notice) and tab.stored(:local, save_key) == damaged
 }
 
+test "a saved city with a trillion warmth and beats loads, and plays on through tides and cuts" {
+  set_time_limit(120s)
+  most = 1_000_000_000_000
+  richest = save_of(City { ..City(first_seed), warmth: most, beat: most })
+  tab = open_saved(richest.replace(`{"town"`, `{"best_tide": 41, "town"`))
+  expect warmth(tab) == "1000000000000" and text(tab, ".tide b") == "125000000001"
+  wait(8s)
+  use(tab, "Melt", 6, 22)
+  expect warmth(tab) == "1000000000004" and text(tab, ".tide b") == "125000000003"
+  expect not tab.is_visible(unreadable_notice)
+  expect (tab.stored(:local, save_key) else "").contains(`"best_tide":41`)
+
+  // What's been saved since is over the limit.
+  tab.reload()
+  expect tab.is_visible(unreadable_notice)
+}
+
 // The save with the first number under this name changed, or with the first in its list.
 fn with_number(saved_text: Str, name: Str, number: Int) -> Text {
   named = saved_text.find_bytes("\"{name}\":") else panic("the save has no {name}")
