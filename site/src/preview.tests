@@ -85,6 +85,11 @@ test "taking out a door says what it would do to the chambers under it" {
     == "Take out this door, for nothing. 3 other chambers would go from level 7 to 6."
 }
 
+test "a cut may shut someone in, with no warning" {
+  shown = of(lower_town([grown_at(at(1, 20), 8)]), :refreeze, at(0, 21))
+  expect shown.verdict == :allowed and shown.sentence == "Let this freeze solid, for nothing."
+}
+
 // Those who hatched at level 7 are in the sea. Its only farm is in an empty room of three chambers,
 // which goes right up to the layer above.
 pub fn one_farm_for(mouths: Size) -> City {

@@ -25,3 +25,10 @@ test "a higher nursery that's walled off doesn't count" {
   expect choose(walled, grown_at(at(5, 23), 8), [])?.nursery == at(0, 22)
   expect choose(Shell(), grown_at(at(5, 23), 8), []) is none
 }
+
+test "the highest nursery is the one in the highest row, whatever its pressure" {
+  // The left room reaches layer 6, and the right one doesn't.
+  rooms = sketch([".##", ".#N", ".#.", "ND."] + ["###"].repeat(2))
+  expect rooms.level(at(0, 20)) == 6 and rooms.level(at(2, 18)) == 7
+  expect choose(rooms, grown_at(at(0, 20), 7), [])?.nursery == at(2, 18)
+}
