@@ -111,8 +111,8 @@ These hold for every city, whatever is built and in whatever order.
   So their line has someone from each level from 8 to 2.
 
 **A tool** is only used on a cell that the camera has found under the pointer, or in view. The camera's
-own sums are only tested. A finger only uses a tool after a check that it's a second tap on that cell.
-What makes a tap a first one again, and that its preview shows meanwhile, is only tested.
+own sums are only tested. A finger only uses a tool after a check that it's a second tap on that
+cell. The check itself is only tested, and so is that the preview shows between the two taps.
 
 **Starting over** only happens after a yes to a question on the page. Otherwise the city is only
 replaced to follow another tab, and only saved after a check of what's there. That the check notices
@@ -148,8 +148,8 @@ on past it, and then won't load again. Relics and the chronicle are taken on tru
 - That the ice can be climbed: 60 fixed seeds and some drawn ones have a way to the top and to every
   relic, and a simple automatic player wins on 8 of them.
 - That a city which the first release saved still loads, and that with any one number changed it's
-  either refused or plays on. So is a save whose seed, warmth, beats, best score or a number in its
-  relics or chronicle is 2^56.
+  either refused or plays on. The same goes for a save with 2^56 as its seed, warmth, beats or best
+  score, or in its relics or chronicle.
 - The page: its figures and sentences, the mouse, touch and keys, saving, two tabs, a phone's screen
   and the ending.
 - The drawing. Tests read back the numbers on neighborhoods and layers, a door and the pressure on
