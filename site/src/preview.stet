@@ -45,6 +45,14 @@ pub spec fn are_shortages(before: Habitat, after: Shell, shortages: [Shortage]) 
   }
 }
 
+// Everyone who had food would still have it.
+pub spec fn keeps_fed(before: Habitat, after: Shell) -> Bool {
+  every level: Level {
+    min(before.headcount(level), food.mouths_fed(before.shell, level))
+      <= food.mouths_fed(after, level)
+  }
+}
+
 // With no tool, the player is only looking.
 pub fn of(town: City, tool: Tool?, cell: Cell) -> Preview {
   claim result.cell == cell
@@ -74,10 +82,7 @@ pub fn of(town: City, tool: Tool?, cell: Cell) -> Preview {
 
   // The harm: a cut with no warning takes the food from nobody who had it.
   claim if tool is some(held) and result.verdict == :allowed and result.shortages.is_empty() {
-    every level: Level {
-      min(town.habitat.headcount(level), food.mouths_fed(town.habitat.shell, level))
-        <= food.mouths_fed(town.habitat.shell.after(cell, held.makes), level)
-    }
+    keeps_fed(town.habitat, town.habitat.shell.after(cell, held.makes))
   }
 
   // Where the tool works on what's in the cell, anything but a want of warmth is shown as a
@@ -191,6 +196,7 @@ fn shift_sentence(town: City, shifts: [Shift], first: Shift) -> Text {
 
 fn shortages_in(town: City, planned: Plan) -> List<Shortage> {
   claim are_shortages(town.habitat, planned.habitat.shell, result)
+  claim if result.is_empty() { keeps_fed(town.habitat, planned.habitat.shell) }
 
   var shortages = List<Shortage>()
   for level in top_level..=sea_level {
