@@ -16,7 +16,7 @@ one has only been tried in Chromium.
 
 Choose a tool, and click a cell. Under the mouse or the keyboard's cursor, the line over the
 tools says what a cut would cost and change, or why it's refused. The guide always has the next
-step. Drag or scroll to move, and pinch to zoom. On a keyboard, 1 to 7 choose a tool, the arrows
+step. Drag or scroll to move, and pinch to zoom. On a keyboard, 1 to 8 choose a tool, the arrows
 move, Enter builds, P pauses and ? opens the help. If the cursor is out of view, Enter only brings it
 back.
 
@@ -27,7 +27,7 @@ A finger never builds a cut whose preview wasn't showing. A first tap only shows
 ends "Tap again to confirm." while the cut could be built. A second tap on that cell, however much
 later, uses the tool on the city as it is by then. The next tap is a first one again after using a
 tool, choosing one, dragging, pinching, pointing with the mouse or the keys, or a change of city.
-A pen counts as a mouse.
+A pen counts as a finger, even one that can hover.
 
 The city is saved in the browser at every tide and every cut. If two tabs have it open, the one that
 didn't save last pauses and follows the other, even if the browser had frozen it meanwhile.
@@ -44,6 +44,35 @@ From the brief:
   whatever its pressure. They wait for it, even if it's taken or has no food. Only between nurseries
   in one row do they prefer a free one.
 - **A cut that would endanger an occupied room is refused.** So is any other change that would.
+
+Hearths, which are optional:
+
+- A hearth costs 20, plus any melting. It's fitted, refused and cleared as a nursery is.
+- **It's lit while its own neighborhood has a nursery, a farm and its level's wish.** That depends
+  only on the city as it stands. Fitted chambers count, but not a door or anything beyond one. More
+  will do too. Level 8 has no wish, so a hearth there is always cold.
+
+  | Level | Wish | What it takes | Extra warmth |
+  |-|-|-|-|
+  | 7 | a square | four chambers, two by two | 1 |
+  | 6 | a street | five chambers side by side | 2 |
+  | 5 | a salt garden | two farms, each beside salt | 3 |
+  | 4 | a tower | four chambers, one directly above another | 4 |
+  | 3 | twin cradles | two nurseries in the same row | 5 |
+  | 2 | a great hall | eight chambers | 6 |
+  | 1 | a view | a window | 7 |
+
+- **At each tide, the extra is given once by each grown resident who has a route to a lit hearth at
+  the level that they hatched at,** up to the number that the level has food for.
+- **A preview names each level that would have a lit hearth where it has none, or none where it has
+  one,** from the top down, after any hunger. A loss turns it orange, and is still allowed. Cutting
+  people off from a hearth gets no warning.
+- A cold hearth says all that it lacks, and so does the preview of fitting one, before any hunger.
+  At level 8 it only says that no hearth is ever lit there.
+- The chronicle tells of each level's first lit hearth, once.
+- While the player waits for a parent, for the young or for a window's price, the guide suggests a
+  hearth at the highest level that's being settled, or has been, and has no lit one.
+- A city with no hearth plays as it did before there were any.
 
 Where the brief is silent:
 
