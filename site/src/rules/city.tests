@@ -3,6 +3,7 @@ import random
 import ./habitat { inhabited }
 import ./goal
 import ./life
+import ./player
 import ./resident { Resident }
 import ./sketch { ancestors, at, grown_at, heir_at }
 
@@ -38,6 +39,13 @@ const first_release: Str = embed "golden/first-release.json"
 test "a city that the first release saved still loads" {
   town = json.decode<City>(first_release)
   expect json.encode(town) == first_release.trim() and town.habitat.stargazer is not none
+}
+
+test "the plain player, who builds no hearth, wins with the very city that they always did" {
+  set_time_limit(120s)
+  town = player.won(4)
+  expect town.tide_of_stars() == 82 and town.habitat.residents.size == 32
+  expect json.encode(town) == first_release.trim()
 }
 
 test "a saved city isn't loaded if its stargazer hatched at level 3" {
