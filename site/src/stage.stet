@@ -125,8 +125,8 @@ fn fit(canvas: HTMLCanvasElement) -> F64 {
   sharpness
 }
 
-// Any other pointer is taken to hover, as a mouse does.
-fn is_finger(event: PointerEvent) -> Bool { event.touch }
+// A pen counts too, since it may not hover. Any other pointer is taken to, as a mouse does.
+fn is_finger(event: PointerEvent) -> Bool { event.touch or event.pen }
 
 fn press(event: PointerEvent) {
   if event.button == 0 { @pointers.press(event) }

@@ -144,3 +144,9 @@ test "after a scroll or a zoom, the pointer is on the cell that's now under it" 
   )
   expect report(tab) == "A nursery at level 8."
 }
+
+// A test's tab has no pen, so the two taps themselves are tested with a finger.
+test "a pen counts as a finger, and a mouse doesn't" {
+  expect is_finger(PointerEvent { pen: true }) and is_finger(PointerEvent { touch: true })
+  expect not is_finger(PointerEvent {})
+}
