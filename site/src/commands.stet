@@ -16,6 +16,7 @@ pub live all: List<Command<Order>> = [
   choosing(:window, "5"),
   choosing(:refreeze, "6"),
   choosing(none, "7"),
+  choosing(:hearth, "8"),
   Command { id: Order.help, label: "How to play", keys: "?" },
   Command { id: Order.step(0, -1), label: "Move up", keys: "up" },
   Command { id: Order.step(0, 1), label: "Move down", keys: "down" },

@@ -18,6 +18,15 @@ test "a door can be fitted with the keyboard alone, even after a button had the 
   expect warmth(tab) == "28" and report(tab) == "A pressure door at level 7."
 }
 
+test "key 8 chooses the hearth, and 7 still looks" {
+  tab = open_game()
+  for key in ["p", "8", "up", "down", "enter"] { tab.press(key) }
+  expect tab.attribute("Hearth", "aria-pressed") == "true"
+  expect warmth(tab) == "20" and report(tab).starts_with("A cold hearth at level 8.")
+  tab.press("7")
+  expect tab.attribute("Look", "aria-pressed") == "true"
+}
+
 // Refreeze is held over the founders' farm.
 fn over_the_farm() -> BrowserTab {
   tab = open_game()

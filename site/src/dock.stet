@@ -10,6 +10,7 @@ pub table title_of(tool: Tool?) -> Str {
   some(:farm)     => "Farm"
   some(:window)   => "Window"
   some(:refreeze) => "Refreeze"
+  some(:hearth)   => "Hearth"
   none            => "Look"
 }
 
@@ -20,10 +21,12 @@ table purpose_of(tool: Tool?) -> Str {
   some(:farm)     => "A farm feeds 2 who hatch at its level, or 4 if it’s beside salt."
   some(:window)   => "A window goes in the very top row."
   some(:refreeze) => "Let a chamber or a fitting freeze solid again. You get nothing back."
+  some(:hearth)   => "A hearth is lit while its neighborhood has a nursery, a farm and its level’s wish."
   none            => "Point at a place to see what’s there, and who."
 }
 
-pub const tools: List<Tool?> = [:melt, :door, :nursery, :farm, :window, :refreeze, none]
+// These are in the order of their keys.
+pub const tools: List<Tool?> = [:melt, :door, :nursery, :farm, :window, :refreeze, none, :hearth]
 
 pub view Dock() {
   <div class="dock">
@@ -58,6 +61,7 @@ view ToolButton(tool: Tool?) {
       some(:farm) => <Icon name={icons.sprout}/>
       some(:window) => <Icon name={icons.telescope}/>
       some(:refreeze) => <Icon name={icons.snowflake}/>
+      some(:hearth) => <Icon name={icons.flame_kindling}/>
       none => <Icon name={icons.eye}/>
     }
     <span>{title_of(tool)}</span>

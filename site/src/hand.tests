@@ -197,16 +197,16 @@ test "whatever comes between taps, a finger builds just the cut that the line as
 
 test "every tool that doesn't work on a kind of cell says so as a refusal, to a mouse or a finger" {
   set_time_limit(120s)
-  held = each(Tool.melt, :door, :nursery, :farm, :window, :refreeze)
+  held = each(Tool.melt, :door, :nursery, :farm, :window, :refreeze, :hearth)
 
   // This has every kind of cell, and a tall screen has them all in view.
-  lines = ["#######W"] + ["#"].repeat(20) + ["####O*.DFN", "#"]
+  lines = ["#######W"] + ["#"].repeat(20) + ["####O*.DFNH", "#"]
   town = city_of(lines, [grown_at(at(0, 23), 8)])
   tab = open_paused(town)
   tab.resize(390, 1300)
   wait(600ms)
   tab.tap(dock.title_of(held))
-  for (column, row) in [(7, 0), (7, 23)] + List.filled_by(7, index => (index + 3, 21)) {
+  for (column, row) in [(7, 0), (7, 23)] + List.filled_by(8, index => (index + 3, 21)) {
     tile = town.habitat.shell.tile(at(column, row))
     if building.works_on(held, tile) { continue }
     point(tab, column, row)
@@ -217,7 +217,7 @@ test "every tool that doesn't work on a kind of cell says so as a refusal, to a 
     tab.pointer_up()
     reason = report(tab)
     expect reason != name and tab.is_visible(css(".verdict-refused"))
-    if tile is :door | :nursery | :farm | :window {
+    if tile is :door | :nursery | :farm | :window | :hearth {
       expect reason.lower_ascii().contains("refreeze it")
     }
 

@@ -167,6 +167,7 @@ fn offer(town: City, tool: Tool, planned: Plan, cell: Cell) -> Text {
     :farm => "Plant a farm that feeds {town.yield_at(cell)} at level {level}"
     :window => "Open a window on whatever is above"
     :refreeze => "Let this freeze solid"
+    :hearth => "Fit a hearth at level {level}"
   }
 }
 
@@ -228,6 +229,8 @@ table wrong_tile_sentence(tool: Tool, tile: Tile) -> Str {
   _         | :farm    => "A farm is in the way. Refreeze it first."
   :window   | :window  => "There’s a window here already. To clear it, refreeze it."
   _         | :window  => "A window is in the way. Refreeze it first."
+  :hearth   | :hearth  => "There’s a hearth here already. To clear it, refreeze it."
+  _         | :hearth  => "A hearth is in the way. Refreeze it first."
 }
 
 table fault_sentence(fault: Fault) -> Str {

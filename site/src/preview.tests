@@ -73,6 +73,14 @@ test "each other refusal gives its own reason" {
   expect shown.verdict == :refused and shown.sentence.contains("spans three layers would cave in")
 }
 
+test "a hearth is in the way of other fittings, and can be refrozen unless someone is in it" {
+  town = city_of(["HH", "D#", ".#"], [grown_at(at(0, 20), 8)])
+  expect of_attempt(town, :farm, at(1, 20)).sentence == "A hearth is in the way. Refreeze it first."
+  expect of(town, :refreeze, at(1, 20)).verdict == :allowed
+  shown = of(town, :refreeze, at(0, 20))
+  expect shown.verdict == :refused and shown.sentence == "Ora would be frozen in."
+}
+
 test "refreezing a room's top is free, and says that the pressure under it would rise" {
   town = city_of([".", ".", "#", "#", "#", "#"], [grown_at(at(0, 23), 8)])
   expect of(town, :refreeze, at(0, 17)).sentence

@@ -46,6 +46,7 @@ pub fn place(town: City, cell: Cell) -> Text {
     :farm => "A farm that feeds {town.yield_at(cell)} at level {level}."
     :nursery => "A nursery at level {level}.{idleness(town, cell)}"
     :window => "A window. Only those who hatch at level 2 or 1 can come here."
+    :hearth => "A cold hearth at level {level}."
   }
 }
 

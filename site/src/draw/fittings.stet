@@ -5,6 +5,7 @@ import ../camera { center_of }
 import ../rules/city { City }
 import ../rules/grid { Cell, cell_count }
 import ./brush { Pen, disc, glow, noise, outline, ring, tint }
+import ./hearths
 import ./scenery { Bounds }
 
 const brass = "#e3b964"
@@ -13,7 +14,7 @@ const dark_brass = "#6b4c1c"
 pub fn all(pen: Pen, town: City, seen: Bounds, time: F64) {
   ice = town.habitat.shell
   for cell in 0..cell_count {
-    if ice.tile(cell) is not :door | :farm | :nursery | :window { continue }
+    if ice.tile(cell) is not :door | :farm | :nursery | :window | :hearth { continue }
     if not seen.is_near(center_of(cell)) { continue }
     pen.save()
     pen.translate(center_of(cell).x, center_of(cell).y)
@@ -21,6 +22,7 @@ pub fn all(pen: Pen, town: City, seen: Bounds, time: F64) {
       :door => door(pen, town, cell)
       :farm => farm(pen, cell, town.yield_at(cell), time)
       :nursery => nursery(pen, time)
+      :hearth => hearths.cold(pen)
       else => porthole(pen, time)
     }
 

@@ -14,6 +14,7 @@ pub table Tool | makes: Tile | price: Size {
   farm         | :farm       | 6
   window       | :window     | 300
   refreeze     | :ice        | 0
+  hearth       | :hearth     | 20
 }
 
 // A fitting can go straight into ice, for the price of melting it too.
@@ -31,7 +32,7 @@ claim every tool: Tool {
   every tile: Tile {
     works_on(tool, tile) == match tool {
       :melt => tile is :ice | :door
-      :refreeze => tile is :hollow | :door | :nursery | :farm | :window
+      :refreeze => tile is :hollow | :door | :nursery | :farm | :window | :hearth
       else => tile is :ice | :hollow
     }
   }

@@ -9,6 +9,8 @@ test "a fitting costs its price, and the melting too if it goes into ice" {
   expect plan(town, :melt, at(1, 22)).cost == 2
   expect plan(town, :nursery, at(0, 20)).cost == 12
   expect plan(town, :nursery, at(1, 20)).cost == 16
+  expect plan(town, :hearth, at(0, 20)).cost == 20
+  expect plan(town, :hearth, at(1, 20)).cost == 24
   expect plan(town, :door, at(0, 19)).cost == 12
   expect plan(town, :refreeze, at(0, 20)).cost == 0
 }
@@ -40,7 +42,7 @@ test "work needs a grown resident who can get beside it, but refreezing doesn't"
 
 test "stone, salt and the sea can't be changed, and one fitting doesn't replace another" {
   town = founders_town(["O*F"])
-  tool = each(Tool.melt, :door, :nursery, :farm, :window, :refreeze)
+  tool = each(Tool.melt, :door, :nursery, :farm, :window, :refreeze, :hearth)
   expect plan(town, tool, at(0, 22)) fails Obstacle.wrong_tile(:stone)
   expect plan(town, tool, at(1, 22)) fails Obstacle.wrong_tile(:salt)
   expect plan(town, tool, at(5, 23)) fails Obstacle.wrong_tile(:sea)

@@ -39,7 +39,7 @@ test "the goals lead through every level to the window" {
 
 // Uses any tool anywhere that it might work, with a leaning toward the top of the city.
 fn build_at_random(edit town: City, edit rng: Rng) {
-  tools: List<Tool> = [:melt, :door, :door, :nursery, :farm, :farm, :window, :refreeze]
+  tools: List<Tool> = [:melt, :door, :door, :nursery, :farm, :farm, :window, :refreeze, :hearth]
   tool = tools[rng.below(tools.size)]
   sites = if tool == :refreeze {
     List

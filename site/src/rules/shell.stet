@@ -16,6 +16,7 @@ pub table Tile | is_open: Bool | is_chamber: Bool {
   farm         | true          | true
   nursery      | true          | true
   window       | true          | true
+  hearth       | true          | true
 }
 
 // Everything that isn't solid shares its pressure, except a door.

@@ -55,7 +55,7 @@ fn flooded_level(cut: Shell, start: Cell) -> Int {
 test "every neighborhood has the pressure of the highest layer that it reaches" (seed: u16) {
   var rng = random.new(seed), cut = Shell()
   for _ in 0..80 {
-    tile = rng.choice([Tile.hollow, :hollow, :farm, :nursery, :door, :ice]) else Tile.ice
+    tile = rng.choice([Tile.hollow, :hollow, :farm, :nursery, :hearth, :door, :ice]) else Tile.ice
     cut = cut.with_tile(at(rng.below(4), 13 + rng.below(10)), tile) catch _ { continue }
   }
 

@@ -28,6 +28,7 @@ table tile_for(mark: u8) -> Tile {
   'F'  => :farm
   'N'  => :nursery
   'W'  => :window
+  'H'  => :hearth
   'O'  => :stone
   '*'  => :salt
   else => :ice
