@@ -259,11 +259,14 @@ dialog { border: 1px solid var(--edge); background: var(--panel); color: var(--i
 
 .when-small { display: none }
 
-@media (width < 66rem) {
+@media (width < 80rem) {
   .tool { grid-template-columns: 1fr; justify-items: center; padding: 0.35rem 0; font-size: 0.72rem }
   .tool svg { grid-row: auto }
   .tool small { font-size: 0.68rem }
   .tools { gap: 0.2rem }
+}
+
+@media (width < 66rem) {
   .figures dt span { position: absolute; clip-path: inset(50%) }
 }
 
@@ -299,11 +302,18 @@ dialog { border: 1px solid var(--edge); background: var(--panel); color: var(--i
   .controls button { width: 2rem; min-width: 0 }
 }
 
+/* Eight labels don't fit across an upright phone. */
+@media (width < 30rem) {
+  .tools { display: grid; grid-template-columns: repeat(4, auto); justify-content: stretch }
+  .tool { grid-template-columns: auto 1fr; justify-items: start; gap: 0 0.2rem; padding: 0.3rem }
+  .tool svg { grid-row: span 2; width: 1.1rem; height: 1.1rem }
+}
+
 /* A phone on its side has only room for a line of each. */
 @media (height < 30rem) {
   .guide { height: auto; padding-block: 0.1rem }
   .guide h2, .guide p { display: inline; margin-inline-end: 0.5rem; font-size: 0.8rem }
   .dock { --report-height: 1.6rem }
-  .tool { padding: 0.15rem 0 }
+  .tool { grid-template-columns: 1fr; justify-items: center; padding: 0.15rem 0 }
   .tool svg { display: none }
 }

@@ -58,6 +58,26 @@ test "on any screen a report shows in full, and its length never moves the ice" 
   }
 }
 
+test "on any screen all eight tools fit, and each label is inside its own button" {
+  set_time_limit(120s)
+  tab = open_paused(first_city())
+
+  // These are the narrowest screens of each layout.
+  for (width, height) in [(320, 568), (400, 320), (480, 320), (480, 800), (800, 700), (1280, 800)] {
+    tab.resize(width, height)
+    wait(600ms)
+    (buttons, labels) = (tab.bounding_boxes(css(".tool")), tab.bounding_boxes(css(".tool span")))
+    expect buttons.size == 8
+    for index, button in buttons {
+      label = labels[index]
+      expect 0.0 <= button.x and button.x + button.width <= F64(width)
+      expect button.y + button.height <= F64(height)
+      expect button.x + 2.0 <= label.x and label.x + label.width + 2.0 <= button.x + button.width
+      expect not buttons[..index].any(other => other.overlaps(button))
+    }
+  }
+}
+
 fn warns(tab: BrowserTab) -> Bool { tab.is_visible(css(".report.hunger svg")) }
 
 test "refreezing the founders' farm warns once there's an egg to feed, and a click builds it" {
