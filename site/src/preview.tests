@@ -1,6 +1,7 @@
 import random
 import ./rules/city { city_of }
 import ./rules/habitat { Habitat }
+import ./rules/hearth { from_row }
 import ./rules/resident { Resident }
 import ./rules/sketch { ancestors, at, grown_at, heir_at }
 
@@ -79,6 +80,20 @@ test "a hearth is in the way of other fittings, and can be refrozen unless someo
   expect of(town, :refreeze, at(1, 20)).verdict == :allowed
   shown = of(town, :refreeze, at(0, 20))
   expect shown.verdict == :refused and shown.sentence == "Ora would be frozen in."
+}
+
+fn look_at_first(row: Int, lines: [Str]) -> Text {
+  of(city_of(from_row(row, lines), []), none, at(0, row)).sentence
+}
+
+test "looking at a hearth says that it's lit, or all that it lacks" {
+  expect look_at_first(18, ["HN", "F."]) == "A lit hearth at level 7."
+  expect look_at_first(18, ["HNDF", ".."]) == "A cold hearth at level 7. It needs a farm."
+  expect look_at_first(0, ["HW"]) == "A cold hearth at level 1. It needs a nursery and a farm."
+  expect look_at_first(3, ["H"])
+    == "A cold hearth at level 2. It needs a nursery, a farm and a great hall (eight chambers)."
+  expect look_at_first(21, ["HN", "F."])
+    == "A cold hearth at level 8. It needs to be higher, as no hearth is ever lit at level 8."
 }
 
 test "refreezing a room's top is free, and says that the pressure under it would rise" {

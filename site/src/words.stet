@@ -2,8 +2,10 @@
 import ./rules/city { City }
 import ./rules/food
 import ./rules/grid { Cell, Level, layer_of, sea_level, top_level }
+import ./rules/hearth { Need }
 import ./rules/nesting
 import ./rules/resident { Resident }
+import ./rules/wish { Wish }
 
 const name_starts: List<Text> = [
   "Il", "Or", "Sev", "Um", "Tal", "Nim", "Quel", "Esh", "Vo", "Mir", "Ash", "Pel", "Zun", "Lir",
@@ -46,7 +48,49 @@ pub fn place(town: City, cell: Cell) -> Text {
     :farm => "A farm that feeds {town.yield_at(cell)} at level {level}."
     :nursery => "A nursery at level {level}.{idleness(town, cell)}"
     :window => "A window. Only those who hatch at level 2 or 1 can come here."
-    :hearth => "A cold hearth at level {level}."
+    :hearth => {
+      needs = hearth.lacks(town.habitat.shell, cell)
+      if needs.is_empty() { return "A lit hearth at level {level}." }
+      "A cold hearth at level {level}. It needs {list_of(needs)}."
+    }
+  }
+}
+
+pub table wish_name(wanted: Wish) -> Str {
+  :square       => "a square"
+  :street       => "a street"
+  :salt_garden  => "a salt garden"
+  :tower        => "a tower"
+  :twin_cradles => "twin cradles"
+  :great_hall   => "a great hall"
+  :view         => "a view"
+}
+
+pub table what_it_takes(wanted: Wish) -> Str {
+  :square       => "four chambers, two by two"
+  :street       => "five chambers side by side"
+  :salt_garden  => "two farms, each beside salt"
+  :tower        => "four chambers, one directly above another"
+  :twin_cradles => "two nurseries in the same row"
+  :great_hall   => "eight chambers"
+  :view         => "a window"
+}
+
+// As in "a nursery, a farm and a view (a window)".
+pub fn list_of(needs: [Need]) -> Text {
+  require not needs.is_empty()
+
+  names = needs.map(need => need_name(need))
+  last = names.size - 1
+  if last == 0 { names[0] } else { "{names[..last].join(", ")} and {names[last]}" }
+}
+
+fn need_name(need: Need) -> Text {
+  match need {
+    :nursery => "a nursery"
+    :farm => "a farm"
+    :wish(wanted) => "{wish_name(wanted)} ({what_it_takes(wanted)})"
+    :higher_level => "to be higher, as no hearth is ever lit at level {sea_level}"
   }
 }
 

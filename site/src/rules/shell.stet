@@ -83,6 +83,22 @@ pub fn Shell.cells_with(self, tile: Tile) -> List<Cell> {
   found
 }
 
+// For each cell, whether it's in the same neighborhood as this one.
+pub fn Shell.neighborhood_of(self, start: Cell) -> List<Bool> {
+  var inside = List.filled(cell_count, false)
+  inside[start] = true
+  var waiting: List<Cell> = [start]
+  while waiting.pop() is some(here) {
+    for cell in neighbors(here) {
+      if inside[cell] or not are_joined(@tiles, here, cell) { continue }
+      inside[cell] = true
+      waiting.push(cell)
+    }
+  }
+
+  inside
+}
+
 // Whether the ice would hold with one tile changed.
 pub spec fn Shell.can_take(self, changed: Cell, tile: Tile) -> Bool {
   tiles = @tiles.with_item_at(changed, tile)

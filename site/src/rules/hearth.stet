@@ -1,0 +1,33 @@
+// When a hearth is lit. That's always worked out from the shell, and never stored.
+import ./grid { Cell, Level, cell_count, sea_level, top_level }
+import ./shell { Shell }
+import ./wish { Wish, fittings_in, wish_of }
+
+// Level 8 has no wish to grant, so all that can help a hearth there is to be higher.
+pub type Need = nursery | farm | wish(Wish) | higher_level
+
+// All that keeps a hearth in this chamber cold.
+pub fn lacks(shell: Shell, cell: Cell) -> List<Need> {
+  wanted = wish_of(shell.level(cell)) else return [:higher_level]
+  inside = shell.neighborhood_of(cell)
+  var needs = List<Need>()
+  if fittings_in(shell, inside, :nursery).is_empty() { needs.push(:nursery) }
+  if fittings_in(shell, inside, :farm).is_empty() { needs.push(:farm) }
+  if not wish.is_granted(wanted, shell, inside) { needs.push(:wish(wanted)) }
+  needs
+}
+
+pub fn lit_hearths(shell: Shell) -> List<Cell> {
+  shell.cells_with(:hearth).filter(cell => lacks(shell, cell).is_empty())
+}
+
+// The levels that have a lit hearth, from the top down.
+pub fn lit_levels(shell: Shell) -> List<Level> {
+  lit = lit_hearths(shell)
+  var levels = List<Level>()
+  for level in top_level..=sea_level {
+    if lit.any(cell => shell.level(cell) == level) { levels.push(level) }
+  }
+
+  levels
+}
