@@ -1,5 +1,7 @@
 import test_tabs { css, wait }
 import ./playing { canvas, color, open_game, point, report, spot, text, use, warmth }
+import ./rules/hearth { square_city_with }
+import ./rules/sketch { at }
 
 with test_tabs
 
@@ -111,4 +113,11 @@ test "a tool that's used on the wrong kind of cell says why, and pointing only n
   use(tab, "Refreeze", 6, 22)
   expect report(tab) == "This ice is solid already, so there’s nothing to refreeze."
   expect warmth(tab) == "40"
+}
+
+test "the figure for a tide includes what the hearths add" {
+  tab = playing.open_paused(square_city_with([at(1, 23), at(0, 23)]))
+  expect text(tab, ".warmth small") == "+7 a tide"
+  use(tab, "Refreeze", 7, 20)
+  expect text(tab, ".warmth small") == "+5 a tide"
 }

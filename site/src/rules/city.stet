@@ -3,6 +3,7 @@ import json { Json }
 import ./food
 import ./grid { Cell, Level, sea_level }
 import ./habitat { Habitat }
+import ./hearth
 import ./terrain
 
 pub const beats_per_tide = 8
@@ -80,9 +81,9 @@ pub fn City.generations(self) -> List<Generation> {
 }
 
 pub fn City.income(self) -> Int {
-  claim result == @habitat.fed_grown()
+  claim result == @habitat.fed_grown() + hearth.extra_warmth(@habitat)
 
-  @generations().sum(generation => generation.income())
+  @generations().sum(generation => generation.income()) + hearth.extra_warmth(@habitat)
 }
 
 // How many a farm in this cell would feed.

@@ -18,6 +18,11 @@ pub fn inhabited(lines: [Str], residents: List<Resident>) -> Habitat {
   loaded(lines, residents) else panic("no game could have this habitat")
 }
 
+pub fn with_residents(home: Habitat, more: [Resident]) -> Habitat {
+  everyone = home.residents + more
+  json.decode<Habitat>(json.fill(`{"shell": ?, "residents": ?}`, home.shell, everyone))
+}
+
 // A level 7 neighborhood that goes right up to the layer above.
 const lower_town = [".#", ".#", "N.", "D#", ".#"]
 

@@ -1,5 +1,8 @@
-// When a hearth is lit. That's always worked out from the shell, and never stored.
+// When a hearth is lit, and what it pays. Both are worked out from the city as it stands.
+import ./food
 import ./grid { Cell, Level, cell_count, sea_level, top_level }
+import ./habitat { Habitat }
+import ./reach
 import ./shell { Shell }
 import ./wish { Wish, fittings_in, wish_of }
 
@@ -30,4 +33,24 @@ pub fn lit_levels(shell: Shell) -> List<Level> {
   }
 
   levels
+}
+
+// What the hearths add to a tide's warmth.
+pub fn extra_warmth(home: Habitat) -> Int {
+  lit = lit_hearths(home.shell)
+  var total = 0
+  for level in top_level..=sea_level {
+    total += extra_from(home, level, lit.filter(cell => home.shell.level(cell) == level))
+  }
+
+  total
+}
+
+fn extra_from(home: Habitat, level: Level, hearths: [Cell]) -> Int {
+  if hearths.is_empty() { return 0 }
+  grown = home.residents.filter(one => one.home == level and one.stage() == :grown)
+  swimmer = grown.first() else return 0
+  in_reach = reach.places_in_reach_of(home.shell, swimmer, hearths)
+  warmed = grown.count(one => in_reach[one.at])
+  (sea_level - level) * min(warmed, food.harvest(home.shell, level).food)
 }

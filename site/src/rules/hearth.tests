@@ -1,4 +1,9 @@
-import ./sketch { at, sketch }
+import ./building { Tool }
+import ./city { City, city_of }
+import ./habitat { with_residents }
+import ./life
+import ./resident { Resident }
+import ./sketch { ancestors, at, heir_at, sketch }
 
 // The lines for a sketch whose first line is in this row.
 pub fn from_row(row: Int, lines: [Str]) -> List<Str> {
@@ -53,4 +58,74 @@ test "a street can end at the edge of the ice, but doesn't go on in the next row
 test "the wish goes by the neighborhood's pressure, and not by the hearth's layer" {
   expect lacking(17, [".", "HN", "F."]) == [:wish(:street)]
   expect lit_in(20, ["NF", "H."]) == [7]
+}
+
+pub fn after_cut(take town: City, tool: Tool, column: Int, row: Int) -> City {
+  building.build(edit town, tool, at(column, row))
+  town
+}
+
+// Everyone's first city, with a hearth at (9, 19) that only lacks a chamber at (10, 18).
+pub fn nearly_square_city() -> City {
+  var town = City { ..City(4), warmth: 200 }
+  for (tool, column, row) in [
+    (Tool.door, 7, 20), (Tool.nursery, 7, 19), (Tool.farm, 8, 19), (Tool.hearth, 9, 19),
+    (Tool.melt, 10, 19), (Tool.melt, 9, 18),
+  ] {
+    town = after_cut(town, tool, column, row)
+  }
+
+  town
+}
+
+pub fn square_city() -> City { after_cut(nearly_square_city(), :melt, 10, 18) }
+
+// The square city, with someone grown who hatched at level 7 in each of these places.
+pub fn square_city_with(places: [Cell]) -> City {
+  town = square_city()
+  City { ..town, habitat: with_residents(town.habitat, places.map(cell => heir_at(cell, 7))) }
+}
+
+test "a hearth pays once for each of its level who's grown, as far as the food goes" {
+  (by_hearth, sea) = (at(8, 19), at(0, 23))
+  expect square_city().income() == 3
+  expect square_city_with([by_hearth, sea]).income() == 7
+  expect after_cut(square_city_with([by_hearth, sea]), :hearth, 10, 19).income() == 7
+  expect square_city_with([by_hearth, sea, sea]).income() == 7
+}
+
+test "a hearth pays nothing for those who are cut off from it" {
+  (by_hearth, sea) = (at(8, 19), at(0, 23))
+  expect after_cut(square_city_with([sea, sea]), :refreeze, 7, 20).income() == 5
+  expect after_cut(square_city_with([sea, by_hearth]), :refreeze, 7, 20).income() == 6
+
+  // The food isn't used up by those who come first in the list.
+  expect after_cut(square_city_with([sea, sea, by_hearth]), :refreeze, 7, 20).income() == 6
+}
+
+test "a hearth pays nothing for the young, or for a visitor from another level" {
+  lines = from_row(12, ["F*F", "H.N", "#", "#", "F"])
+  grown = heir_at(at(1, 13), 5)
+  young = [Resident { ..grown, age: 30 }, Resident { ..heir_at(at(2, 13), 5), age: 0 }]
+  visitor = heir_at(at(0, 13), 6)
+
+  // The founder gives one, and their child has no food.
+  expect city_of(lines, ancestors(7) + [visitor]).income() == 1 + 1
+  expect city_of(lines, ancestors(7) + [visitor] + [grown].repeat(5) + young).income() == 1 + 1 + 20
+}
+
+test "a way to a hearth is no route if it goes through a level that can't be borne" {
+  residents = ancestors(8) + [heir_at(at(4, 18), 7)]
+  low_bridge = ["#....", "#D##D", "HN##.", "F."]
+  high_bridge = ["#....", "#D##D", "#.##.", "#.##.", "#D##D", "HN##.", "F."]
+  expect city_of(from_row(16, low_bridge), residents).income() == 3
+  expect city_of(from_row(13, high_bridge), residents).income() == 2
+}
+
+test "the extra comes in with the tide" {
+  var town = square_city_with([at(8, 19), at(0, 23)])
+  for _ in 0..7 { life.advance(edit town) }
+  expect town.warmth == 126
+  life.advance(edit town)
+  expect town.warmth == 133
 }

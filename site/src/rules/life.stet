@@ -5,6 +5,7 @@ import ./city { City, beats_per_tide }
 import ./food
 import ./grid { Cell, Level, share_a_side, top_level }
 import ./habitat { Habitat }
+import ./hearth
 import ./nesting
 import ./reach
 import ./resident { Resident }
@@ -52,10 +53,15 @@ pub fn advance(edit town: City) {
       and town.habitat.residents[who].age == min(one.age + 1, 56)
   }
 
-  // At each eighth beat, everyone who's grown and fed gives one warmth.
+  // At each eighth beat, everyone who's grown and fed gives one warmth, and hearths add more.
   claim town.beat == old town.beat + 1
   claim town.warmth
-    == old town.warmth + (if town.beat % 8 == 0 { town.habitat.fed_grown() } else { 0 })
+    == old town.warmth
+      + (if town.beat % 8 == 0 {
+        town.habitat.fed_grown() + hearth.extra_warmth(town.habitat)
+      } else {
+        0
+      })
 
   town.beat += 1
   town.habitat.grow_older()

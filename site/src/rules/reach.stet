@@ -63,6 +63,19 @@ pub fn routes(shell: Shell, swimmer: Resident) -> List<List<Cell>> {
   found
 }
 
+// For each cell, whether someone like this swimmer could get from there to one of these ends. A
+// route can be swum both ways, so this searches from the ends, and not once for each swimmer.
+pub fn places_in_reach_of(shell: Shell, swimmer: Resident, ends: [Cell]) -> List<Bool> {
+  var places = List.filled(cell_count, false)
+  for end in ends {
+    if places[end] { continue }
+    found = routes(shell, Resident { ..swimmer, at: end })
+    places = List.filled_by(cell_count, cell => places[cell] or not found[cell].is_empty())
+  }
+
+  places
+}
+
 // Extends the route to `here` into each neighbor that has none yet.
 fn spread(
   shell: Shell,
