@@ -13,7 +13,7 @@
   --gold: #ffd479;
   --good: #9dffcf;
   --bad: #ff9aa4;
-  --hunger: #ffa94d;
+  --caution: #ffa94d;
 }
 
 body { background: var(--deep) }
@@ -114,7 +114,7 @@ body { background: var(--deep) }
 .verdict-refused { color: var(--bad) }
 
 /* No other line is filled or has a sign, so this one doesn't rely on its hue. */
-.report.hunger { border-bottom: 0.2rem solid var(--panel); background: var(--hunger); color: var(--deep) }
+.report.caution { border-bottom: 0.2rem solid var(--panel); background: var(--caution); color: var(--deep) }
 .report svg { display: inline; width: 1.1em; height: 1.1em; margin-inline-end: 0.3em; vertical-align: -0.18em }
 
 .tools { display: flex; justify-content: center; gap: 0.4rem }

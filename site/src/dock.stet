@@ -31,10 +31,9 @@ pub const tools: List<Tool?> = [:melt, :door, :nursery, :farm, :window, :refreez
 pub view Dock() {
   <div class="dock">
     if hand.shown is some(shown) {
-      warns = not shown.shortages.is_empty()
-      <p class="report verdict-{shown.verdict.name}" class.hunger={warns} role="status">
+      <p class="report verdict-{shown.verdict.name}" class.caution={shown.warns()} role="status">
         <span>
-          if warns { <Icon name={icons.triangle_alert}/> }
+          if shown.warns() { <Icon name={icons.triangle_alert}/> }
           {shown.sentence}
         </span>
       </p>

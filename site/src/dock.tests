@@ -3,6 +3,7 @@ import ./playing {
   canvas, first_city, open_paused, open_saved, point, report, save_key, save_of, use, warmth,
 }
 import ./preview { one_farm_for }
+import ./rules/hearth { after_cut, square_city }
 import ./rules/life
 import ./rules/city { City, city_of }
 import ./rules/resident { Resident }
@@ -10,7 +11,7 @@ import ./rules/sketch { at, grown_at, heir_at }
 
 with test_tabs
 
-// The cursor is on a cut whose preview has every part that one can have.
+// The cursor is on a cut whose preview has most of the parts that one can have.
 fn over_a_wordy_cut() -> BrowserTab {
   lines = ["#######.", "#######F", "###N###.", "#######D", "#######."]
   residents = [grown_at(at(14, 23), 8), Resident { ..heir_at(at(3, 20), 7), age: 0 }]
@@ -78,7 +79,7 @@ test "on any screen all eight tools fit, and each label is inside its own button
   }
 }
 
-fn warns(tab: BrowserTab) -> Bool { tab.is_visible(css(".report.hunger svg")) }
+fn warns(tab: BrowserTab) -> Bool { tab.is_visible(css(".report.caution svg")) }
 
 test "refreezing the founders' farm warns once there's an egg to feed, and a click builds it" {
   tab = open_paused(first_city())
@@ -115,4 +116,49 @@ test "a warning's figures keep up with the city, even just after a click that it
   use(tab, "Melt", 7, 17)
   tab.store(:local, save_key, save_of(City { ..one_farm_for(3), warmth: 5 }))
   expect report(tab).contains("food for 0 of its 3.") and warmth(tab) == "5"
+}
+
+test "a preview says when a level would gain a lit hearth, and warns when it would lose it" {
+  set_time_limit(120s)
+  tab = open_paused(City { ..first_city(), warmth: 200 })
+  playing.settle_level_seven(tab)
+  tab.click("Hearth")
+  point(tab, 9, 19)
+  expect report(tab)
+    == "Fit a hearth at level 7, for 24 warmth. "
+      + "To be lit, it would need a square (four chambers, two by two)."
+  use(tab, "Hearth", 9, 19)
+  use(tab, "Melt", 10, 19)
+  use(tab, "Melt", 9, 18)
+  point(tab, 9, 19)
+  expect report(tab) == "A cold hearth at level 7. It needs a square (four chambers, two by two)."
+
+  point(tab, 10, 18)
+  expect report(tab) == "Melt a chamber at level 7, for 4 warmth. Level 7 would have a lit hearth."
+  expect not warns(tab)
+  use(tab, "Melt", 10, 18)
+  point(tab, 9, 19)
+  expect report(tab) == "A lit hearth at level 7."
+  expect warmth(tab) == "126" and playing.text(tab, ".warmth small") == "+3 a tide"
+
+  tab.click("Door")
+  point(tab, 10, 19)
+  expect report(tab)
+    == "Fit a pressure door at level 7, for 8 warmth. Level 7 would have no lit hearth."
+  expect warns(tab)
+  use(tab, "Door", 10, 19)
+  point(tab, 9, 19)
+  expect report(tab).starts_with("A cold hearth")
+}
+
+test "a preview that moves a lit hearth to another level shows in full on a phone" {
+  tab = open_paused(after_cut(square_city(), :melt, 6, 19))
+  playing.tap(tab, 9, 17)
+  tab.resize(320, 568)
+  wait(600ms)
+  expect report(tab)
+    == "Melt a chamber at level 6, for 8 warmth. "
+      + "7 other chambers would go from level 7 to 6, which nobody can bear yet. "
+      + "Level 6 would have a lit hearth. Level 7 would have no lit hearth. Tap again to confirm."
+  expect warns(tab) and shows_whole_report(tab)
 }

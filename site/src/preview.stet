@@ -4,6 +4,7 @@ import ./rules/city { City }
 import ./rules/food
 import ./rules/grid { Cell, Level, cell_count, sea_level, top_level }
 import ./rules/habitat { Danger, Habitat }
+import ./rules/hearth
 import ./rules/shell { Fault, Shell, Tile }
 import ./words
 
@@ -14,6 +15,9 @@ pub data Shift { cell: Cell, level: Level }
 // The food that a level would be left with, and how many hatched or were laid there.
 pub data Shortage { level: Level, food: Int, mouths: Int }
 
+// A level that would have a lit hearth where it has none, or none where it has one.
+pub data Lighting { level: Level, is_lit: Bool }
+
 pub data Preview {
   cell: Cell,
   verdict: Verdict,
@@ -21,7 +25,12 @@ pub data Preview {
   cost: Size? = none,
   shifts: List<Shift> = [],  // The other chambers whose pressure would change.
   shortages: List<Shortage> = [],
+  lightings: List<Lighting> = [],
   at_risk: Size? = none,  // The resident for whose sake it's refused.
+}
+
+pub fn Preview.warns(self) -> Bool {
+  not @shortages.is_empty() or @lightings.any(lighting => not lighting.is_lit)
 }
 
 // These are all the other places whose pressure would change, and what it would change to.
@@ -112,14 +121,17 @@ pub fn of(town: City, tool: Tool?, cell: Cell) -> Preview {
 
   shifts = shifts_in(town, planned, cell)
   shortages = shortages_in(town, planned)
+  lightings = lightings_in(town.habitat.shell, planned.habitat.shell)
   shortfall = planned.cost - town.warmth
   var sentence = "{offer(town, held, planned, cell)}, {price(planned.cost)}."
   if planned.reward > 0 { sentence.add(" A relic here will give {planned.reward}.") }
   if shifts.first() is some(shift) { sentence.add(" {shift_sentence(town, shifts, shift)}") }
+  if held == :hearth { sentence.add(coldness(planned.habitat.shell, cell)) }
   for short in shortages {
     sentence.add(" Level {short.level} would have food for {short.food} of its {short.mouths}.")
   }
 
+  for lighting in lightings { sentence.add(" {lighting_sentence(lighting)}") }
   if shortfall > 0 { sentence.add(" You need {shortfall} more.") }
   Preview {
     cell,
@@ -128,6 +140,7 @@ pub fn of(town: City, tool: Tool?, cell: Cell) -> Preview {
     cost: planned.cost,
     shifts,
     shortages,
+    lightings,
   }
 }
 
@@ -209,6 +222,27 @@ fn shortages_in(town: City, planned: Plan) -> List<Shortage> {
   }
 
   shortages
+}
+
+// Says why a new hearth would be cold, if it would.
+fn coldness(after: Shell, cell: Cell) -> Text {
+  needs = hearth.lacks(after, cell)
+  if needs.is_empty() { "" } else { " To be lit, it would need {words.list_of(needs)}." }
+}
+
+fn lightings_in(before: Shell, after: Shell) -> List<Lighting> {
+  (lit_before, lit_after) = (hearth.lit_levels(before), hearth.lit_levels(after))
+  var lightings = List<Lighting>()
+  for level in top_level..=sea_level {
+    is_lit = lit_after.has(level)
+    if is_lit != lit_before.has(level) { lightings.push(Lighting { level, is_lit }) }
+  }
+
+  lightings
+}
+
+fn lighting_sentence(lighting: Lighting) -> Text {
+  "Level {lighting.level} would have {if lighting.is_lit { "a" } else { "no" }} lit hearth."
 }
 
 table wrong_tile_sentence(tool: Tool, tile: Tile) -> Str {

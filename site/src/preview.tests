@@ -1,7 +1,7 @@
 import random
 import ./rules/city { city_of }
 import ./rules/habitat { Habitat }
-import ./rules/hearth { from_row }
+import ./rules/hearth { after_cut, from_row, nearly_square_city, square_city, square_city_with }
 import ./rules/resident { Resident }
 import ./rules/sketch { ancestors, at, grown_at, heir_at }
 
@@ -140,6 +140,34 @@ test "a level that's short already is only warned of by a cut that lowers its fo
 test "a warning of hunger comes before the request to tap again" {
   expect of_tap(one_farm_for(2), :refreeze, at(7, 19)).sentence
     .ends_with("Level 7 would have food for 0 of its 2. Tap again to confirm.")
+}
+
+test "a cut that changes a hearth's pressure changes its wish" {
+  shown = of(square_city(), :melt, at(9, 17))
+  expect shown.verdict == :allowed and shown.warns()
+  expect shown.sentence
+    == "Melt a chamber at level 6, for 8 warmth. "
+      + "6 other chambers would go from level 7 to 6, which nobody can bear yet. "
+      + "Level 7 would have no lit hearth."
+}
+
+test "the loss of a hearth comes after hunger, and before a want of warmth" {
+  town = City { ..square_city_with([at(0, 23)]), warmth: 5 }
+  expect of(town, :melt, at(9, 17)).sentence.ends_with(
+    "Level 7 would have food for 0 of its 1. Level 7 would have no lit hearth. You need 3 more."
+  )
+}
+
+test "only a level's first lit hearth and its last are mentioned, and cutting people off isn't" {
+  expect of(nearly_square_city(), :hearth, at(10, 18)).sentence
+    == "Fit a hearth at level 7, for 24 warmth. Level 7 would have a lit hearth."
+  town = square_city_with([at(0, 23)])
+  expect of(town, :hearth, at(10, 19)).sentence == "Fit a hearth at level 7, for 20 warmth."
+
+  freezing = "Let this freeze solid, for nothing."
+  expect of(town, :refreeze, at(9, 19)).sentence == freezing + " Level 7 would have no lit hearth."
+  expect of(after_cut(town, :hearth, 6, 19), :refreeze, at(6, 19)).sentence == freezing
+  expect of(town, :refreeze, at(7, 20)).sentence == freezing
 }
 
 // This counts from the ticket's words, and shares nothing with `food`.
