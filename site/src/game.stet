@@ -152,7 +152,7 @@ fn beat() {
 fn announce(from: Size) {
   for entry in copy @town.chronicle[from..] {
     match entry.event {
-      :first_hatched(_, level) | :relic_found(level) => {
+      :first_hatched(_, level) | :relic_found(level) | :hearth_lit(level) => {
         toasts.show(story.telling(@town, entry.event), duration: 6s)
         sound.good_news(level)
       }

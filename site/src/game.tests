@@ -1,6 +1,7 @@
-import test_tabs { wait }
+import test_tabs { css, wait }
 import ./ending { nearly_there }
 import ./playing { open_game, open_saved, point, report, save_key, save_of, text, use, warmth }
+import ./rules/hearth { nearly_square_city }
 
 with test_tabs
 
@@ -14,6 +15,27 @@ test "the city is still there after a reload" {
   tab.press("7")
   expect report(tab).starts_with("A pressure door at level 7.")
   expect warmth(tab) == "31" and text(tab, ".tide b") == "2"
+}
+
+test "a level's first lit hearth is told once, and it's still lit after a reload" {
+  set_time_limit(120s)
+  tab = open_saved(save_of(nearly_square_city()))
+  tab.click("Pause")
+  news = "A hearth is lit at level 7. In the square, people linger for no reason at all."
+  use(tab, "Melt", 10, 18)
+  expect tab.has_text(css(".toast"), news)
+  for (tool, state) in [
+    ("Look", "A lit hearth"), ("Door", "A cold hearth"), ("Melt", "A lit hearth"),
+  ] {
+    tab.reload()
+    tab.click("Pause")
+    wait(600ms)
+    use(tab, tool, 10, 19)
+    point(tab, 9, 19)
+    expect report(tab).starts_with(state) and tab.count(css(".toast")) == 0
+    expect tab.texts(css(".chronicle li")).filter(line => line.contains("hearth"))
+      == ["Tide 1 {news}"]
+  }
 }
 
 const unreadable_notice = "Your saved city can’t be read"
@@ -77,7 +99,7 @@ fn with_number(saved_text: Str, name: Str, number: Int) -> Text {
 test "a save with any kind of number at its largest either can't be read, or plays on" {
   set_time_limit(120s)
   var lived = City { ..City(first_seed), beat: 6 }
-  for event in [city.Event.first_hatched(0, 8), :relic_found(7), :stars_seen(0)] {
+  for event in [city.Event.first_hatched(0, 8), :relic_found(7), :stars_seen(0), :hearth_lit(7)] {
     lived.record(event)
   }
 
@@ -94,6 +116,7 @@ test "a save with any kind of number at its largest either can't be read, or pla
     "first_hatched",
     "relic_found",
     "stars_seen",
+    "hearth_lit",
   )
   damaged = with_number(whole, name, 1 << 56)
   tab = open_saved(damaged)

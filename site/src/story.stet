@@ -36,6 +36,7 @@ pub fn telling(town: City, event: Event) -> Text {
     }
     :relic_found(layer) => "A relic: {relic_tale(layer)}"
     :stars_seen(who) => "{words.name_of(town, who)} looks through the window, and sees the stars."
+    :hearth_lit(level) => "A hearth is lit at level {level}. {hearth_tale(level)}"
   }
 }
 
@@ -58,6 +59,16 @@ table relic_tale(layer: Level) -> Str {
   3    => "a bead of glass, which bends a faint light."
   2    => "a scrap of gold foil, folded by somebody."
   else => "a small wheel, and a plate with a map of eight worlds."
+}
+
+table hearth_tale(level: Level) -> Str {
+  7    => "In the square, people linger for no reason at all."
+  6    => "The street has two ends, and soon each has gossip about the other."
+  5    => "The salt garden glitters, and supper tastes of the sea."
+  4    => "Warm water climbs the tower, and the children ride it to the top."
+  3    => "One lullaby does for both cradles."
+  2    => "The great hall is so wide that a song comes back."
+  else => "If anyone is out there, they can see a light in the window."
 }
 
 // As in "3 grown, 1 young, food for 6".

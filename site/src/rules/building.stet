@@ -3,6 +3,7 @@ import ./city { City }
 import ./food
 import ./grid { Cell, Level, cell_count, layer_of, neighbors, share_a_side }
 import ./habitat { Danger, Habitat }
+import ./hearth
 import ./reach
 import ./resident { Resident }
 import ./shell { Fault, Shell, Tile }
@@ -151,6 +152,16 @@ pub fn build(edit town: City, tool: Tool, cell: Cell) fails Obstacle | Fault | D
   if town.relics.has(cell) {
     town.relics.retain(other => other != cell)
     town.record(:relic_found(layer_of(cell)))
+  }
+
+  record_first_hearths(edit town)
+}
+
+// Only a cut can light a hearth.
+fn record_first_hearths(edit town: City) {
+  for level in hearth.lit_levels(town.habitat.shell) {
+    is_told = town.chronicle.any(entry => entry.event == :hearth_lit(level))
+    if not is_told { town.record(:hearth_lit(level)) }
   }
 }
 

@@ -13,6 +13,7 @@ pub type Event =
   | first_hatched(who: Size, level: Level)
   | relic_found(layer: Level)
   | stars_seen(who: Size)
+  | hearth_lit(level: Level)
 
 pub data Entry { tide: Int, event: Event }
 

@@ -129,3 +129,11 @@ test "the extra comes in with the tide" {
   life.advance(edit town)
   expect town.warmth == 133
 }
+
+test "the chronicle has one entry for each level, however many hearths are lit there" {
+  town = city_of(from_row(16, ["HNF.", ".", "HN", "F."]), ancestors(8) + [heir_at(at(0, 16), 7)])
+  street = after_cut(town, :melt, 4, 16)
+  expect street.chronicle.map(entry => entry.event) == [:hearth_lit(6)]
+  parted = after_cut(street, :refreeze, 0, 17)
+  expect parted.chronicle.map(entry => entry.event) == [:hearth_lit(6), :hearth_lit(7)]
+}
