@@ -7,12 +7,15 @@ import ./game
 import ./hand
 import ./rules/goal
 import ./rules/grid { Cell, Level }
+import ./rules/hearth
 
 const reveal_ms = 5000.0
 
 var starlight = 0.0
 var shot = Camera(1.0, 1.0)
 var pointers = gestures.Pointers.new()
+
+live glowing = hearth.lit_chambers(game.town.habitat.shell)
 
 pub fn visit_layer(layer: Level, time: Duration = 0.6s) {
   middle = (F64(grid.first_row_of(layer)) + 1.5) * camera.cell_size
@@ -102,6 +105,7 @@ fn animate(canvas: HTMLCanvasElement) {
       stride: game.stride,
       starlight: @starlight,
       shows_lineage: game.is_ending,
+      glowing: @glowing,
       sites: hand.sites,
       shown: hand.shown,
       bursts: hand.bursts,

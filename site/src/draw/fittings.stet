@@ -11,7 +11,7 @@ import ./scenery { Bounds }
 const brass = "#e3b964"
 const dark_brass = "#6b4c1c"
 
-pub fn all(pen: Pen, town: City, seen: Bounds, time: F64) {
+pub fn all(pen: Pen, town: City, glowing: [Cell], seen: Bounds, time: F64) {
   ice = town.habitat.shell
   for cell in 0..cell_count {
     if ice.tile(cell) is not :door | :farm | :nursery | :window | :hearth { continue }
@@ -22,6 +22,7 @@ pub fn all(pen: Pen, town: City, seen: Bounds, time: F64) {
       :door => door(pen, town, cell)
       :farm => farm(pen, cell, town.yield_at(cell), time)
       :nursery => nursery(pen, time)
+      :hearth if glowing.has(cell) => hearths.lit(pen, time + F64(cell))
       :hearth => hearths.cold(pen)
       else => porthole(pen, time)
     }

@@ -8,6 +8,7 @@ import ../rules/terrain
 import ./brush { Pen }
 import ./chambers
 import ./fittings
+import ./hearths
 import ./lineage
 import ./marks { Burst }
 import ./people { Stride }
@@ -23,6 +24,7 @@ pub data Frame {
   stride: Stride,
   starlight: F64,
   shows_lineage: Bool,
+  glowing: List<Cell>,  // The neighborhoods of the lit hearths.
   sites: List<Cell>,
   shown: Preview?,
   bursts: List<Burst>,
@@ -55,12 +57,15 @@ fn world(pen: Pen, town: City, frame: Frame) {
   chambers.stones(pen, visible(ice.cells_with(:stone), seen))
   for cell in visible(ice.cells_with(:salt), seen) { chambers.salt(pen, cell) }
   for cell in town.relics { chambers.relic(pen, cell, frame.time) }
+  glowing = visible(frame.glowing, seen)
+  hearths.halo(pen, glowing, frame.time)
   chambers.neighborhoods(pen, ice)
   chambers.frost(pen, ice)
+  hearths.warm_water(pen, ice, glowing, frame.time)
   scenery.ocean(pen, seen, frame.time)
   scenery.icicles(pen, seen, ice)
   marks.sites(pen, frame.sites)
-  fittings.all(pen, town, seen, frame.time)
+  fittings.all(pen, town, glowing, seen, frame.time)
   chambers.pressure_tags(pen, ice)
   if frame.shows_lineage and town.habitat.stargazer is some(who) {
     lineage.paint(pen, town, who, frame.time)

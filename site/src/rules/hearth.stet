@@ -35,6 +35,19 @@ pub fn lit_levels(shell: Shell) -> List<Level> {
   levels
 }
 
+// Every chamber that shares a neighborhood with a lit hearth. Any hearth among them is lit too.
+pub fn lit_chambers(shell: Shell) -> List<Cell> {
+  var chambers = List<Cell>()
+  for lit in lit_hearths(shell) {
+    if chambers.has(lit) { continue }
+    for cell, is_inside in shell.neighborhood_of(lit) {
+      if is_inside { chambers.push(cell) }
+    }
+  }
+
+  chambers
+}
+
 // What the hearths add to a tide's warmth.
 pub fn extra_warmth(home: Habitat) -> Int {
   lit = lit_hearths(home.shell)
