@@ -172,26 +172,37 @@ body { background: var(--deep) }
 .rung {
   --glow: hsl(var(--hue) 70% 78%);
   display: grid;
-  grid-template-columns: auto 1fr;
+  grid-template: "level census hearth" "level dots hearth" "level wish hearth" / auto 1fr auto;
   align-content: center;
   align-items: center;
-  gap: 0 0.65rem;
+  gap: 0 0.45rem;
   width: 100%;
-  height: 2.3rem;
-  padding: 0 0.5rem;
+  min-height: 2.3rem;
+  padding: 0.25rem 0.4rem;
   border-radius: 0.55rem;
   background: hsl(var(--hue) 55% 16%);
   font-size: 0.8rem;
   line-height: 1.2;
   text-align: start;
+  white-space: normal;
 }
 
 .rung:hover { background: hsl(var(--hue) 55% 22%) }
 .rung.unsettled { color: var(--faint) }
 .rung.unsettled:not(:hover) { background: hsl(var(--hue) 30% 50% / 0.07) }
-.rung b { grid-row: span 2; width: 1.2rem; color: var(--glow); font-size: 1.1rem; text-align: center }
+.rung b { grid-area: level; width: 1.2rem; color: var(--glow); font-size: 1.1rem; text-align: center }
 
-.dots { display: flex; gap: 4px }
+.census { grid-area: census }
+
+.wish { grid-area: wish; margin-top: 2px; color: var(--faint); font-size: 0.72rem }
+.wish::first-letter { text-transform: uppercase }
+.wish em { color: var(--glow); font-style: normal }
+
+.hearth { grid-area: hearth; display: grid; justify-items: center; width: 1.6rem; color: var(--faint); font-size: 0.65rem }
+.hearth svg { width: 1.1rem; height: 1.1rem }
+.hearth.lit { color: var(--gold); filter: drop-shadow(0 0 0.3rem var(--caution)) }
+
+.dots { grid-area: dots; display: flex; gap: 3px }
 .dots i { width: 9px; height: 9px; margin-top: 2px; border: 1px solid var(--glow); border-radius: 50% }
 .dots .grown { background: var(--glow) }
 .dots .young { background: radial-gradient(var(--glow) 30%, transparent 40%) }

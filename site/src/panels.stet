@@ -1,11 +1,15 @@
 // What's shown beside the canvas: the next goal, the ladder of generations and the chronicle.
+import icons { Icon }
 import widgets/dialog
 import ./draw/brush { hue_of }
 import ./game
 import ./rules/city { Generation }
 import ./rules/goal
+import ./rules/hearth
+import ./rules/wish
 import ./stage
 import ./story
+import ./words
 
 const most_dots = 16
 
@@ -22,23 +26,28 @@ pub view Guide() {
 }
 
 pub view Ladder() {
+  live lit = hearth.lit_levels(game.town.habitat.shell)
+
   <section class="ladder">
     <h2>"The ladder"</h2>
     <ol>
       for generation in game.town.generations() key generation.level {
-        <li><Rung generation={generation}/></li>
+        <li><Rung generation={generation} is_lit={@lit.has(generation.level)}/></li>
       }
     </ol>
   </section>
 }
 
 // Each dot is a resident, or a place at the table that's still free.
-view Rung(generation: Generation) {
+view Rung(generation: Generation, is_lit: Bool) {
+  live wanted = wish.wish_of(generation.level)
+
   <button
     class="rung plain"
     class.unsettled={generation.size() == 0}
     style.--hue={hue_of(generation.level)}
     aria-label="Go to level {generation.level}: {story.census(generation)}"
+    aria-description={@wanted.map(it => story.wish_and_hearth(it, is_lit))}
     on.click={
       game.cover(none)
       stage.visit_layer(generation.level)
@@ -54,6 +63,13 @@ view Rung(generation: Generation) {
         ></i>
       }
     </span>
+    if @wanted is some(wanted) {
+      <span class="wish"><em>{words.wish_name(wanted)}</em>": {words.what_it_takes(wanted)}"</span>
+      <span class="hearth" class.lit={is_lit}>
+        <Icon name={if is_lit { icons.flame_kindling } else { icons.circle_dashed }}/>
+        if is_lit { "Lit" } else { "Unlit" }
+      </span>
+    }
   </button>
 }
 

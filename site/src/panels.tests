@@ -1,5 +1,6 @@
 import test_tabs { css, wait }
 import ./playing { open_game, point, report, settle_level_seven, text, use }
+import ./rules/hearth { after_cut, square_city }
 
 with test_tabs
 
@@ -27,6 +28,25 @@ test "following the guide leads to a new generation, which the ladder and the ch
   expect tab.texts(css(".census"))[6] == "1 grown, 1 young, food for 2"
   expect text(tab, ".warmth small") == "+4 a tide"
   expect tab.texts(css(".chronicle li"))[0].contains("Esho is the first to hatch at level 7.")
+}
+
+test "the ladder shows each level's wish, and follows its lit hearths" {
+  tab = playing.open_saved(playing.save_of(after_cut(square_city(), :melt, 6, 19)))
+  tab.click("Pause")
+  expect tab.texts(css(".wish")).map(line => line.lower_ascii()) == [
+    "a view: a window",
+    "a great hall: eight chambers",
+    "twin cradles: two nurseries in the same row",
+    "a tower: four chambers, one directly above another",
+    "a salt garden: two farms, each beside salt",
+    "a street: five chambers side by side",
+    "a square: four chambers, two by two",
+  ]
+  expect text(tab, ".hearth") == "Unlit|Unlit|Unlit|Unlit|Unlit|Unlit|Lit"
+  expect tab.attribute("Go to level 7: food for 2", "aria-description")
+    == "Its wish is a square: four chambers, two by two. It has a lit hearth."
+  use(tab, "Melt", 9, 17)
+  expect text(tab, ".hearth") == "Unlit|Unlit|Unlit|Unlit|Unlit|Lit|Unlit"
 }
 
 test "a rung of the ladder takes the view to its layer" {

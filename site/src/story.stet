@@ -2,6 +2,7 @@
 import ./rules/city { City, Event, Generation }
 import ./rules/goal { Goal }
 import ./rules/grid { Level }
+import ./rules/wish { Wish }
 import ./words
 
 pub fn goal_title(next: Goal) -> Text {
@@ -69,6 +70,12 @@ table hearth_tale(level: Level) -> Str {
   3    => "One lullaby does for both cradles."
   2    => "The great hall is so wide that a song comes back."
   else => "If anyone is out there, they can see a light in the window."
+}
+
+// What a screen reader says of a rung, after its label.
+pub fn wish_and_hearth(wanted: Wish, is_lit: Bool) -> Text {
+  state = if is_lit { "It has a lit hearth." } else { "It has no lit hearth." }
+  "Its wish is {words.wish_name(wanted)}: {words.what_it_takes(wanted)}. {state}"
 }
 
 // As in "3 grown, 1 young, food for 6".
