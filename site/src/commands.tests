@@ -71,6 +71,7 @@ test "a pause stops the tides but not the building, and fast forward triples the
 test "time stands still while the help is open" {
   tab = open_game()
   tab.press("?")
+  expect tab.is_visible("Hearths and wishes")
   wait(5s)
   tab.click("Back to the ice")
   expect text(tab, ".tide b") == "1"

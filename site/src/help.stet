@@ -28,6 +28,16 @@ pub view Help(on.close) {
         "Everyone who’s grown and fed gives 1 warmth a tide, and relics give more. You can only "
         "build beside a place that a grown resident can reach."
       </Lesson>
+      <Lesson title="Hearths and wishes">
+        "A hearth is lit while its own neighborhood has a nursery, a farm and its level’s wish, "
+        "which the ladder shows. Fitted chambers count, but not doors or anything beyond them. At "
+        "level 8 it’s always cold. A preview turns orange if a level would lose its last lit one."
+      </Lesson>
+      <Lesson title="What a hearth pays">
+        "You can win without them. But everyone who’s grown and fed, and can reach a lit hearth at "
+        "the level where they hatched, gives extra warmth each tide: 1 at level 7, 2 at level 6, "
+        "and so on to 7 at level 1. A second hearth in their reach adds nothing."
+      </Lesson>
     </dl>
     <p>
       "Click to use a tool. With a finger, tap once to see what it would do, and again to confirm. "

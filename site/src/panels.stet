@@ -15,10 +15,14 @@ const most_dots = 16
 
 pub view Guide() {
   live next = goal.next_goal(game.town)
+  live unlit = goal.hearth_to_suggest(game.town, @next)
 
   <section class="guide" aria-label="Next goal" aria-live="polite">
     <h2>{story.goal_title(@next)}</h2>
-    <p>{story.advice(@next)}</p>
+    <p>
+      {story.advice(@next)}
+      if @unlit is some(level) { " {story.hearth_advice(level)}" }
+    </p>
     if @next == :done {
       <button class="link" on.click={game.show_ending(true)}>"See the ending again"</button>
     }

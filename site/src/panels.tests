@@ -1,6 +1,8 @@
 import test_tabs { css, wait }
 import ./playing { open_game, point, report, settle_level_seven, text, use }
-import ./rules/hearth { after_cut, square_city }
+import ./rules/city { city_of }
+import ./rules/hearth { after_cut, nearly_square_city, square_city }
+import ./rules/sketch { ancestors }
 
 with test_tabs
 
@@ -28,6 +30,22 @@ test "following the guide leads to a new generation, which the ladder and the ch
   expect tab.texts(css(".census"))[6] == "1 grown, 1 young, food for 2"
   expect text(tab, ".warmth small") == "+4 a tide"
   expect tab.texts(css(".chronicle li"))[0].contains("Esho is the first to hatch at level 7.")
+}
+
+test "the guide suggests a hearth until it's lit" {
+  tab = playing.open_paused(nearly_square_city())
+  expect text(tab, ".guide p").ends_with("gives warmth. Try lighting a hearth at level 7, too.")
+  use(tab, "Melt", 10, 18)
+  expect text(tab, ".guide p").ends_with("gives warmth.")
+}
+
+test "the guide's longest advice shows in full on a phone" {
+  tab = playing.open_paused(city_of([], ancestors(2)))
+  tab.resize(320, 568)
+  wait(600ms)
+  expect text(tab, ".guide p").ends_with("the melting. Try lighting a hearth at level 2, too.")
+  (advice, room) = (tab.bounding_box(css(".guide p")), tab.bounding_box(css(".guide")))
+  expect advice.y + advice.height <= room.y + room.height
 }
 
 test "the ladder shows each level's wish, and follows its lit hearths" {

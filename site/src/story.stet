@@ -30,6 +30,9 @@ pub table advice(next: Goal) -> Str {
   :done            => "Keep building for as long as you like."
 }
 
+// This follows the advice, and has to be short enough for both to show on a phone.
+pub fn hearth_advice(level: Level) -> Text { "Try lighting a hearth at level {level}, too." }
+
 pub fn telling(town: City, event: Event) -> Text {
   match event {
     :first_hatched(who, level) => {

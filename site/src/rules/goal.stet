@@ -1,7 +1,9 @@
 // The next thing that the city needs on its way up.
+import ./building { Tool }
 import ./city { City }
 import ./grid { Cell, Level, cell_count, sea_level, top_level }
 import ./habitat { Habitat }
+import ./hearth
 import ./nesting
 import ./reach
 import ./resident { Resident }
@@ -43,6 +45,22 @@ pub fn next_goal(town: City) -> Goal {
   if not pioneers.any(one => reaches_chamber(shell, one, next)) { return :open_way(next) }
   if not pioneers.any(one => would_lay_at(shell, one, next)) { return :fit_nursery(next) }
   if town.generation(next).has_spare_food() { :await_parent(next) } else { :fit_farm(next) }
+}
+
+// If this goal leaves the player waiting, the highest level so far that has no lit hearth.
+pub fn hearth_to_suggest(town: City, next: Goal) -> Level? {
+  highest = match next {
+    :await_parent(level) | :raise_young(level) => level
+    :fit_window if town.warmth < Tool.window.price => frontier(town.habitat)
+    else => return none
+  }
+
+  lit = hearth.lit_levels(town.habitat.shell)
+  for level in highest..sea_level {
+    if not lit.has(level) { return level }
+  }
+
+  none
 }
 
 fn reaches_window(shell: Shell, one: Resident) -> Bool {

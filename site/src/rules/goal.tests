@@ -2,6 +2,7 @@ import json
 import random { Rng }
 import ./building { Tool }
 import ./city { city_of }
+import ./hearth { from_row }
 import ./life
 import ./player
 import ./sketch { ancestors, at, grown_at, heir_at }
@@ -35,6 +36,16 @@ test "the goals lead through every level to the window" {
   expect goals.filter(goal => goal is :raise_young(_))
     == [7, 6, 5, 4, 3, 2].map(level => Goal.raise_young(level))
   expect goals[goals.size - 3..] == [:fit_window, :await_stargazer, :done]
+}
+
+test "a hearth is only suggested during a wait, at the highest level so far with no lit one" {
+  town = city_of(from_row(15, ["HNF.."]), ancestors(2))
+  expect hearth_to_suggest(town, :await_parent(5)) == 5
+  expect hearth_to_suggest(town, :raise_young(6)) == 7
+  expect hearth_to_suggest(town, :raise_young(8)) is none
+  expect hearth_to_suggest(town, :fit_farm(5)) is none
+  expect hearth_to_suggest(City { ..town, warmth: 299 }, :fit_window) == 2
+  expect hearth_to_suggest(City { ..town, warmth: 300 }, :fit_window) is none
 }
 
 // Uses any tool anywhere that it might work, with a leaning toward the top of the city.
