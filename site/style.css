@@ -242,7 +242,7 @@ body { background: var(--deep) }
 
 .line b { color: hsl(var(--hue) 70% 78%) }
 
-.score { display: grid; grid-template-columns: repeat(4, auto); gap: 0.5rem; white-space: nowrap }
+.score { display: flex; flex-wrap: wrap; justify-content: space-between; gap: 0.5rem; white-space: nowrap }
 .score dt { color: var(--faint); font-size: 0.75rem }
 .score dd { margin: 0; font-size: 1.2rem }
 

@@ -2,6 +2,8 @@
 import ./draw/brush { hue_of }
 import ./game
 import ./rules/grid
+import ./rules/hearth
+import ./rules/wish { Wish }
 import ./stage
 import ./words
 
@@ -33,6 +35,10 @@ pub view Ending(stargazer: Size, on.start_over) {
       <div>
         <dt>"Relics"</dt>
         <dd>"{@town.relics_found()} of {@town.relics_found() + @town.relics.size}"</dd>
+      </div>
+      <div>
+        <dt>"Hearths"</dt>
+        <dd>"{hearth.lit_levels(@town.habitat.shell).size} of {Wish.all.size}"</dd>
       </div>
     </dl>
     <div class="choices">

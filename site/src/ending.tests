@@ -1,7 +1,9 @@
 import test_tabs { BrowserTab, css, wait }
 import ./playing { canvas, open_saved, save_of, text }
 import ./rules/city { City, Entry, city_of }
+import ./rules/player
 import ./rules/resident { Resident }
+import ./rules/shell { Tile }
 import ./rules/sketch { at, grown_at }
 
 with test_tabs
@@ -39,7 +41,7 @@ test "the first to reach a window ends the game, and the sky comes out" {
   expect text(tab, ".ending h2") == "Voumi sees the stars"
   expect tab.texts(css(".line li"))
     == ["Ora 8", "Umith 7", "Talo 6", "Nimen 5", "Quelara 4", "Eshis 3", "Voumi 2"]
-  expect tab.texts(css(".score dd")) == ["50", "50", "8", "1 of 3"]
+  expect tab.texts(css(".score dd")) == ["50", "50", "8", "1 of 3", "0 of 7"]
   expect sky_blue(tab) > 60
 
   // A click on the ice builds nothing.
@@ -55,6 +57,26 @@ test "the first to reach a window ends the game, and the sky comes out" {
   expect text(tab, ".tide b") == "51"
   tab.click("See the ending again")
   expect tab.texts(css(".score dd"))[0] == "50"
+}
+
+test "the plain player's ending has no hearths" {
+  set_time_limit(120s)
+  tab = open_saved(save_of(player.won(4)))
+  tab.click("See the ending again")
+  expect tab.texts(css(".score div"))
+    == ["Tides 82", "Your best 82", "Residents 32", "Relics 0 of 7", "Hearths 0 of 7"]
+}
+
+test "the ending counts the levels that have a lit hearth, and not the hearths" {
+  var town = nearly_there()
+  for index, tile in [Tile.nursery, :farm, :hearth, :hearth] {
+    town.habitat = town.habitat.with_tile(at(index + 1, 0), tile)
+  }
+
+  town.habitat = town.habitat.with_tile(at(7, 7), :hearth)
+  tab = open_saved(save_of(town))
+  wait(3s)
+  expect tab.texts(css(".score div")).last() == "Hearths 1 of 7"
 }
 
 test "the best score outlasts a slower city, and a new city has no sky yet" {
