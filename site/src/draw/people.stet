@@ -8,6 +8,8 @@ import ../rules/resident { Resident }
 import ./brush { Pen, disc, glow, hue_of, noise, outline, tint }
 import ./scenery { Bounds }
 
+const ink = "#101428"
+
 // Where everyone was a beat ago, and how far they've come since, from 0 to 1.
 pub data Stride { from: List<Cell> = [], progress: F64 = 0.0 }
 
@@ -44,13 +46,14 @@ fn spot_in(home: Habitat, who: Size, cell: Cell, time: F64) -> Point {
   }
 }
 
-pub fn all(pen: Pen, home: Habitat, seen: Bounds, stride: Stride, time: F64) {
+// The ending's line is as pale as they are, so it takes a dark rim to show that they're in front.
+pub fn all(pen: Pen, home: Habitat, seen: Bounds, stride: Stride, time: F64, is_rimmed: Bool) {
   for who, one in home.residents {
     place = place_of(home, who, stride, time)
     if not seen.is_near(place) { continue }
     pen.save()
     pen.translate(place.x, place.y)
-    if one.stage() == :egg { egg(pen, one, time) } else { swimmer(pen, one, time + 7.0 * F64(who)) }
+    if one.stage() == :egg { egg(pen, one, time) } else { swimmer(pen, one, time + 7.0 * F64(who), is_rimmed) }
     pen.restore()
   }
 }
@@ -69,7 +72,7 @@ fn egg(pen: Pen, one: Resident, time: F64) {
   outline(pen, "white", 1.8)
 }
 
-fn swimmer(pen: Pen, one: Resident, time: F64) {
+fn swimmer(pen: Pen, one: Resident, time: F64, is_rimmed: Bool) {
   size = if one.stage() == :child { 0.62 } else { 1.0 }
   squeeze = 0.07 * (time * 3.2).sin()
   pen.scale(size * (1.0 + squeeze), size * (1.0 - squeeze))
@@ -82,15 +85,17 @@ fn swimmer(pen: Pen, one: Resident, time: F64) {
     pen.quadratic_curve_to(x + wave, 9, x - wave, 15)
   }
 
+  if is_rimmed { outline(pen, ink, 4.5) }
   outline(pen, tint(one.home, 76), 1.8)
   pen.begin_path()
   pen.ellipse(0, 2, 10, 12, 0, pi, tau)
   pen.quadratic_curve_to(0, 8, -10, 2)
+  if is_rimmed { outline(pen, ink, 4.5) }
   pen.fill_style = tint(one.home, 82)
   pen.fill()
 
   is_blinking = time.floor_mod(4.3) < 0.14
   for x in [-3.8, 3.8] {
-    disc(pen, x, -1.5, if is_blinking { 0.7 } else { 1.9 }, "#101428")
+    disc(pen, x, -1.5, if is_blinking { 0.7 } else { 1.9 }, ink)
   }
 }

@@ -1,7 +1,12 @@
 import test_tabs { wait }
+import ../camera { Camera }
+import ../ending { nearly_there }
 import ../playing
 import ../rules/city { City, city_of }
 import ../rules/grid { Cell }
+import ../rules/habitat { with_residents }
+import ../rules/life
+import ../rules/resident { Resident }
 import ../rules/sketch { at, grown_at }
 import ./reading { Sight, look_over }
 
@@ -36,4 +41,27 @@ test "a neighborhood's number is its pressure and not its layer, and changes wit
   sight.tab.click("Look")
   wait(2s)
   expect [at(3, 19), at(5, 17), at(5, 22)].map(cell => tag(sight, cell)) == ["6", "6", "8"]
+}
+
+test "the ending's line of ancestors passes behind a resident, and doesn't run into their face" {
+  set_time_limit(120s)
+  var town = nearly_there()
+  while town.habitat.stargazer is none { life.advance(edit town) }
+
+  // The line goes straight down column 3, and someone in a door keeps near its middle.
+  door = at(3, 11)
+  onlooker = Resident { ..town.habitat.residents[5], at: door }
+  town.habitat = with_residents(town.habitat.with_tile(door, :door), [onlooker])
+  sight = look_over(town)
+  sight.tab.click("See the ending again")
+  wait(4s)
+  box = sight.tab.bounding_box(playing.canvas())
+  ended = Sight { tab: sight.tab, shot: Camera(box.width, box.height) }
+  colors = List.filled_by(48, step => ended.color(door, 0.0, 0.5 * F64(step) - 24.0))
+
+  // The face is hsl(348 70% 82%).
+  face = (241, 177, 190)
+  expect colors.count(color => color == face) >= 16
+  brow = colors.find(face) else panic("there's no face")
+  expect colors[0].0 > 240 and colors[brow - 2] == (16, 20, 40)
 }
