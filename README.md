@@ -131,7 +131,8 @@ These hold for every city, whatever is built and in whatever order.
 - An egg is only laid by a parent who's grown and rested, in a nursery with no other egg, at a level
   with food for one more, and where the parent has no route at all to a nursery in a higher row.
   The search for a nursery finds one whenever there's a route to one.
-- A farm feeds two, or four beside salt. At each tide, everyone who's grown and fed gives one warmth.
+- A farm feeds two, or four beside salt. At each tide, everyone who's grown and fed gives one warmth,
+  and all that's added to that is the hearths' extra.
 
 **The ladder**
 
@@ -173,6 +174,9 @@ on past it, and then won't load again. Relics and the chronicle are taken on tru
 
 - That routes are the shortest, that parents do arrive and lay, and that someone does get to the
   window. That's also tried in cities that are built at random.
+- Which hearths are lit, what they pay, and what a preview says of them.
+- That the automatic player, who builds no hearth, ends with the very city that the first release saved.
+- That a pen's events count as a finger's. The tests' browser has no pen, so the taps are a finger's.
 - The prices themselves, the chronicle and the guide's goals.
 - That the ice can be climbed: 60 fixed seeds and some drawn ones have a way to the top and to every
   relic, and a simple automatic player wins on 8 of them.
@@ -184,6 +188,7 @@ on past it, and then won't load again. Relics and the chronicle are taken on tru
 - The drawing. Tests read back the numbers on neighborhoods and layers, a door and the pressure on
   each side of it, a farm's fruit, a nursery, a window, and a preview's color, price, new levels,
   sites and warning ring. They also read the colors of the water, an egg, a resident and the sky.
+  They read a lit hearth, a cold one, a neighborhood's glow, and a face on the ending's line.
   Digits are read by their shapes, which are DejaVu Sans Bold's, so a machine with a very different
   system font may need others in site/src/draw/reading.tests.
 
@@ -194,6 +199,7 @@ The rest of the drawing was checked by eye, and nothing checks how the chimes so
 - site/src/rules has the game, with no page in it. `shell` settles the pressure, and `neighborhood`
   says what that should come to. `reach` and `nesting` find routes and nurseries, `food` counts what
   the farms grow, and `habitat` is the only place where a resident or the ice around them can change.
+  `wish` has each level's wish, and `hearth` says which hearths are lit and what they pay.
   `building` has the player's tools, and `life` moves everything on a beat.
 - site/src/draw paints the canvas.
 - In site/src, `game` has the clock and the saved city, `hand` the tool and the cursor, and `stage`
