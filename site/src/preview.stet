@@ -62,6 +62,17 @@ pub spec fn keeps_fed(before: Habitat, after: Shell) -> Bool {
   }
 }
 
+// These are all the levels that would gain their first lit hearth, or lose their last.
+pub spec fn are_lightings(before: Shell, after: Shell, lightings: [Lighting]) -> Bool {
+  opaque
+
+  every lighting: Lighting {
+    lightings.has(lighting)
+      == (lighting.is_lit == hearth.has_lit_hearth(after, lighting.level)
+        and lighting.is_lit != hearth.has_lit_hearth(before, lighting.level))
+  }
+}
+
 // With no tool, the player is only looking.
 pub fn of(town: City, tool: Tool?, cell: Cell) -> Preview {
   claim result.cell == cell
@@ -87,6 +98,12 @@ pub fn of(town: City, tool: Tool?, cell: Cell) -> Preview {
     are_shortages(town.habitat, town.habitat.shell.after(cell, held.makes), result.shortages)
   } else {
     result.shortages.is_empty()
+  }
+
+  claim if tool is some(held) and building.is_allowed(town.habitat, held, cell) {
+    are_lightings(town.habitat.shell, town.habitat.shell.after(cell, held.makes), result.lightings)
+  } else {
+    result.lightings.is_empty()
   }
 
   // The harm: a cut with no warning takes the food from nobody who had it.
@@ -231,6 +248,8 @@ fn coldness(after: Shell, cell: Cell) -> Text {
 }
 
 fn lightings_in(before: Shell, after: Shell) -> List<Lighting> {
+  claim are_lightings(before, after, result)
+
   (lit_before, lit_after) = (hearth.lit_levels(before), hearth.lit_levels(after))
   var lightings = List<Lighting>()
   for level in top_level..=sea_level {

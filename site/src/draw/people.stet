@@ -53,7 +53,12 @@ pub fn all(pen: Pen, home: Habitat, seen: Bounds, stride: Stride, time: F64, is_
     if not seen.is_near(place) { continue }
     pen.save()
     pen.translate(place.x, place.y)
-    if one.stage() == :egg { egg(pen, one, time) } else { swimmer(pen, one, time + 7.0 * F64(who), is_rimmed) }
+    if one.stage() == :egg {
+      egg(pen, one, time)
+    } else {
+      swimmer(pen, one, time + 7.0 * F64(who), is_rimmed)
+    }
+
     pen.restore()
   }
 }

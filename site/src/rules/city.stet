@@ -82,7 +82,7 @@ pub fn City.generations(self) -> List<Generation> {
 }
 
 pub fn City.income(self) -> Int {
-  claim result == @habitat.fed_grown() + hearth.extra_warmth(@habitat)
+  claim result == @habitat.fed_grown() + hearth.extra_due(@habitat)
 
   @generations().sum(generation => generation.income()) + hearth.extra_warmth(@habitat)
 }

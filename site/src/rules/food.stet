@@ -21,6 +21,8 @@ pub spec fn grown_in(shell: Shell, cell: Cell, level: Level) -> Int {
 pub spec fn mouths_fed(shell: Shell, level: Level) -> Int {
   opaque
 
+  claim result >= 0
+
   (if level == 8 { 3 } else { 0 })
     + range_list(0, cell_count).sum(cell => grown_in(shell, cell, level))
 }

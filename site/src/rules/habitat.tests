@@ -20,7 +20,9 @@ pub fn inhabited(lines: [Str], residents: List<Resident>) -> Habitat {
 
 pub fn with_residents(home: Habitat, more: [Resident]) -> Habitat {
   everyone = home.residents + more
-  json.decode<Habitat>(json.fill(`{"shell": ?, "residents": ?, "stargazer": ?}`, home.shell, everyone, home.stargazer))
+  json.decode<Habitat>(
+    json.fill(`{"shell": ?, "residents": ?, "stargazer": ?}`, home.shell, everyone, home.stargazer)
+  )
 }
 
 // A level 7 neighborhood that goes right up to the layer above.

@@ -5,27 +5,74 @@ import ./habitat { Habitat }
 import ./reach
 import ./shell { Shell }
 import ./wish { Wish, fittings_in, wish_of }
+import ./resident { Resident }
 
 // Level 8 has no wish to grant, so all that can help a hearth there is to be higher.
 pub type Need = nursery | farm | wish(Wish) | higher_level
 
+// The neighborhood of this chamber has a nursery, a farm and its level's wish.
+pub spec fn is_content(shell: Shell, cell: Cell) -> Bool {
+  opaque
+
+  wish_of(shell.level(cell)) is some(wanted)
+    and (any other: Cell { wish.holds(shell, cell, other, :nursery) })
+    and (any other: Cell { wish.holds(shell, cell, other, :farm) })
+    and wish.is_met(wanted, shell, cell)
+}
+
+pub spec fn is_lit_at(shell: Shell, cell: Cell, level: Level) -> Bool {
+  shell.tile(cell) == :hearth and shell.level(cell) == level and is_content(shell, cell)
+}
+
+pub spec fn has_lit_hearth(shell: Shell, level: Level) -> Bool {
+  any cell: Cell { is_lit_at(shell, cell, level) }
+}
+
+pub spec fn is_warmed(shell: Shell, one: Resident) -> Bool {
+  opaque
+
+  any cell: Cell {
+    is_lit_at(shell, cell, one.home) and reach.can_reach(shell, one, cell)
+  }
+}
+
+pub spec fn extra_at(home: Habitat, level: Level) -> Int {
+  opaque
+
+  warmed = home.residents.count(
+    one => one.home == level and one.stage() == :grown and is_warmed(home.shell, one)
+  )
+  (8 - level) * min(warmed, food.mouths_fed(home.shell, level))
+}
+
+pub spec fn extra_due(home: Habitat) -> Int { range_list(1, 9).sum(level => extra_at(home, level)) }
+
 // All that keeps a hearth in this chamber cold.
 pub fn lacks(shell: Shell, cell: Cell) -> List<Need> {
+  claim result.is_empty() == is_content(shell, cell)
+  claim if shell.level(cell) == 8 { not result.is_empty() }
+
   wanted = wish_of(shell.level(cell)) else return [:higher_level]
   inside = shell.neighborhood_of(cell)
   var needs = List<Need>()
   if fittings_in(shell, inside, :nursery).is_empty() { needs.push(:nursery) }
   if fittings_in(shell, inside, :farm).is_empty() { needs.push(:farm) }
-  if not wish.is_granted(wanted, shell, inside) { needs.push(:wish(wanted)) }
+  if not wish.is_granted(wanted, shell, cell, inside) { needs.push(:wish(wanted)) }
   needs
 }
 
 pub fn lit_hearths(shell: Shell) -> List<Cell> {
+  claim every cell: Cell {
+    result.has(cell) == is_lit_at(shell, cell, shell.level(cell))
+  }
+
   shell.cells_with(:hearth).filter(cell => lacks(shell, cell).is_empty())
 }
 
 // The levels that have a lit hearth, from the top down.
 pub fn lit_levels(shell: Shell) -> List<Level> {
+  claim every level: Level { result.has(level) == has_lit_hearth(shell, level) }
+
   lit = lit_hearths(shell)
   var levels = List<Level>()
   for level in top_level..=sea_level {
@@ -50,6 +97,9 @@ pub fn lit_chambers(shell: Shell) -> List<Cell> {
 
 // What the hearths add to a tide's warmth.
 pub fn extra_warmth(home: Habitat) -> Int {
+  claim result == extra_due(home)
+  claim if every cell: Cell { home.shell.tile(cell) != :hearth } { result == 0 }
+
   lit = lit_hearths(home.shell)
   var total = 0
   for level in top_level..=sea_level {
@@ -60,10 +110,22 @@ pub fn extra_warmth(home: Habitat) -> Int {
 }
 
 fn extra_from(home: Habitat, level: Level, hearths: [Cell]) -> Int {
+  proved require every cell: Cell { hearths.has(cell) == is_lit_at(home.shell, cell, level) }
+  claim result == extra_at(home, level)
+  claim if hearths.is_empty() { result == 0 }
+
+  // The harm: a hearth never takes warmth, and nobody gives twice, or while they're hungry.
+  claim 0 <= result <= (8 - level) * min(home.grown_at(level), food.mouths_fed(home.shell, level))
+
   if hearths.is_empty() { return 0 }
-  grown = home.residents.filter(one => one.home == level and one.stage() == :grown)
-  swimmer = grown.first() else return 0
+  swimmer =
+    home.residents.first_where(one => one.home == level and one.stage() == :grown) else return 0
   in_reach = reach.places_in_reach_of(home.shell, swimmer, hearths)
-  warmed = grown.count(one => in_reach[one.at])
+  prove every one in home.residents {
+    if reach.are_alike(swimmer, one) { in_reach[one.at] == is_warmed(home.shell, one) }
+  }
+
+  warmed =
+    home.residents.count(one => one.home == level and one.stage() == :grown and in_reach[one.at])
   (sea_level - level) * min(warmed, food.harvest(home.shell, level).food)
 }

@@ -58,7 +58,7 @@ pub fn advance(edit town: City) {
   claim town.warmth
     == old town.warmth
       + (if town.beat % 8 == 0 {
-        town.habitat.fed_grown() + hearth.extra_warmth(town.habitat)
+        town.habitat.fed_grown() + hearth.extra_due(town.habitat)
       } else {
         0
       })

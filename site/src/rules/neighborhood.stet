@@ -119,3 +119,59 @@ proof fn is_even_along(
 
   if step > 0 { is_even_along(tiles, levels, passage, a, b, step - 1) }
 }
+
+pub proof fn passages_go_on(tiles: [Tile], start: Cell, here: Cell) {
+  require are_connected(tiles, start, here)
+  claim every next: Cell {
+    if flows(tiles, here, next) { are_connected(tiles, start, next) }
+  }
+
+  prove every next: Cell {
+    every passage: Passage {
+      if passage.links(tiles, start, here) and flows(tiles, here, next) {
+        are_connected(tiles, start, next)
+      }
+    }
+  } by {
+    prove Passage { cells: passage.cells + [next] }.links(tiles, start, next)
+  }
+}
+
+// No water flows from this cell out of those that are inside.
+pub spec fn is_sealed_at(tiles: [Tile], inside: [Bool], cell: Cell) -> Bool {
+  inside.size == cell_count and every other: Cell {
+    if inside[cell] and flows(tiles, cell, other) { inside[other] }
+  }
+}
+
+pub proof fn no_passage_leaves(tiles: [Tile], inside: [Bool], start: Cell) {
+  require inside.size == cell_count and inside[start]
+  require every cell: Cell { is_sealed_at(tiles, inside, cell) }
+  claim every end: Cell {
+    if are_connected(tiles, start, end) { inside[end] }
+  }
+
+  prove every end: Cell {
+    every passage: Passage {
+      if passage.links(tiles, start, end) { inside[end] }
+    }
+  } by {
+    stays_inside(tiles, inside, passage, start, end, passage.cells.size - 1)
+  }
+}
+
+proof fn stays_inside(
+  tiles: [Tile],
+  inside: [Bool],
+  passage: Passage,
+  start: Cell,
+  end: Cell,
+  step: Int,
+) {
+  require inside.size == cell_count and inside[start]
+  require every cell: Cell { is_sealed_at(tiles, inside, cell) }
+  require passage.links(tiles, start, end) and 0 <= step < passage.cells.size
+  claim inside[passage.cells[step]]
+
+  if step > 0 { stays_inside(tiles, inside, passage, start, end, step - 1) }
+}

@@ -66,14 +66,70 @@ pub fn routes(shell: Shell, swimmer: Resident) -> List<List<Cell>> {
 // For each cell, whether someone like this swimmer could get from there to one of these ends. A
 // route can be swum both ways, so this searches from the ends, and not once for each swimmer.
 pub fn places_in_reach_of(shell: Shell, swimmer: Resident, ends: [Cell]) -> List<Bool> {
+  proved require every end in ends { swimmer.can_enter(shell, end) }
+  claim result.size == cell_count
+  claim every peer: Resident {
+    if are_alike(swimmer, peer) and peer.can_enter(shell, peer.at) {
+      result[peer.at] == any end in ends { can_reach(shell, peer, end) }
+    }
+  }
+
   var places = List.filled(cell_count, false)
-  for end in ends {
+  for index, end in ends {
+    invariant places.size == cell_count and every done in ends[..index] { places[done] }
+    invariant every peer: Resident {
+      if are_alike(swimmer, peer) and peer.can_enter(shell, peer.at) {
+        if places[peer.at] {
+          any other in ends { can_reach(shell, peer, other) }
+        } else {
+          every cell: Cell { not places[cell] or not can_reach(shell, peer, cell) }
+        }
+      }
+    }
+
     if places[end] { continue }
-    found = routes(shell, Resident { ..swimmer, at: end })
-    places = List.filled_by(cell_count, cell => places[cell] or not found[cell].is_empty())
+    found = places_around(shell, Resident { ..swimmer, at: end })
+    places = List.filled_by(cell_count, cell => places[cell] or found[cell])
   }
 
   places
+}
+
+// The places that a swimmer can reach, which are also those from which a peer could reach them.
+fn places_around(shell: Shell, swimmer: Resident) -> List<Bool> {
+  proved require swimmer.can_enter(shell, swimmer.at)
+  claim result.size == cell_count and result[swimmer.at]
+  claim every peer: Resident {
+    if are_alike(swimmer, peer) and result[peer.at] { can_reach(shell, peer, swimmer.at) }
+  } by {
+    goes_both_ways(shell, swimmer, peer)
+  }
+
+  claim every peer: Resident {
+    every cell: Cell {
+      if are_alike(swimmer, peer)
+          and peer.can_enter(shell, peer.at)
+          and result[cell]
+          and can_reach(shell, peer, cell) {
+        result[peer.at]
+      }
+    }
+  } by {
+    goes_both_ways(shell, peer, Resident { ..peer, at: cell })
+  }
+
+  routes(shell, swimmer).map(route => not route.is_empty())
+}
+
+proof fn goes_both_ways(shell: Shell, one: Resident, other: Resident) {
+  require are_alike(one, other) and one.can_enter(shell, one.at) and can_reach(shell, one, other.at)
+  claim can_reach(shell, other, one.at)
+
+  prove every route: List<Cell> {
+    if leads_to(shell, one, route, other.at) { can_reach(shell, other, one.at) }
+  } by {
+    prove leads_to(shell, other, route.reversed(), one.at)
+  }
 }
 
 // Extends the route to `here` into each neighbor that has none yet.

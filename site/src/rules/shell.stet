@@ -83,20 +83,55 @@ pub fn Shell.cells_with(self, tile: Tile) -> List<Cell> {
   found
 }
 
+pub spec fn Shell.connects(self, from: Cell, to: Cell) -> Bool {
+  opaque
+
+  neighborhood.are_connected(@tiles, from, to)
+}
+
 // For each cell, whether it's in the same neighborhood as this one.
 pub fn Shell.neighborhood_of(self, start: Cell) -> List<Bool> {
+  claim result.size == cell_count
+  claim every cell: Cell { result[cell] == @connects(start, cell) }
+
+  proof neighborhood.reaches_its_own_layer(@tiles, start)
   var inside = List.filled(cell_count, false)
   inside[start] = true
   var waiting: List<Cell> = [start]
   while waiting.pop() is some(here) {
-    for cell in neighbors(here) {
-      if inside[cell] or not are_joined(@tiles, here, cell) { continue }
-      inside[cell] = true
-      waiting.push(cell)
+    invariant inside.size == cell_count and inside[start] and every cell in waiting { inside[cell] }
+    invariant every cell: Cell {
+      if inside[cell] { @connects(start, cell) }
     }
+
+    invariant every cell: Cell {
+      waiting.has(cell) or neighborhood.is_sealed_at(@tiles, inside, cell)
+    }
+
+    proof neighborhood.passages_go_on(@tiles, start, here)
+    flood_from(@tiles, here, edit inside, edit waiting)
   }
 
+  proof neighborhood.no_passage_leaves(@tiles, inside, start)
   inside
+}
+
+fn flood_from(tiles: [Tile], here: Cell, edit inside: List<Bool>, edit waiting: List<Cell>) {
+  proved require tiles.size == cell_count and inside.size == cell_count
+  claim inside.size == cell_count
+  claim every cell: Cell {
+    inside[cell] == ((old inside)[cell] or neighborhood.flows(tiles, here, cell))
+  }
+
+  claim every cell: Cell {
+    waiting.has(cell) == ((old waiting).has(cell) or inside[cell] != (old inside)[cell])
+  }
+
+  for cell in neighbors(here) {
+    if inside[cell] or not are_joined(tiles, here, cell) { continue }
+    inside[cell] = true
+    waiting.push(cell)
+  }
 }
 
 // Whether the ice would hold with one tile changed.
