@@ -227,3 +227,38 @@ test "in any city, a preview warns of just the hunger that its cut would bring" 
     }
   }
 }
+
+test "in any city, a preview's words name just the levels that its cut would light or put out" (
+  seed: u32,
+) {
+  set_time_limit(120s)
+  var rng = random.new(seed)
+  marks = "HHNNFF..D##"
+  lines =
+    List.filled_by(4, _ => List.filled_by(5, _ => "{Char(marks[rng.below(marks.size)])}").join(""))
+  town = city_of(
+    from_row(16, (lines + ["D"]).map(line => line[..])),
+    ancestors(8) + [heir_at(at(0, 20), 7)],
+  )
+  before = hearth.lit_levels(town.habitat.shell)
+  for cell in List.filled_by(20, index => at(index % 5, 16 + index / 5)) {
+    for tool in [Tool.melt, :door, :hearth, :refreeze] {
+      var cut = City { ..town, warmth: 1000 }
+      building.build(edit cut, tool, cell) catch _ { continue }
+      after = hearth.lit_levels(cut.habitat.shell)
+      var expected = List<Text>()
+      for level in 1..=8 {
+        if after.has(level) and not before.has(level) {
+          expected.push("Level {level} would have a lit hearth")
+        }
+
+        if before.has(level) and not after.has(level) {
+          expected.push("Level {level} would have no lit hearth")
+        }
+      }
+
+      said = of(town, tool, cell).sentence.split('.').list().map(part => Text(part.trim()))
+      expect said.filter(part => part.ends_with("lit hearth")) == expected
+    }
+  }
+}
