@@ -134,6 +134,15 @@ These hold for every city, whatever is built and in whatever order.
 - A farm feeds two, or four beside salt. At each tide, everyone who's grown and fed gives one warmth,
   and all that's added to that is the hearths' extra.
 
+**Hearths**
+
+- A hearth is lit exactly when its own neighborhood has a nursery, a farm and its level's wish, as
+  the table words it. None is lit at level 8.
+- The extra is exactly what the rules above say. No level gives more than one share for each of its
+  people who's grown and fed, and a city with no hearth gets none.
+- The preview of a cut that's allowed, or lacks only warmth, lists exactly the levels that would
+  gain their first lit hearth or lose their last. Their order, words and color are only tested.
+
 **The ladder**
 
 - Every line starts at level 8, and a child hatches at most one level above their parent's home.
@@ -155,7 +164,8 @@ another tab's save, or one that can't be read, is only tested.
   tested.
 - They say nothing of a call that panics, or runs out of memory. Settling the pressure, checking a
   cut for danger and the search for routes are proved to end and never to panic. The rest isn't.
-- They take the tables of prices, and of what each tool makes, as they're written.
+- They take the tables of prices, of what each tool makes, and of which level has which wish, as
+  they're written.
 - The step that sends a parent to a nursery is proved to make them swim or lay, if one of their
   highest is still ready in that beat. That each beat takes that step, and that they ever get there,
   is only tested.
@@ -174,8 +184,9 @@ on past it, and then won't load again. Relics and the chronicle are taken on tru
 
 - That routes are the shortest, that parents do arrive and lay, and that someone does get to the
   window. That's also tried in cities that are built at random.
-- Which hearths are lit, what they pay, and what a preview says of them.
-- That the automatic player, who builds no hearth, ends with the very city that the first release saved.
+- What a cold hearth says that it lacks, and which chambers glow.
+- That a whole game with no hearth goes as before: the automatic player ends with the very city that
+  the first release saved.
 - That a pen's events count as a finger's. The tests' browser has no pen, so the taps are a finger's.
 - The prices themselves, the chronicle and the guide's goals.
 - That the ice can be climbed: 60 fixed seeds and some drawn ones have a way to the top and to every
