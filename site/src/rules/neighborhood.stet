@@ -150,28 +150,4 @@ pub proof fn no_passage_leaves(tiles: [Tile], inside: [Bool], start: Cell) {
   claim every end: Cell {
     if are_connected(tiles, start, end) { inside[end] }
   }
-
-  prove every end: Cell {
-    every passage: Passage {
-      if passage.links(tiles, start, end) { inside[end] }
-    }
-  } by {
-    stays_inside(tiles, inside, passage, start, end, passage.cells.size - 1)
-  }
-}
-
-proof fn stays_inside(
-  tiles: [Tile],
-  inside: [Bool],
-  passage: Passage,
-  start: Cell,
-  end: Cell,
-  step: Int,
-) {
-  require inside.size == cell_count and inside[start]
-  require every cell: Cell { is_sealed_at(tiles, inside, cell) }
-  require passage.links(tiles, start, end) and 0 <= step < passage.cells.size
-  claim inside[passage.cells[step]]
-
-  if step > 0 { stays_inside(tiles, inside, passage, start, end, step - 1) }
 }

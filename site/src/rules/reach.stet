@@ -75,8 +75,7 @@ pub fn places_in_reach_of(shell: Shell, swimmer: Resident, ends: [Cell]) -> List
   }
 
   var places = List.filled(cell_count, false)
-  for index, end in ends {
-    invariant places.size == cell_count and every done in ends[..index] { places[done] }
+  for end in ends {
     invariant every peer: Resident {
       if are_alike(swimmer, peer) and peer.can_enter(shell, peer.at) {
         if places[peer.at] {
@@ -101,8 +100,6 @@ fn places_around(shell: Shell, swimmer: Resident) -> List<Bool> {
   claim result.size == cell_count and result[swimmer.at]
   claim every peer: Resident {
     if are_alike(swimmer, peer) and result[peer.at] { can_reach(shell, peer, swimmer.at) }
-  } by {
-    goes_both_ways(shell, swimmer, peer)
   }
 
   claim every peer: Resident {
