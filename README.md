@@ -17,8 +17,8 @@ one has only been tried in Chromium.
 Choose a tool, and click a cell. Under the mouse or the keyboard's cursor, the line over the
 tools says what a cut would cost and change, or why it's refused. The guide always has the next
 step. Drag or scroll to move, and pinch to zoom. On a keyboard, 1 to 8 choose a tool, the arrows
-move, Enter builds, P pauses and ? opens the help. If the cursor is out of view, Enter only brings it
-back.
+move, Enter builds, Z or Ctrl+Z takes back the last cut, P pauses and ? opens the help. If the cursor
+is out of view, Enter only brings it back.
 
 If a tool is used or tapped on a cell that it doesn't work on, the line says why, and how to clear a
 fitting that's in the way. Pointing there only names the cell.
@@ -26,11 +26,12 @@ fitting that's in the way. Pointing there only names the cell.
 A finger never builds a cut whose preview wasn't showing. A first tap only shows the line, which
 ends "Tap again to confirm." while the cut could be built. A second tap on that cell, however much
 later, uses the tool on the city as it is by then. The next tap is a first one again after using a
-tool, choosing one, dragging, pinching, pointing with the mouse or the keys, or a change of city.
-A pen counts as a finger, even one that can hover.
+tool, choosing one, dragging, pinching, pointing with the mouse or the keys, pressing Take back, or a
+change of city. A pen counts as a finger, even one that can hover.
 
-The city is saved in the browser at every tide and every cut. If two tabs have it open, the one that
-didn't save last pauses and follows the other, even if the browser had frozen it meanwhile.
+The city is saved in the browser at every tide, every cut and every cut that's taken back. If two
+tabs have it open, the one that didn't save last pauses and follows the other, even if the browser
+had frozen it meanwhile.
 
 ## The rules
 
@@ -73,6 +74,20 @@ Hearths, which are optional:
 - While the player waits for a parent, for the young or for a window's price, the guide suggests a
   hearth at the highest level that's being settled, or has been, and has no lit one.
 - A city with no hearth plays as it did before there were any.
+
+Taking back the last cut, which is any use of a tool that went through:
+
+- **It puts the cell back to what it held, and returns exactly what was paid, once.** Only that cell,
+  the pressure and the warmth change, so the clock, the chronicle and the residents stay as they are.
+- It takes one press, even by a finger, with no preview and nobody near. It works however long ago
+  the cut was, but not during the ending. If the cell is out of sight, the view moves to it.
+- There's one step, and no redo. A reload, a new city or following another tab leaves none.
+- A cut that found a relic can't be taken back, and nor can the one before it.
+- **It's refused while it would endanger anyone,** as the brief says of a cut: someone may have swum
+  in since, or laid an egg. The line says who, and the cut can still be taken back once they're safe.
+  As with a cut, hunger, a cold hearth or being shut in isn't a danger.
+- The line says what came of a press for four seconds, or until the player points at another cell,
+  taps one, or chooses or uses a tool. Holding Z down is one press.
 
 Where the brief is silent:
 
@@ -222,4 +237,5 @@ three parts that might have fit:
 - extra/zoomable scales finished markup, while this canvas redraws only what's in view and pins its
   layer numbers to the edge.
 - extra/data_table is for sorting and filtering, and the ladder is eight buttons in a fixed order.
-- extra/undo would rewind hatchings along with a cut, so there's Refreeze instead.
+- extra/undo puts back a whole earlier value, so it would rewind the clock and the residents along
+  with a cut.
