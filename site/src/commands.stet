@@ -6,7 +6,14 @@ import ./hand
 import ./rules/building { Tool }
 import ./stage
 
-pub type Order = choose(Tool?) | step(across: Int, down: Int) | zoom(F64) | pause | hurry | help
+pub type Order =
+  | choose(Tool?)
+  | step(across: Int, down: Int)
+  | zoom(F64)
+  | take_back
+  | pause
+  | hurry
+  | help
 
 pub live all: List<Command<Order>> = [
   choosing(:melt, "1"),
@@ -17,6 +24,8 @@ pub live all: List<Command<Order>> = [
   choosing(:refreeze, "6"),
   choosing(none, "7"),
   choosing(:hearth, "8"),
+  Command { id: Order.take_back, label: "Take back", keys: "z" },
+  Command { id: Order.take_back, label: "Take back", keys: "mod+z" },
   Command { id: Order.help, label: "How to play", keys: "?" },
   Command { id: Order.step(0, -1), label: "Move up", keys: "up" },
   Command { id: Order.step(0, 1), label: "Move down", keys: "down" },
@@ -42,6 +51,8 @@ pub fn press(key: KeyEvent) {
     :choose(tool) => hand.choose(tool)
     :step(across, down) => stage.step(across, down)
     :zoom(factor) => stage.zoom(factor)
+    // A held key would go on to say that there's no cut to take back.
+    :take_back => if not key.repeat { hand.take_back() }
     :pause => game.toggle(:paused)
     :hurry => game.toggle(:fast)
     :help => game.cover(:help)

@@ -30,7 +30,11 @@ pub const tools: List<Tool?> = [:melt, :door, :nursery, :farm, :window, :refreez
 
 pub view Dock() {
   <div class="dock">
-    if hand.shown is some(shown) {
+    if hand.notice is some(notice) {
+      <p class="report verdict-{notice.verdict.name}" role="status">
+        <span>{notice.sentence}</span>
+      </p>
+    } else if hand.shown is some(shown) {
       <p class="report verdict-{shown.verdict.name}" class.caution={shown.warns()} role="status">
         <span>
           if shown.warns() { <Icon name={icons.triangle_alert}/> }

@@ -7,6 +7,7 @@ import ./hand
 import ./rules/building { Tool }
 import ./rules/city { City }
 import ./rules/grid { Cell }
+import ./rules/last_cut { Cut, LastCut }
 import ./rules/life
 import ./sound
 import ./story
@@ -51,6 +52,9 @@ pub var pace = Pace.steady
 pub var overlay: Overlay? = none
 pub var is_ending = false
 
+// This isn't saved, so a reload leaves nothing to take back.
+var last = LastCut.nothing
+
 // The soonest that any of this player's cities has seen the stars.
 pub live best_tide = @saved.value.best_tide
 
@@ -73,10 +77,19 @@ pub fn show_ending(is_shown: Bool) { @is_ending = is_shown }
 
 pub fn build(tool: Tool, cell: Cell) {
   told = @town.chronicle.size
-  building.build(edit @town, tool, cell)
+  last_cut.build(edit @town, edit @last, tool, cell)
   sound.built(grid.layer_of(cell))
   announce(told)
   save()
+}
+
+pub fn take_back() -> Cut {
+  // If another tab has saved since, the cut isn't this one's to take back.
+  catch_up()
+  cut = last_cut.take_back(edit @town, edit @last)
+  sound.built(grid.layer_of(cut.cell))
+  save()
+  cut
 }
 
 pub fn start_over() {
@@ -105,6 +118,7 @@ task catch_up_on_waking {
 
 fn replace_town(take next: City) {
   @town = next
+  @last = :nothing
   @stride = Stride {}
   @is_ending = false
   hand.forget_tap()

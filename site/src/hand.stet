@@ -1,9 +1,12 @@
 // The tool that the player holds, and the cell that they're pointing it at.
 import ./draw/marks { Burst }
 import ./game
-import ./preview { Preview }
+import ./preview { Notice, Preview }
 import ./rules/building { Tool }
 import ./rules/grid { Cell }
+import ./rules/habitat { Danger }
+import ./rules/last_cut { Refusal }
+import ./rules/shell { Fault }
 import ./sound
 
 // With none, the player is only looking.
@@ -13,6 +16,9 @@ pub var bursts: List<Burst> = []
 
 // The last refusal. It stays up for a while, even if whoever it was about swims away.
 var refusal: Preview? = none
+
+// For a while, the line says this in place of a preview.
+pub var notice: Notice? = none
 
 // A finger can't hover, so its first tap only puts the cursor down. Then a second tap uses the
 // tool.
@@ -35,7 +41,7 @@ pub live sites: List<Cell> = if not game.is_ending and @tool is some(held) {
 
 pub fn choose(chosen: Tool?) {
   @tool = chosen
-  @refusal = none
+  clear_line()
   forget_tap()
 }
 
@@ -44,6 +50,12 @@ pub fn point_at(cell: Cell?) {
   if cell == @cursor { return }
   @cursor = cell
   @refusal = none
+  if cell is not none { @notice = none }
+}
+
+fn clear_line() {
+  @refusal = none
+  @notice = none
 }
 
 // Makes the next tap a first one.
@@ -53,7 +65,7 @@ pub fn tap_on(cell: Cell) {
   if game.is_ending { return }
   if is_second_tap(cell) { return use_on(cell) }
   @cursor = cell
-  @refusal = none
+  clear_line()
   @is_tapped = true
 }
 
@@ -62,7 +74,7 @@ fn is_second_tap(cell: Cell) -> Bool { @is_tapped and @cursor == cell }
 pub fn use_on(cell: Cell) {
   if game.is_ending { return }
   point_at(cell)
-  @refusal = none
+  clear_line()
   held = @tool else return
   warmth_before = game.town.warmth
   game.build(held, cell) catch _ {
@@ -78,6 +90,25 @@ pub fn use_on(cell: Cell) {
   @bursts.push(Burst { cell, is_refusal: false, caption: signed(game.town.warmth - warmth_before) })
 }
 
+pub fn take_back() {
+  if game.is_ending { return }
+  clear_line()
+
+  // The notice hides the preview that a first tap was showing.
+  forget_tap()
+  cut = game.take_back() catch failure {
+    sound.refused()
+    return hold_notice(match failure {
+      Refusal(reason) => preview.not_taken_back(reason)
+      Danger(danger) => preview.unsafe_to_take_back(game.town, danger)
+      Fault(_) => panic("the ice held before the last cut, and has had no other since")
+    })
+  }
+
+  @bursts.push(Burst { cell: cut.cell, is_refusal: false, caption: signed(cut.paid) })
+  hold_notice(preview.taken_back(cut))
+}
+
 fn signed(change: Int) -> Text {
   if change > 0 { "+{change}" } else if change < 0 { "−{-change}" } else { "" }
 }
@@ -88,6 +119,14 @@ action hold_refusal(reason: Preview) {
   @refusal = reason
   await sleep(2.5s)
   @refusal = none
+}
+
+action hold_notice(news: Notice) {
+  restart if running
+
+  @notice = news
+  await sleep(4s)
+  @notice = none
 }
 
 task fade_bursts {

@@ -44,6 +44,10 @@ pub view Help(on.close) {
       "Drag or scroll to move, and pinch to zoom. With a keyboard, move with the arrows and press "
       "Enter."
     </p>
+    <p>
+      "Take back, on Z or Ctrl+Z, undoes your last cut and returns its warmth, unless the cut found "
+      "a relic, or undoing it would endanger anyone."
+    </p>
     <details>
       <summary>"Keys"</summary>
       <shortcuts.Sheet commands={commands.all}/>

@@ -5,6 +5,7 @@ import ./rules/food
 import ./rules/grid { Cell, Level, cell_count, sea_level, top_level }
 import ./rules/habitat { Danger, Habitat }
 import ./rules/hearth
+import ./rules/last_cut { Cut, Refusal }
 import ./rules/shell { Fault, Shell, Tile }
 import ./words
 
@@ -28,6 +29,9 @@ pub data Preview {
   lightings: List<Lighting> = [],
   at_risk: Size? = none,  // The resident for whose sake it's refused.
 }
+
+// What came of pressing Take back, which has no preview.
+pub data Notice { verdict: Verdict, sentence: Text }
 
 pub fn Preview.warns(self) -> Bool {
   not @shortages.is_empty() or @lightings.any(lighting => not lighting.is_lit)
@@ -185,6 +189,26 @@ pub fn of_tap(town: City, tool: Tool?, cell: Cell) -> Preview {
   shown
 }
 
+pub fn taken_back(cut: Cut) -> Notice {
+  refund = if cut.paid > 0 { ", and its {cut.paid} warmth" } else { "" }
+  Notice { verdict: :allowed, sentence: "Took back the last cut{refund}." }
+}
+
+pub fn not_taken_back(refusal: Refusal) -> Notice {
+  match refusal {
+    :no_cut => Notice { verdict: :neutral, sentence: "There’s no cut to take back." }
+    :found_relic => Notice {
+      verdict: :refused,
+      sentence: "A cut that found a relic can’t be taken back.",
+    }
+  }
+}
+
+pub fn unsafe_to_take_back(town: City, danger: Danger) -> Notice {
+  (_, harm) = harm_in(town, danger)
+  Notice { verdict: :refused, sentence: "The last cut can’t be taken back now. {harm}" }
+}
+
 fn refused(cell: Cell, sentence: Str) -> Preview { Preview { cell, verdict: :refused, sentence } }
 
 fn offer(town: City, tool: Tool, planned: Plan, cell: Cell) -> Text {
@@ -293,13 +317,17 @@ table fault_sentence(fault: Fault) -> Str {
 }
 
 fn endangering(town: City, cell: Cell, danger: Danger) -> Preview {
-  (who, sentence) = match danger {
+  (who, sentence) = harm_in(town, danger)
+  Preview { cell, verdict: :refused, sentence, at_risk: who }
+}
+
+// Who would be harmed, and a sentence that says how.
+fn harm_in(town: City, danger: Danger) -> (Size, Text) {
+  match danger {
     :frozen_in(who) => (who, "{words.mention(town, who)} would be frozen in.")
     :nest_lost(who) => (who, "{words.mention(town, who)} needs this nursery.")
     :wrong_pressure(who, level) => (who, pressure_sentence(town, who, level))
   }
-
-  Preview { cell, verdict: :refused, sentence, at_risk: who }
 }
 
 fn pressure_sentence(town: City, who: Size, level: Level) -> Text {

@@ -1,0 +1,136 @@
+// The page's tests of taking back the last cut. The rule itself has rules/last_cut.tests.
+import json { Json }
+import test_tabs { BrowserTab, becomes_true, css, wait }
+import ./ending { nearly_there }
+import ./playing { canvas, first_city, open_paused, point, report, save_key, text, use, warmth }
+import ./rules/city { City, city_of }
+import ./rules/hearth { after_cut }
+import ./rules/sketch { at, grown_at }
+
+with test_tabs
+
+const no_cut = "There’s no cut to take back."
+const door_taken_back = "Took back the last cut, and its 12 warmth."
+
+data Saved { town: City }
+Saved is Json
+
+fn saved_city(tab: BrowserTab) -> City {
+  json.decode<Saved>(tab.stored(:local, save_key) else panic("nothing was saved")).town
+}
+
+// The view opens on the highest resident, and `spot` needs it to be at the sea.
+fn open_at_the_sea(town: City) -> BrowserTab {
+  tab = open_paused(town)
+  tab.resize(1280, 800)
+  tab.click(css("li:last-child .rung"))
+  wait(2s)
+  tab
+}
+
+// The mouse comes from another cell, which clears a notice.
+fn line_at(tab: BrowserTab, column: Int, row: Int) -> Text {
+  point(tab, 7, 23)
+  point(tab, column, row)
+  report(tab)
+}
+
+test "Z takes back a fitting but not a refused click, and only the one cut" {
+  tab = open_paused(first_city())
+  use(tab, "Door", 7, 20)
+  use(tab, "Melt", 7, 19)
+  use(tab, "Nursery", 7, 19)
+  use(tab, "Melt", 7, 18)
+  expect warmth(tab) == "12" and report(tab).starts_with("Stone can’t be melted")
+  for said in ["Took back the last cut, and its 12 warmth.", no_cut] {
+    tab.press("z")
+    expect report(tab) == said and warmth(tab) == "24"
+    expect line_at(tab, 7, 19) == "A chamber at level 7."
+    expect saved_city(tab) == after_cut(after_cut(first_city(), :door, 7, 20), :melt, 7, 19)
+    expect tab.attribute("Melt", "aria-pressed") == "true"
+  }
+}
+
+test "Ctrl+Z brings back a farm that was refrozen, for nothing" {
+  tab = open_paused(first_city())
+  use(tab, "Refreeze", 8, 21)
+  expect saved_city(tab).generation(8).food == 3 and warmth(tab) == "40"
+
+  // Elsewhere this is a redo.
+  tab.press("ctrl+shift+z")
+  expect saved_city(tab).generation(8).food == 3
+  tab.press("ctrl+z")
+  expect report(tab) == "Took back the last cut." and warmth(tab) == "40"
+  expect saved_city(tab) == first_city() and saved_city(tab).generation(8).food == 5
+}
+
+test "the notice lasts a few seconds, through a held key and the mouse leaving the ice" {
+  tab = open_paused(first_city())
+  use(tab, "Melt", 7, 20)
+  use(tab, "Door", 7, 20)
+  tab.key_down("z")
+  tab.key_repeat("z")
+  tab.key_up("z")
+  tab.hover("Melt")
+  wait(3500ms)
+  expect report(tab) == door_taken_back
+  wait(1s)
+  expect report(tab).starts_with("A door lets people through")
+}
+
+test "the notice gives way to a tool that's chosen or used" {
+  tab = open_paused(first_city())
+  use(tab, "Door", 7, 20)
+  tab.press("z")
+  tab.press_in(canvas(), "enter")
+  expect report(tab) == "A pressure door at level 7." and warmth(tab) == "28"
+  tab.press("z")
+  tab.press("2")
+  expect report(tab) == "Fit a pressure door at level 7, for 12 warmth."
+}
+
+test "it's refused while someone is in the way, and works with the clock running once they've left" {
+  set_time_limit(120s)
+
+  // Ora is shut in a room, so they soon drift into any new chamber and out again.
+  tab = open_at_the_sea(city_of(["#######.", "#", "#"], [grown_at(at(7, 20), 8)]))
+  use(tab, "Melt", 7, 19)
+  tab.press("7")
+  tab.press("f")
+  expect becomes_true(60s, () => report(tab).contains("Ora is here"))
+  tab.press("p")
+  before = warmth(tab)
+  tab.press("z")
+  expect report(tab) == "The last cut can’t be taken back now. Ora would be frozen in."
+  expect warmth(tab) == before and line_at(tab, 7, 19).contains("Ora is here")
+
+  tab.press("p")
+  expect becomes_true(60s, () => not report(tab).contains("Ora is here"))
+  tab.press("z")
+  expect report(tab) == "Took back the last cut, and its 4 warmth."
+  expect line_at(tab, 7, 19) == "Solid ice, in layer 7."
+}
+
+test "Z does nothing during the ending, and the cut can be taken back after it" {
+  set_time_limit(120s)
+  tab = open_at_the_sea(nearly_there())
+  use(tab, "Melt", 6, 22)
+  expect warmth(tab) == "498"
+  tab.press("p")
+  wait(3s)
+  tab.press("z")
+  expect tab.is_visible("Keep building") and warmth(tab) == "498"
+  tab.click("Keep building")
+  tab.press("z")
+  expect report(tab) == "Took back the last cut, and its 2 warmth." and warmth(tab) == "500"
+}
+
+test "the help lists both keys, and they do nothing while it's open" {
+  tab = open_paused(first_city())
+  use(tab, "Door", 7, 20)
+  tab.press("?")
+  tab.click("Keys")
+  expect text(tab, ".shortcuts > *").contains("Take back Z|Take back Ctrl Z")
+  tab.press("z")
+  expect warmth(tab) == "28"
+}
