@@ -91,13 +91,14 @@ body { background: var(--deep) }
   border-top: 1px solid var(--edge);
 }
 
-/* A long sentence grows up over the ice, so that it can't move the ice under the pointer. */
+/* A long sentence grows up over the ice, so that it can't move the ice under the pointer. It stops
+   a pixel short of the buttons, which rounding would otherwise let it touch. */
 .report {
   position: absolute;
-  inset: auto 0 calc(100% - var(--report-height));
+  inset: auto 0 calc(100% - var(--report-height) + 1px);
   display: grid;
   place-content: center;
-  min-height: var(--report-height);
+  min-height: calc(var(--report-height) - 1px);
   margin: 0;
   padding: 0.1rem 0.3rem;
   background: var(--panel);
@@ -119,14 +120,14 @@ body { background: var(--deep) }
 
 .tools { display: flex; justify-content: center; gap: 0.4rem }
 
-.tool {
+.tool, .take-back {
   display: grid;
   flex: 0 1 7.5rem;
   grid-template-columns: auto 1fr;
   align-items: center;
-  gap: 0 0.55rem;
-  min-width: 0;
-  padding: 0.4rem 0.65rem;
+  gap: 0 0.45rem;
+  min-width: min-content;
+  padding: 0.4rem 0.5rem;
   border: 1px solid var(--edge);
   border-radius: 0.7rem;
   background: var(--raised);
@@ -138,9 +139,13 @@ body { background: var(--deep) }
 
 .tool svg { grid-row: span 2; width: 1.4rem; height: 1.4rem }
 .tool small { color: var(--gold); font-size: 0.75rem }
-.tool:hover { border-color: var(--faint) }
+.tool:hover, .take-back:hover { border-color: var(--faint) }
 .tool[aria-pressed="true"] { border-color: var(--gold); background: var(--gold); color: var(--deep) }
 .tool[aria-pressed="true"] small { color: inherit }
+
+/* It shares the tools' row, which is no taller for it. It's unfilled, since it's never chosen. */
+.take-back { background: none; white-space: nowrap }
+.take-back svg { width: 1.4rem; height: 1.4rem }
 
 /* The goal, the ladder and the chronicle */
 
@@ -271,7 +276,8 @@ dialog { border: 1px solid var(--edge); background: var(--panel); color: var(--i
 .when-small { display: none }
 
 @media (width < 80rem) {
-  .tool { grid-template-columns: 1fr; justify-items: center; padding: 0.35rem 0; font-size: 0.72rem }
+  .tool, .take-back { grid-template-columns: 1fr; justify-items: center; padding: 0.35rem 0.1rem; font-size: 0.72rem }
+  .take-back { align-content: center }
   .tool svg { grid-row: auto }
   .tool small { font-size: 0.68rem }
   .tools { gap: 0.2rem }
@@ -315,9 +321,16 @@ dialog { border: 1px solid var(--edge); background: var(--panel); color: var(--i
 
 /* Eight labels don't fit across an upright phone. */
 @media (width < 30rem) {
-  .tools { display: grid; grid-template-columns: repeat(4, auto); justify-content: stretch }
+  .tools { display: grid; grid-template-columns: repeat(4, auto) 2.75rem; justify-content: stretch }
   .tool { grid-template-columns: auto 1fr; justify-items: start; gap: 0 0.2rem; padding: 0.3rem }
   .tool svg { grid-row: span 2; width: 1.1rem; height: 1.1rem }
+  .take-back { grid-area: 1 / 5 / span 2; white-space: normal; text-align: center }
+}
+
+/* On the narrowest, each icon moves under its label to leave room for Take back. */
+@media (width < 24rem) {
+  .tool span { grid-area: 1 / 1 / auto / span 2 }
+  .tool svg { grid-row: auto; width: 0.8rem; height: 0.8rem }
 }
 
 /* A phone on its side has only room for a line of each. */
@@ -325,6 +338,8 @@ dialog { border: 1px solid var(--edge); background: var(--panel); color: var(--i
   .guide { height: auto; padding-block: 0.1rem }
   .guide h2, .guide p { display: inline; margin-inline-end: 0.5rem; font-size: 0.8rem }
   .dock { --report-height: 1.6rem }
-  .tool { grid-template-columns: 1fr; justify-items: center; padding: 0.15rem 0 }
+  .tool, .take-back { grid-template-columns: 1fr; justify-items: center; padding: 0.15rem 0.1rem }
   .tool svg { display: none }
+  .tool span { grid-area: auto }
+  .take-back svg { width: 0.8rem; height: 0.8rem }
 }

@@ -129,7 +129,7 @@ view Controls() {
       <Icon name={if sound.is_muted { icons.volume_x } else { icons.volume_2 }}/>
     </Control>
     <Control label="New city" on.click={offer_new_city()}>
-      <Icon name={icons.rotate_ccw}/>
+      <Icon name={icons.map_plus}/>
     </Control>
     <Control label="How to play" on.click={game.cover(:help)}>
       <Icon name={icons.circle_question_mark}/>

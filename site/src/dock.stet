@@ -46,6 +46,10 @@ pub view Dock() {
     }
     <div class="tools" role="group" aria-label="Tools">
       for index, tool in tools key index { <ToolButton tool={tool}/> }
+      <button class="take-back plain" on.click={hand.take_back()}>
+        <Icon name={icons.undo_2}/>
+        <span>"Take back"</span>
+      </button>
     </div>
   </div>
 }

@@ -79,6 +79,27 @@ test "on any screen all eight tools fit, and each label is inside its own button
   }
 }
 
+test "on any screen Take back is in view and clear of the rest, and takes no room from the ice" {
+  set_time_limit(120s)
+  tab = open_paused(first_city())
+
+  // The ice had these heights before there was such a button.
+  for (width, height, ice_height) in [
+    (320, 568, 252.0), (390, 568, 271.0), (400, 320, 87.0), (480, 320, 124.0), (480, 568, 288.0),
+    (600, 320, 149.0), (800, 568, 390.0), (1280, 568, 406.0),
+  ] {
+    tab.resize(width, height)
+    wait(600ms)
+    (button, label) = (tab.bounding_box("Take back"), tab.bounding_box(css(".take-back span")))
+    expect 0.0 <= button.x and button.x + button.width <= F64(width)
+    expect button.y + button.height <= F64(height)
+    expect button.x + 2.0 <= label.x and label.x + label.width + 2.0 <= button.x + button.width
+    others = tab.bounding_boxes(css(".tool, .report, .bar, .guide, canvas"))
+    expect others.size == 12 and not others.any(other => other.overlaps(button))
+    expect tab.bounding_box(canvas()).height.floor() == ice_height
+  }
+}
+
 fn warns(tab: BrowserTab) -> Bool { tab.is_visible(css(".report.caution svg")) }
 
 test "refreezing the founders' farm warns once there's an egg to feed, and a click builds it" {

@@ -2,9 +2,11 @@
 import json { Json }
 import test_tabs { BrowserTab, becomes_true, css, wait }
 import ./ending { nearly_there }
-import ./playing { canvas, first_city, open_paused, point, report, save_key, text, use, warmth }
+import ./playing {
+  canvas, first_city, open_paused, point, report, save_key, save_of, tap, text, use, warmth,
+}
 import ./rules/city { City, city_of }
-import ./rules/hearth { after_cut }
+import ./rules/hearth { after_cut, nearly_square_city, square_city }
 import ./rules/sketch { at, grown_at }
 
 with test_tabs
@@ -35,6 +37,19 @@ fn line_at(tab: BrowserTab, column: Int, row: Int) -> Text {
   report(tab)
 }
 
+test "the button takes back a door and its price, once" {
+  tab = open_paused(first_city())
+  tab.click("Take back")
+  expect report(tab) == no_cut
+  use(tab, "Door", 7, 20)
+  expect warmth(tab) == "28"
+  for said in [door_taken_back, no_cut] {
+    tab.click("Take back")
+    expect report(tab) == said and warmth(tab) == "40"
+    expect saved_city(tab) == first_city()
+  }
+}
+
 test "Z takes back a fitting but not a refused click, and only the one cut" {
   tab = open_paused(first_city())
   use(tab, "Door", 7, 20)
@@ -62,6 +77,112 @@ test "Ctrl+Z brings back a farm that was refrozen, for nothing" {
   tab.press("ctrl+z")
   expect report(tab) == "Took back the last cut." and warmth(tab) == "40"
   expect saved_city(tab) == first_city() and saved_city(tab).generation(8).food == 5
+}
+
+test "tides later, it brings back the pressure and the hearth, and leaves the clock and the people" {
+  set_time_limit(120s)
+  tab = open_paused(square_city())
+  use(tab, "Melt", 9, 17)
+  expect warmth(tab) == "118" and line_at(tab, 9, 19).starts_with("A cold hearth at level 6.")
+  tab.press("p")
+  expect becomes_true(20s, () => text(tab, ".tide b") == "5")
+  tab.press("p")
+  before = saved_city(tab)
+  expect warmth(tab) == "130" and before.habitat.residents.size > 3
+
+  tab.click("Take back")
+  expect warmth(tab) == "138" and text(tab, ".tide b") == "5"
+  expect line_at(tab, 9, 19) == "A lit hearth at level 7."
+  after = saved_city(tab)
+  expect after.habitat.shell == square_city().habitat.shell
+  expect after.habitat.residents == before.habitat.residents and after.beat == before.beat
+}
+
+fn hearth_entries(tab: BrowserTab) -> Int {
+  tab.texts(css(".chronicle li")).count(line => line.contains("A hearth is lit at level 7."))
+}
+
+test "the chronicle keeps a hearth whose lighting is taken back, and doesn't tell of it twice" {
+  tab = open_at_the_sea(nearly_square_city())
+  use(tab, "Melt", 10, 18)
+  tab.click("Take back")
+  expect warmth(tab) == "130" and line_at(tab, 9, 19).starts_with("A cold hearth at level 7.")
+  expect saved_city(tab).habitat == nearly_square_city().habitat and hearth_entries(tab) == 1
+  use(tab, "Melt", 10, 18)
+  expect warmth(tab) == "126" and line_at(tab, 9, 19) == "A lit hearth at level 7."
+  expect hearth_entries(tab) == 1
+}
+
+test "a cut that found a relic stays, however often the button is pressed" {
+  tab = open_paused(first_city())
+  use(tab, "Melt", 5, 21)
+  use(tab, "Door", 5, 20)
+  use(tab, "Melt", 4, 20)
+  found = saved_city(tab)
+  for _ in 0..3 {
+    tab.click("Take back")
+    expect report(tab) == "A cut that found a relic can’t be taken back."
+    expect warmth(tab) == "42" and saved_city(tab) == found
+  }
+}
+
+test "what's taken back is saved, but the cut to take back isn't" {
+  set_time_limit(120s)
+  tab = open_paused(first_city())
+  use(tab, "Door", 7, 20)
+  tab.click("Take back")
+  reload_paused(tab)
+  tab.click("Look")
+  expect warmth(tab) == "40" and line_at(tab, 7, 20) == "Solid ice, in layer 7."
+
+  use(tab, "Door", 7, 20)
+  reload_paused(tab)
+  tab.click("Take back")
+  expect report(tab) == no_cut and warmth(tab) == "28"
+  expect saved_city(tab).habitat.shell.tile(at(7, 20)) == :door
+}
+
+fn reload_paused(tab: BrowserTab) {
+  tab.reload()
+  tab.click("Pause")
+  wait(600ms)
+}
+
+test "a new city has no cut to take back, but one that was nearly given up still has" {
+  (answer, said) = each(("Start over", no_cut), ("Cancel", door_taken_back))
+  tab = open_paused(first_city())
+  use(tab, "Door", 7, 20)
+  tab.click("New city")
+  tab.click(answer)
+  tab.click("Take back")
+  expect report(tab) == said and warmth(tab) == "40"
+}
+
+test "there's no cut to take back once another tab has saved, even if this one hadn't heard" {
+  set_time_limit(120s)
+  (is_before_cut, is_heard) = each((false, true), (false, false), (true, false))
+  tab = open_paused(first_city())
+  theirs = save_of(City { ..after_cut(first_city(), :door, 7, 20), warmth: 777 })
+  if is_before_cut { tab.store(:local, save_key, theirs, is_heard: is_heard) }
+  use(tab, "Door", 7, 20)
+  if not is_before_cut { tab.store(:local, save_key, theirs, is_heard: is_heard) }
+  tab.click("Take back")
+  expect report(tab) == no_cut and warmth(tab) == "777" and tab.stored(:local, save_key) == theirs
+}
+
+test "a finger takes back with one tap, and its next tap only previews, whatever came of that" {
+  tab = open_paused(first_city())
+  tab.tap("Door")
+  for _ in 0..2 { tap(tab, 7, 20) }
+  tab.tap("Melt")
+  tap(tab, 9, 21)
+  for said in [door_taken_back, no_cut] {
+    tab.tap("Take back")
+    expect report(tab) == said and warmth(tab) == "40"
+    tap(tab, 9, 21)
+    expect report(tab) == "Melt a chamber at level 8, for 2 warmth. Tap again to confirm."
+    expect saved_city(tab) == first_city()
+  }
 }
 
 test "the notice lasts a few seconds, through a held key and the mouse leaving the ice" {
