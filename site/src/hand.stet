@@ -8,6 +8,7 @@ import ./rules/habitat { Danger }
 import ./rules/last_cut { Refusal }
 import ./rules/shell { Fault }
 import ./sound
+import ./stage
 
 // With none, the player is only looking.
 pub var tool: Tool? = :melt
@@ -107,6 +108,7 @@ pub fn take_back() {
 
   @bursts.push(Burst { cell: cut.cell, is_refusal: false, caption: signed(cut.paid) })
   hold_notice(preview.taken_back(cut))
+  stage.bring_into_view(cut.cell)
 }
 
 fn signed(change: Int) -> Text {

@@ -10,6 +10,7 @@ import ./rules/grid { Cell, Level }
 import ./rules/hearth
 
 const reveal_ms = 5000.0
+const glide_time = 0.6s
 
 var starlight = 0.0
 var shot = Camera(1.0, 1.0)
@@ -17,7 +18,7 @@ var pointers = gestures.Pointers.new()
 
 live glowing = hearth.lit_chambers(game.town.habitat.shell)
 
-pub fn visit_layer(layer: Level, time: Duration = 0.6s) {
+pub fn visit_layer(layer: Level, time: Duration = glide_time) {
   middle = (F64(grid.first_row_of(layer)) + 1.5) * camera.cell_size
   glide_to(Point { ..@shot.center, y: middle }, time)
 }
@@ -41,6 +42,14 @@ task reveal_sky {
 }
 
 fn is_in_view(cell: Cell) -> Bool { @shot.sees(camera.center_of(cell)) }
+
+// As in a drag, the cursor is put away if the view moves, since the mouse is then over another cell.
+pub fn bring_into_view(cell: Cell) {
+  glide_to.stop()
+  if is_in_view(cell) { return }
+  hand.point_at(none)
+  glide_to(camera.center_of(cell), glide_time)
+}
 
 // Moves the cursor by a cell. If it's not on the screen, it starts again from the middle.
 pub fn step(across: Int, down: Int) {

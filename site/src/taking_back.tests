@@ -185,6 +185,38 @@ test "a finger takes back with one tap, and its next tap only previews, whatever
   }
 }
 
+fn line_in_the_middle(tab: BrowserTab) -> Text {
+  box = tab.bounding_box(canvas())
+  tab.point_at(canvas(), box.width / 2.0, box.height / 2.0)
+  report(tab)
+}
+
+test "the view moves to a cell that's out of sight, whichever way it lies" {
+  set_time_limit(120s)
+  (across, down) = each((0.0, -4000.0), (4000.0, 0.0))
+  tab = open_paused(first_city())
+  use(tab, "Refreeze", 6, 21)
+  tab.click("Look")
+  tab.scroll_by(canvas(), across, down)
+  for _ in 0..3 { tab.press("+") }
+  expect not line_in_the_middle(tab).contains("level 8")
+  tab.press("z")
+  wait(2s)
+  expect report(tab) == "Took back the last cut."
+  wait(3s)
+  expect report(tab) == "Point at a place to see what’s there, and who."
+  expect line_in_the_middle(tab) == "A nursery at level 8."
+}
+
+test "the view stays where it is if the cell is in sight" {
+  tab = open_paused(first_city())
+  use(tab, "Melt", 5, 21)
+  expect warmth(tab) == "38"
+  tab.press("z")
+  wait(2s)
+  expect warmth(tab) == "40" and line_at(tab, 8, 21) == "A farm that feeds 2 at level 8."
+}
+
 test "the notice lasts a few seconds, through a held key and the mouse leaving the ice" {
   tab = open_paused(first_city())
   use(tab, "Melt", 7, 20)
