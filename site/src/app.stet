@@ -11,7 +11,9 @@ import ./game
 import ./hand
 import ./help { Help }
 import ./panels { Chronicle, Guide, Ladder, RecordsSheet }
+import ./rules/building
 import ./rules/grid
+import ./rules/last_cut
 import ./sound
 import ./stage { Stage }
 
@@ -22,6 +24,9 @@ claim before game.write_save() { dialog.confirm returned true or game.can_save r
 // Nothing else replaces the city, or writes over the one that's saved.
 claim never uses game.replace_town except [game.start_over, game.follow_other_tab]
 claim never uses Storage.set except [game.write_save, sound.toggle]
+
+// Every cut is noted, so the one that's taken back is always the last.
+claim never uses building.build except [last_cut.build]
 
 // A tool is only used on a cell that's under the pointer, or in view.
 claim before game.build(_, cell) {

@@ -43,7 +43,8 @@ task reveal_sky {
 
 fn is_in_view(cell: Cell) -> Bool { @shot.sees(camera.center_of(cell)) }
 
-// As in a drag, the cursor is put away if the view moves, since the mouse is then over another cell.
+// As in a drag, the cursor is put away if the view moves, since the mouse is then over another
+// cell.
 pub fn bring_into_view(cell: Cell) {
   glide_to.stop()
   if is_in_view(cell) { return }

@@ -157,7 +157,7 @@ pub fn build(edit town: City, tool: Tool, cell: Cell) fails Obstacle | Fault | D
   record_first_hearths(edit town)
 }
 
-// Only a cut can light a hearth.
+// Only a cut can light a hearth for the first time.
 fn record_first_hearths(edit town: City) {
   for level in hearth.lit_levels(town.habitat.shell) {
     is_told = town.chronicle.any(entry => entry.event == :hearth_lit(level))

@@ -179,6 +179,15 @@ pub fn Shell.with_tile(self, changed: Cell, tile: Tile) -> Shell fails Fault {
   Shell { tiles, levels }
 }
 
+// The ice can always take a tile back that it has just had, and the pressure is then as it was.
+pub proof fn Shell.changes_back(self, cut: Shell, changed: Cell, tile: Tile) {
+  require @with_tile(changed, tile) returns made and made == cut
+  claim cut.can_take(changed, @tile(changed))
+  claim if cut.with_tile(changed, @tile(changed)) returns back { back == self }
+
+  prove cut.tiles.with_item_at(changed, @tile(changed)) == @tiles
+}
+
 // Lets each chamber leak into its neighbors until nothing changes.
 fn settle(tiles: [Tile]) -> List<Level> {
   require tiles.size == cell_count
