@@ -136,6 +136,17 @@ These hold for every city, whatever is built and in whatever order.
 - What's shown for a tool that's been tried is a refusal exactly when something other than warmth
   stops it. The reason's words are only tested.
 
+**Taking back**
+
+- It puts back what the cell held, with the very pressure that there was before the cut, and returns
+  exactly what was paid. Then there's no cut left to take back.
+- Nothing else changes. Nobody is moved or lost, and everyone is still safe.
+- It's refused exactly when there's no cut, the cut found a relic, or it would endanger someone. Then
+  it changes nothing, the cut is kept, and the reason is a true one. Its words are only tested.
+- Every cut is noted, and noting one changes nothing about what it does. A refused tool isn't noted.
+- That the page forgets the cut when the city is replaced or reloaded, and ignores Z during the
+  ending, is only tested.
+
 **Residents**
 
 - Everyone is in open water, at a level that they can bear. That's exactly one level up and two down
@@ -184,8 +195,8 @@ another tab's save, or one that can't be read, is only tested.
 - The step that sends a parent to a nursery is proved to make them swim or lay, if one of their
   highest is still ready in that beat. That each beat takes that step, and that they ever get there,
   is only tested.
-- The proofs about where a tool is used, starting over and saving rest on Stet's experimental model
-  of a page.
+- The proofs about where a tool is used, that every cut is noted, starting over and saving rest on
+  Stet's experimental model of a page.
 
 ## What's checked as it runs
 
@@ -210,7 +221,8 @@ on past it, and then won't load again. Relics and the chronicle are taken on tru
   either refused or plays on. The same goes for a save with 2^56 as its seed, warmth, beats or best
   score, or in its relics or chronicle.
 - The page: its figures and sentences, the mouse, touch and keys, saving, two tabs, a phone's screen
-  and the ending.
+  and the ending. That includes Take back's line, its move of the view, and that its button leaves
+  the ice as tall as it was.
 - The drawing. Tests read back the numbers on neighborhoods and layers, a door and the pressure on
   each side of it, a farm's fruit, a nursery, a window, and a preview's color, price, new levels,
   sites and warning ring. They also read the colors of the water, an egg, a resident and the sky.
@@ -226,7 +238,8 @@ The rest of the drawing was checked by eye, and nothing checks how the chimes so
   says what that should come to. `reach` and `nesting` find routes and nurseries, `food` counts what
   the farms grow, and `habitat` is the only place where a resident or the ice around them can change.
   `wish` has each level's wish, and `hearth` says which hearths are lit and what they pay.
-  `building` has the player's tools, and `life` moves everything on a beat.
+  `building` has the player's tools, `last_cut` takes a cut back, and `life` moves everything on
+  a beat.
 - site/src/draw paints the canvas.
 - In site/src, `game` has the clock and the saved city, `hand` the tool and the cursor, and `stage`
   the canvas and its gestures. The rest are views and words.
