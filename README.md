@@ -108,7 +108,8 @@ Where the brief is silent:
 
 ## What's proved
 
-These hold for every city, whatever is built and in whatever order.
+These hold for every city, whatever is built and in whatever order. They're about the game's rules.
+Far less is proved of the page that plays by them, as "The page" says below.
 
 **Pressure**
 
@@ -125,27 +126,37 @@ These hold for every city, whatever is built and in whatever order.
   - It would freeze someone in, put them at a level that they can't bear, or take the nursery from
     around their egg.
   - The city can't pay.
-- A cut changes only its own cell and the pressure, and never the sea, stone or salt. It costs the
-  tool's price and any melting, a farm costs more for each one that's already at its level, and a
-  relic pays once.
-- A preview allows a cut exactly when it would be built. It has the cut's real price, and every other
-  chamber whose level would change. Anyone whom it points out would really be harmed.
-- The preview of a cut that's allowed, or lacks only warmth, lists a level as short of food exactly
-  when the cut would lower its food and leave it short, with the true figures. So an allowed cut
-  that lists none takes the food from nobody who had it. Putting that into words is only tested.
-- What's shown for a tool that's been tried is a refusal exactly when something other than warmth
-  stops it. The reason's words are only tested.
+- A cut changes what's in one cell only, and never the sea, stone or salt. It moves nobody.
+- It costs the tool's price and any melting. A farm costs more for each one that's already at its
+  level. A relic pays once.
+
+**Previews,** as they're worked out for the mouse or the keys
+
+- A preview allows a cut exactly when it would be built. Anyone whom it points out would really be
+  harmed.
+- If the cut is allowed, or lacks only warmth, the preview has its real price, and lists exactly:
+  - the other chambers whose level would change;
+  - the levels whose food would fall and be too little, with the true figures;
+  - the levels that would go from no lit hearth to some, or from some to none.
+- So an allowed cut with no warning of hunger takes the food from nobody who had it.
+- A tool that's been tried gets a refusal exactly when something other than warmth stops it.
+
+That a finger's first tap gets the same preview is only tested. What's on the screen can also be
+out of date: a refusal stays up for 2.5 seconds, even if the cut has become safe and a click would
+build it.
 
 **Taking back**
 
-- It puts back what the cell held, with the very pressure that there was before the cut, and returns
-  exactly what was paid. Then there's no cut left to take back.
+- A cut that goes through is noted, with what its cell held and what was paid. A refused one isn't.
+  Noting a cut changes nothing about what it does.
+- Taking it back restores the cell and the pressure, and returns exactly what was paid. Then there's
+  no cut left to take back.
 - Nothing else changes. Nobody is moved or lost, and everyone is still safe.
 - It's refused exactly when there's no cut, the cut found a relic, or it would endanger someone. Then
-  it changes nothing, the cut is kept, and the reason is a true one. Its words are only tested.
-- Every cut is noted, and noting one changes nothing about what it does. A refused tool isn't noted.
-- That the page forgets the cut when the city is replaced or reloaded, and ignores Z during the
-  ending, is only tested.
+  it changes nothing, the cut is kept, and the reason is a true one.
+
+All this needs the page to keep the note of the latest cut, and to drop it when it's used or the city
+is replaced or reloaded. That's only tested, and so is ignoring Z during the ending.
 
 **Residents**
 
@@ -164,10 +175,8 @@ These hold for every city, whatever is built and in whatever order.
 
 - A hearth is lit exactly when its own neighborhood has a nursery, a farm and its level's wish, as
   the table words it. None is lit at level 8.
-- The extra is exactly what the rules above say. No level gives more than one share for each of its
+- The extra warmth is exactly what the rules above say. A level gives it at most once for each of its
   people who's grown and fed, and a city with no hearth gets none.
-- The preview of a cut that's allowed, or lacks only warmth, lists exactly the levels that would
-  gain their first lit hearth or lose their last. Their order, words and color are only tested.
 
 **The ladder**
 
@@ -175,28 +184,32 @@ These hold for every city, whatever is built and in whatever order.
 - Only someone who hatched at level 2 or 1 is ever at a window, or is the first to look through one.
   So their line has someone from each level from 8 to 2.
 
-**A tool** is only used on a cell that the camera has found under the pointer, or in view. The camera's
-own sums are only tested. A finger only uses a tool after a check that it's a second tap on that
-cell. The check itself is only tested, and so is that the preview shows between the two taps.
+**The page**
 
-**Starting over** only happens after a yes to a question on the page. Otherwise the city is only
-replaced to follow another tab, and only saved after a check of what's there. That the check notices
-another tab's save, or one that can't be read, is only tested.
+These rest on Stet's experimental model of a page. Each proves that a check comes first, and not that
+the check is right.
+
+- A tool is only used on a cell that the page has found under the pointer, or in view.
+- Starting over only happens after a yes to a question.
+- Any other save comes after a check of what's already saved.
+
+These rules of the page are only tested:
+
+- A finger builds only on a second tap, after its preview has shown.
+- Only starting over, or following another tab, replaces the city.
+- The check before a save notices another tab's save, or one that can't be read.
 
 ### Where the proofs stop
 
-- They're about the rules, the preview's figures and the cell that a swimmer's drawing starts from.
-  That the page passes on the cell that was pointed at, and what it then draws and says, is only
-  tested.
+- They don't cover what the page says or draws: its sentences, their order and their colors. Nor do
+  they show that the cell that's cut is the one that was pointed at, or previewed. After a zoom by
+  the keys it may not be the one previewed (see REVIEWS.md).
 - They say nothing of a call that panics, or runs out of memory. Settling the pressure, checking a
   cut for danger and the search for routes are proved to end and never to panic. The rest isn't.
 - They take the tables of prices, of what each tool makes, and of which level has which wish, as
   they're written.
-- The step that sends a parent to a nursery is proved to make them swim or lay, if one of their
-  highest is still ready in that beat. That each beat takes that step, and that they ever get there,
-  is only tested.
-- The proofs about where a tool is used, that every cut is noted, starting over and saving rest on
-  Stet's experimental model of a page.
+- They show that an egg is only laid in the right nursery. That parents do go there and lay is only
+  tested.
 
 ## What's checked as it runs
 
