@@ -1,5 +1,5 @@
-import test_tabs { BrowserTab, css, wait }
-import ./playing { canvas, open_saved, save_of, text }
+import test_tabs { BrowserTab, TestColor, css, wait }
+import ./playing { canvas, open_paused, open_saved, save_of, text }
 import ./rules/city { City, Entry, city_of }
 import ./rules/player
 import ./rules/resident { Resident }
@@ -102,4 +102,112 @@ test "the clock still runs if another tab takes over while the player is asked a
   tab.click("Pause")
   wait(5s)
   expect text(tab, ".tide b") == "2"
+}
+
+fn canvas_size(tab: BrowserTab) -> (Int, Int) {
+  box = tab.bounding_box(canvas())
+  (box.width.to_int_clamped(), box.height.to_int_clamped())
+}
+
+fn pixel(tab: BrowserTab, x: Int, y: Int) -> TestColor { tab.color_at(canvas(), F64(x), F64(y)) }
+
+fn is_like(seen: TestColor, r: Int, g: Int, b: Int) -> Bool {
+  (seen.r - r).abs() + (seen.g - g).abs() + (seen.b - b).abs() < 30
+}
+
+// How far down the canvas the pale top of the ice is.
+fn horizon(tab: BrowserTab, width: Int, height: Int) -> Int? {
+  for y in 0..height {
+    across = [3, 4, 5, 6, 7].map(tenths => pixel(tab, width * tenths / 10, y))
+    if across.any(seen => seen.b > 200 and seen.r < 190) { return y }
+  }
+
+  none
+}
+
+// Looks for the night sky, and under it for someone from level 2 in a window's brass dome. This
+// reads only the canvas, so it doesn't depend on where the view is meant to be.
+fn shows_stargazing(tab: BrowserTab) -> Bool {
+  (width, height) = canvas_size(tab)
+  ground = horizon(tab, width, height) else return false
+  if ground < 40 or ground > height - 15 or pixel(tab, width / 2, 5).b < 20 { return false }
+  for y in ground - 6..ground + 12 by 2 {
+    for x in 10..width - 10 by 3 {
+      if not is_like(pixel(tab, x, y), 241, 213, 177) { continue }
+      if any up in 1..20 { is_like(pixel(tab, x, y - up), 227, 185, 100) } { return true }
+    }
+  }
+
+  false
+}
+
+// Starts a new city, and looks over the middle of the canvas for the three founders' bodies, a
+// nursery's shell and a farm's stalks.
+fn new_ice_shows_founders(tab: BrowserTab) -> Bool {
+  tab.click("Try new ice")
+  tab.click("Start over")
+  tab.press("p")
+  wait(2s)
+  (width, height) = canvas_size(tab)
+  var founders = 0, last_body = -100, has_nursery = false, has_farm = false
+  for x in max(width / 2 - 150, 0)..width / 2 + 150 by 4 {
+    for y in max(height - 350, 0)..height by 3 {
+      seen = pixel(tab, x, y)
+      if is_like(seen, 245, 143, 174) { has_nursery = true }
+      if is_like(seen, 55, 196, 140) { has_farm = true }
+      if (seen.r, seen.g, seen.b) != (177, 207, 241) { continue }
+      if x - last_body > 20 { founders += 1 }
+      last_body = x
+    }
+  }
+
+  founders == 3 and has_nursery and has_farm
+}
+
+fn zoom(tab: BrowserTab, key: Str) {
+  for _ in 0..5 { tab.press(key) }
+}
+
+fn pinch_out(tab: BrowserTab) {
+  tab.finger_down(canvas(), 40.0, 60.0)
+  tab.finger_down(canvas(), 280.0, 60.0, finger: 2)
+  tab.finger_move(canvas(), 80.0, 60.0, finger: 2)
+  tab.finger_up(finger: 2)
+  tab.finger_up()
+}
+
+test "after a zoom, the ending rests on the stars and the window, and so it does when seen again" {
+  set_time_limit(120s)
+  tab = open_paused(player.window_city(), width: 1280, height: 800)
+  zoom(tab, "-")
+  tab.press("p")
+  wait(9s)
+  expect shows_stargazing(tab)
+  for key in ["-", "+"] {
+    tab.click("Keep building")
+    zoom(tab, key)
+    wait(3s)
+    tab.click("See the ending again")
+    wait(4s)
+    expect shows_stargazing(tab)
+  }
+}
+
+test "after a pinch on a phone, the ending rests on the stars and the window" {
+  set_time_limit(120s)
+  tab = open_paused(player.window_city(), width: 390, height: 844)
+  pinch_out(tab)
+  tab.press("p")
+  wait(9s)
+  expect shows_stargazing(tab)
+}
+
+test "after a zoom during the ending, new ice opens on the sea and the founders" {
+  set_time_limit(120s)
+  tab = open_paused(player.window_city(), width: 1280, height: 800)
+  tab.press("p")
+  wait(9s)
+  expect shows_stargazing(tab)
+  zoom(tab, "-")
+  expect new_ice_shows_founders(tab)
 }

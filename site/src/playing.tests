@@ -26,10 +26,10 @@ pub fn open_saved(saved: Str) -> BrowserTab {
 }
 
 // The city is paused before its first beat, on a phone that has a mouse and keys too.
-pub fn open_paused(town: City) -> BrowserTab {
+pub fn open_paused(town: City, width: Int = 390, height: Int = 640) -> BrowserTab {
   tab = open_blank_tab()
   tab.add_touch_screen()
-  tab.resize(390, 640)
+  tab.resize(width, height)
   tab.store(:local, save_key, save_of(town))
   tab.visit("/")
   tab.click("Pause")

@@ -72,6 +72,11 @@ pub fn play_until(seed: Int, is_done: fn(City) -> Bool) -> City {
   town
 }
 
+// The first city, at the beat when its window is fitted.
+pub fn window_city() -> City {
+  play_until(4, town => not town.habitat.shell.cells_with(:window).is_empty())
+}
+
 pub fn won(seed: Int) -> City { play_until(seed, town => town.habitat.stargazer is not none) }
 
 test "a plain player reaches the stars, through one generation for each level" {
