@@ -1,6 +1,8 @@
+import random { Rng }
 import test_tabs { BrowserTab, TestColor, css, wait }
 import ./playing { canvas, open_paused, open_saved, save_of, text }
 import ./rules/city { City, Entry, city_of }
+import ./rules/life
 import ./rules/player
 import ./rules/resident { Resident }
 import ./rules/shell { Tile }
@@ -210,4 +212,69 @@ test "after a zoom during the ending, new ice opens on the sea and the founders"
   expect shows_stargazing(tab)
   zoom(tab, "-")
   expect new_ice_shows_founders(tab)
+}
+
+// The last of these may leave the view still on its way.
+fn move_view_at_random(tab: BrowserTab, edit rng: Rng) {
+  for _ in 0..4 {
+    match rng.below(5) {
+      0 => zoom(tab, "-")
+      1 => zoom(tab, "+")
+      2 => pinch_out(tab)
+      3 => tab.scroll_by(canvas(), F64(rng.between(-900, 900)), F64(rng.between(-2000, 2000)))
+      else => if tab.is_visible("Carry the news down") { tab.click("Carry the news down") }
+    }
+  }
+}
+
+test "on any screen, however the view was left, each ending and then new ice come into view" {
+  set_time_limit(120s)
+  (width, height) = each((1280, 800), (390, 844), (320, 568), (667, 375), (568, 320))
+  var rng = random.new(width)
+  tab = open_paused(player.window_city(), width: width, height: height)
+  move_view_at_random(tab, edit rng)
+  tab.press("p")
+  wait(9s)
+  expect shows_stargazing(tab)
+
+  // Meanwhile the stargazer is free to swim off.
+  tab.click("Keep building")
+  wait(10s)
+  move_view_at_random(tab, edit rng)
+  tab.click("See the ending again")
+  wait(4s)
+  expect shows_stargazing(tab)
+
+  move_view_at_random(tab, edit rng)
+  expect new_ice_shows_founders(tab)
+}
+
+// Voumi has seen the stars, and swum four rows down. Nobody else hatched at level 2.
+fn long_after() -> City {
+  var town = nearly_there()
+  while town.habitat.residents[7].at != at(0, 4) { life.advance(edit town) }
+  town
+}
+
+test "an ending that's seen again shows the stargazer in the window, wherever they've swum to" {
+  set_time_limit(120s)
+  tab = open_paused(long_after())
+  tab.click("See the ending again")
+  wait(6s)
+  expect shows_stargazing(tab)
+}
+
+test "if the window has gone, an ending that's seen again still shows the sky and the stargazer" {
+  set_time_limit(120s)
+  var town = long_after()
+  town.habitat = town.habitat.with_tile(at(0, 0), :ice)
+  tab = open_paused(town, width: each(375, 667), height: 375)
+  tab.click("See the ending again")
+  wait(6s)
+  (width, height) = canvas_size(tab)
+  ground = horizon(tab, width, height) else panic("there's no ice")
+  expect ground > 25 and pixel(tab, width / 2, 5).b >= 20
+  expect any x in 0..width / 4 {
+    any y in ground..height { is_like(pixel(tab, 2 * x, y), 241, 213, 177) }
+  }
 }
