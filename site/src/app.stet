@@ -12,7 +12,6 @@ import ./hand
 import ./help { Help }
 import ./panels { Chronicle, Guide, Ladder, RecordsSheet }
 import ./rules/building
-import ./rules/grid
 import ./rules/last_cut
 import ./sound
 import ./stage { Stage }
@@ -86,7 +85,7 @@ action offer_new_city() {
 fn begin_again() {
   game.start_over()
   hand.choose(:melt)
-  stage.visit_layer(grid.sea_level)
+  stage.visit_founders()
 }
 
 // This can't be closed, since nothing that was built behind it would be saved.

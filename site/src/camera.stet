@@ -84,6 +84,41 @@ pub fn Camera.showing(self, point: Point) -> Camera {
   })
 }
 
+// Has this cell under the sky, however the view was before. The sky takes three quarters of the
+// view, unless the cell needs the room.
+pub fn Camera.on_sky(self, over: Cell) -> Camera {
+  first = Camera(@width, @height)
+  center = Point { x: center_of(over).x, y: -0.25 * @height / first.scale }
+  bottom = center_of(over).y + cell_size / 2.0
+  first.spanning(center, -max(bottom / 2.0, 2.0 * cell_size), bottom)
+}
+
+// Has the sea and the layer that the founders live in, however the view was before.
+pub fn Camera.on_founders(self) -> Camera {
+  top = F64(grid.first_row_of(grid.sea_level)) * cell_size
+  center = Point { x: world_width / 2.0, y: top + 1.5 * cell_size }
+
+  // Swimmers drift below the sea's row.
+  Camera(@width, @height).spanning(center, top, world_height + 0.75 * cell_size)
+}
+
+// Looks as near to the point as it can with all between two heights in view, and zooms out if that
+// needs it.
+fn Camera.spanning(self, center: Point, top: F64, bottom: F64) -> Camera {
+  scale = max(min(@scale, @height / (bottom - top)), @least_scale())
+  half = @height / scale / 2.0
+  y = max(min(center.y, top + half), bottom - half)
+  Camera { ..self, scale }.looking_at(Point { ..center, y })
+}
+
+// Pans and zooms a part of the way, from 0 to 1, to another view in the same frame.
+pub fn Camera.toward(self, other: Camera, part: F64) -> Camera {
+  Camera { ..self, scale: @scale + (other.scale - @scale) * part }.looking_at(Point {
+    x: @center.x + (other.center.x - @center.x) * part,
+    y: @center.y + (other.center.y - @center.y) * part,
+  })
+}
+
 // At this scale, everything from the sky to the sea is in view.
 fn Camera.least_scale(self) -> F64 {
   (@height / (sky_height + world_height + sea_depth)).clamp(0.05, least_first_scale)

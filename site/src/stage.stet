@@ -12,6 +12,9 @@ import ./rules/hearth
 const reveal_ms = 5000.0
 const glide_time = 0.6s
 
+// Going to a point keeps the player's zoom, and the others set their own.
+type Destination = point(Point) | sky(over: Cell) | founders
+
 var starlight = 0.0
 var shot = Camera(1.0, 1.0)
 var pointers = gestures.Pointers.new()
@@ -20,13 +23,12 @@ live glowing = hearth.lit_chambers(game.town.habitat.shell)
 
 pub fn visit_layer(layer: Level, time: Duration = glide_time) {
   middle = (F64(grid.first_row_of(layer)) + 1.5) * camera.cell_size
-  glide_to(Point { ..@shot.center, y: middle }, time)
+  glide_to(:point(Point { ..@shot.center, y: middle }), time)
 }
 
-// Leaves the top of the ice in the lowest part of the view.
-pub fn visit_sky(over: Cell) {
-  glide_to(Point { x: camera.center_of(over).x, y: -0.25 * @shot.height / @shot.scale }, 3s)
-}
+pub fn visit_sky(over: Cell) { glide_to(:sky(over), 3s) }
+
+pub fn visit_founders() { glide_to(:founders, glide_time) }
 
 // The sky comes out slowly once somebody has seen it.
 task reveal_sky {
@@ -49,7 +51,7 @@ pub fn bring_into_view(cell: Cell) {
   glide_to.stop()
   if is_in_view(cell) { return }
   hand.point_at(none)
-  glide_to(camera.center_of(cell), glide_time)
+  glide_to(:point(camera.center_of(cell)), glide_time)
 }
 
 // Moves the cursor by a cell. If it's not on the screen, it starts again from the middle.
@@ -75,20 +77,24 @@ pub fn zoom(factor: F64) {
   follow(gestures.Motion { x: @shot.width / 2.0, y: @shot.height / 2.0, scale: factor })
 }
 
-action glide_to(center: Point, time: Duration) {
+action glide_to(destination: Destination, time: Duration) {
   restart if running
 
-  from = @shot.center
-  to = @shot.looking_at(center).center
   start = await Window.next_frame()
-  var part = 0.0
-  while part < 1.0 {
+  var done = 0.0
+  while done < 1.0 {
     part = min((await Window.next_frame() - start) / F64(time.ms()), 1.0)
     eased = part * part * (3.0 - 2.0 * part)
-    @shot = @shot.looking_at(Point {
-      x: from.x + (to.x - from.x) * eased,
-      y: from.y + (to.y - from.y) * eased,
-    })
+
+    // The canvas may change its size on the way, so the end is worked out again for each frame.
+    end = match destination {
+      :point(center) => @shot.looking_at(center)
+      :sky(over) => @shot.on_sky(over)
+      :founders => @shot.on_founders()
+    }
+
+    @shot = @shot.toward(end, (eased - done) / (1.0 - done))
+    done = eased
   }
 }
 
