@@ -29,6 +29,11 @@ later, uses the tool on the city as it is by then. The next tap is a first one a
 tool, choosing one, dragging, pinching, pointing with the mouse or the keys, pressing Take back, or a
 change of city. A pen counts as a finger, even one that can hover.
 
+Every ending comes to rest on the sky, the window and the stargazer, however the view was left. When
+it's seen again, the stargazer is drawn in the window that's nearest to them, though they go on from
+where they really are. If no window is left, the view takes in the sky and wherever they are. A new
+city opens on the sea and the founders.
+
 The city is saved in the browser at every tide, every cut and every cut that's taken back. If two
 tabs have it open, the one that didn't save last pauses and follows the other, even if the browser
 had frozen it meanwhile.

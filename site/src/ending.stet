@@ -1,6 +1,7 @@
 // What's shown once somebody has looked through the window.
 import ./draw/brush { hue_of }
 import ./game
+import ./rules/goal
 import ./rules/grid
 import ./rules/hearth
 import ./rules/wish { Wish }
@@ -12,7 +13,7 @@ pub view Ending(stargazer: Size, on.start_over) {
   live line = @town.habitat.line_of(stargazer)
   live founder = words.name_of(@town, @line[0])
 
-  task look_up { stage.visit_sky(@town.habitat.residents[stargazer].at) }
+  task look_up { stage.visit_sky(goal.lookout(@town.habitat, stargazer)) }
 
   <section class="ending" aria-label="The ending">
     <h2 tabindex="-1" autofocus>"{words.name_of(@town, stargazer)} sees the stars"</h2>

@@ -143,7 +143,7 @@ fn shows_stargazing(tab: BrowserTab) -> Bool {
   false
 }
 
-// Starts a new city, and looks over the middle of the canvas for the three founders' bodies, a
+// Starts a new city, and looks over the foot of the canvas for the three founders' bodies, a
 // nursery's shell and a farm's stalks.
 fn new_ice_shows_founders(tab: BrowserTab) -> Bool {
   tab.click("Try new ice")
@@ -153,7 +153,7 @@ fn new_ice_shows_founders(tab: BrowserTab) -> Bool {
   (width, height) = canvas_size(tab)
   var founders = 0, last_body = -100, has_nursery = false, has_farm = false
   for x in max(width / 2 - 150, 0)..width / 2 + 150 by 4 {
-    for y in max(height - 350, 0)..height by 3 {
+    for y in max(height - 260, 0)..height by 3 {
       seen = pixel(tab, x, y)
       if is_like(seen, 245, 143, 174) { has_nursery = true }
       if is_like(seen, 55, 196, 140) { has_farm = true }

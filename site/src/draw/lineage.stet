@@ -3,13 +3,14 @@
 import browser
 import ../camera { Point, center_of }
 import ../rules/city { City }
+import ../rules/goal
 import ../words
 import ./brush { Pen, disc, glow, outline, pill }
 
 pub fn paint(pen: Pen, town: City, stargazer: Size, time: F64) {
   residents = town.habitat.residents
   line = town.habitat.line_of(stargazer).reversed()
-  var points: List<Point> = [center_of(residents[stargazer].at)]
+  var points: List<Point> = [center_of(goal.lookout(town.habitat, stargazer))]
   for who in line { points.push(center_of(residents[who].birthplace)) }
 
   pen.begin_path()

@@ -2,6 +2,7 @@
 import browser
 import math { pi, tau }
 import ../camera { Point, center_of }
+import ../rules/goal
 import ../rules/grid { Cell }
 import ../rules/habitat { Habitat }
 import ../rules/resident { Resident }
@@ -46,17 +47,23 @@ fn spot_in(home: Habitat, who: Size, cell: Cell, time: F64) -> Point {
   }
 }
 
-// The ending's line is as pale as they are, so it takes a dark rim to show that they're in front.
-pub fn all(pen: Pen, home: Habitat, seen: Bounds, stride: Stride, time: F64, is_rimmed: Bool) {
+// The ending has the stargazer at the window, even when it's seen again. Its line is as pale as the
+// people are, so it takes a dark rim to show that they're in front.
+pub fn all(pen: Pen, home: Habitat, seen: Bounds, stride: Stride, time: F64, is_ending: Bool) {
   for who, one in home.residents {
-    place = place_of(home, who, stride, time)
+    place = if is_ending and home.stargazer == who {
+      spot_in(home, who, goal.lookout(home, who), time)
+    } else {
+      place_of(home, who, stride, time)
+    }
+
     if not seen.is_near(place) { continue }
     pen.save()
     pen.translate(place.x, place.y)
     if one.stage() == :egg {
       egg(pen, one, time)
     } else {
-      swimmer(pen, one, time + 7.0 * F64(who), is_rimmed)
+      swimmer(pen, one, time + 7.0 * F64(who), is_rimmed: is_ending)
     }
 
     pen.restore()

@@ -71,7 +71,7 @@ fn world(pen: Pen, town: City, frame: Frame) {
     lineage.paint(pen, town, who, frame.time)
   }
 
-  people.all(pen, town.habitat, seen, frame.stride, frame.time, is_rimmed: frame.shows_lineage)
+  people.all(pen, town.habitat, seen, frame.stride, frame.time, is_ending: frame.shows_lineage)
 }
 
 fn visible(cells: [Cell], seen: scenery.Bounds) -> List<Cell> {
