@@ -69,6 +69,21 @@ test "the plain player's ending has no hearths" {
     == ["Tides 82", "Your best 82", "Residents 32", "Relics 0 of 7", "Hearths 0 of 7"]
 }
 
+test "the first city's ending is Ileo's, but the one that the first release saved is still Zunoa's" {
+  set_time_limit(120s)
+  tab = open_saved(save_of(player.window_city()))
+  wait(4s)
+  expect text(tab, ".ending h2") == "Ileo sees the stars"
+  expect text(tab, ".line li") == "Nimu 8|Voen 7|Othix 6|Ilim 5|Uma 4|Quelo 3|Ileo 2"
+  expect tab.texts(css(".score div"))[0] == "Tides 82"
+
+  tab.store(:local, playing.save_key, "\{\"town\": {city.first_release}}")
+  tab.click("Pause")
+  wait(1s)
+  tab.click("See the ending again")
+  expect text(tab, ".ending h2") == "Zunoa sees the stars"
+}
+
 test "the ending counts the levels that have a lit hearth, and not the hearths" {
   var town = nearly_there()
   for index, tile in [Tile.nursery, :farm, :hearth, :hearth] {

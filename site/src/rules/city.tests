@@ -34,7 +34,7 @@ test "only grown residents who are fed give warmth" {
 }
 
 // The plain player's winning city on seed 4, as the first release saved it.
-const first_release: Str = embed "golden/first-release.json"
+pub const first_release: Str = embed "golden/first-release.json"
 
 test "a city that the first release saved still loads" {
   town = json.decode<City>(first_release)

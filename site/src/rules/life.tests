@@ -1,5 +1,6 @@
 import ./building { Tool }
 import ./city { city_of }
+import ./player
 import ./sketch { ancestors, at, grown_at, heir_at }
 
 fn after(take town: City, beats: Int) -> City {
@@ -76,4 +77,22 @@ test "however the player builds, people only take single steps and never change 
 test "someone who's shut away from the window doesn't stop another from going to it" {
   town = observatory([heir_at(at(14, 6), 3), heir_at(at(14, 3), 2), heir_at(at(0, 4), 2)])
   expect after(town, 200).habitat.stargazer == 7
+}
+
+test "Ileo gets into the first city's window at beat 650, and sees the stars at 651" {
+  town = player.window_city()
+  expect town.beat == 648 and not player.has_someone_in_a_window(after(town, 1))
+  arrived = after(town, 2)
+  ileo = arrived.habitat.residents.find_where(one => one.at == at(5, 0)) else panic("it's empty")
+  expect arrived.habitat.stargazer is none
+  expect after(town, 3).habitat.stargazer == ileo
+}
+
+test "of two who are in windows, the one who was laid first sees the stars, and not an elder" {
+  lines = ["W...W", "##.##", "##D##", "##.##"] + List.filled(19, "#"[..])
+  (first, second) = each((at(0, 0), at(4, 0)), (at(4, 0), at(0, 0)))
+  watchers = [heir_at(at(2, 0), 2), heir_at(first, 2), heir_at(second, 2)]
+  town = after(city_of(lines, ancestors(3) + watchers), 1)
+  expect town.habitat.stargazer == 7 and town.habitat.residents[7].at == first
+  expect town.chronicle == [city.Entry { tide: 1, event: :stars_seen(7) }]
 }

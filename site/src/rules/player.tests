@@ -77,6 +77,10 @@ pub fn window_city() -> City {
   play_until(4, town => not town.habitat.shell.cells_with(:window).is_empty())
 }
 
+pub fn has_someone_in_a_window(town: City) -> Bool {
+  town.habitat.residents.any(one => town.habitat.shell.tile(one.at) == :window)
+}
+
 pub fn won(seed: Int) -> City { play_until(seed, town => town.habitat.stargazer is not none) }
 
 test "a plain player reaches the stars, through one generation for each level" {
