@@ -53,6 +53,25 @@ pub fn advance(edit town: City) {
       and town.habitat.residents[who].age == min(one.age + 1, 56)
   }
 
+  // Nobody who's in a window is kept waiting, or passed over for someone who was laid later.
+  claim if old town.habitat.stargazer is none {
+    every who, one in old town.habitat.residents {
+      if town.habitat.shell.tile(one.at) == :window {
+        town.habitat.stargazer is some(first) and first <= who
+      }
+    }
+  }
+
+  // A stargazer is never replaced. A new one was in a window already, stays, and is told of.
+  claim if town.habitat.stargazer != old town.habitat.stargazer {
+    old town.habitat.stargazer is none
+      and town.habitat.stargazer is some(who)
+      and who < old town.habitat.residents.size
+      and town.habitat.shell.tile((old town).habitat.residents[who].at) == :window
+      and town.habitat.residents[who].at == (old town).habitat.residents[who].at
+      and town.chronicle.last()?.event == :stars_seen(who)
+  }
+
   // At each eighth beat, everyone who's grown and fed gives one warmth, and hearths add more.
   claim town.beat == old town.beat + 1
   claim town.warmth
