@@ -109,6 +109,8 @@ Where the brief is silent:
 - A cut may shut people in, with no warning, since they can melt their way out.
 - A farm is priced by the farms that were at its level before the cut, and not by any that the cut
   brings there.
+- **The first to be in a window sees the stars,** at the next beat, if the window is still there.
+  Between several, it's the one who was laid first. A saved city that has its stargazer keeps them.
 - The save is in the browser's local storage. A browser that's killed may lose the last minute.
 
 ## What's proved
@@ -188,6 +190,9 @@ is replaced or reloaded. That's only tested, and so is ignoring Z during the end
 - Every line starts at level 8, and a child hatches at most one level above their parent's home.
 - Only someone who hatched at level 2 or 1 is ever at a window, or is the first to look through one.
   So their line has someone from each level from 8 to 2.
+- If a beat begins with anyone in a window, and no stargazer yet, the one of them who was laid first
+  sees the stars in that beat, and stays in the window for it. No beat makes anyone else the
+  stargazer, or replaces one.
 
 **The page**
 
@@ -229,8 +234,8 @@ on past it, and then won't load again. Relics and the chronicle are taken on tru
 - That routes are the shortest, that parents do arrive and lay, and that someone does get to the
   window. That's also tried in cities that are built at random.
 - What a cold hearth says that it lacks, and which chambers glow.
-- That a whole game with no hearth goes as before: the automatic player ends with the very city that
-  the first release saved.
+- That a game with no hearth goes as before until someone is in a window: at that beat, the automatic
+  player has the very city that the first release gave them.
 - That a pen's events count as a finger's. The tests' browser has no pen, so the taps are a finger's.
 - The prices themselves, the chronicle and the guide's goals.
 - That the ice can be climbed: 60 fixed seeds and some drawn ones have a way to the top and to every

@@ -86,9 +86,9 @@ pub fn advance(edit town: City) {
   town.habitat.grow_older()
   record_hatchings(edit town)
 
+  gazing = look_out(edit town)
   var rng = random.stream(town.seed, town.beat)
   var errands = errands_in(town)
-  had_seen_stars = town.habitat.stargazer is not none
   spec aged = town.habitat.residents
   for who in 0..town.habitat.residents.size {
     invariant every other, one in aged {
@@ -96,13 +96,14 @@ pub fn advance(edit town: City) {
       if other < who { is_a_step_from(one, now) and now.age == one.age } else { now == one }
     }
 
+    invariant if gazing is some(still) { town.habitat.residents[still].at == aged[still].at }
+
     // Whoever lays strikes off the nurseries that their egg leaves with no room or no food.
     invariant errands.all_have_room(town.habitat)
 
-    act(edit town.habitat, who, edit errands, edit rng)
+    if who != gazing { act(edit town.habitat, who, edit errands, edit rng) }
   }
 
-  if not had_seen_stars and town.habitat.stargazer is some(who) { town.record(:stars_seen(who)) }
   if town.beat % beats_per_tide == 0 { town.warmth += town.income() }
 }
 
@@ -112,6 +113,15 @@ fn record_hatchings(edit town: City) {
     is_first = town.habitat.residents[..who].all(other => other.home != one.home)
     if is_first { town.record(:first_hatched(who, one.home)) }
   }
+}
+
+// If nobody has seen the stars, the eldest who's in a window does. That takes up their turn.
+fn look_out(edit town: City) -> Size? {
+  if town.habitat.stargazer is not none { return none }
+  who = try town.habitat.residents.find_where(one => town.habitat.shell.tile(one.at) == :window)
+  town.habitat.look_out(who)
+  town.record(:stars_seen(who))
+  who
 }
 
 // A nursery is ready if it's empty, and there's food for one more at its pressure.
@@ -150,6 +160,7 @@ fn seek_window(edit home: Habitat, who: Size, edit errands: Errands) -> Bool {
     == (old home.stargazer is none
       and before.home <= 2
       and any window in old errands.windows { reach.can_reach(home.shell, before, window) })
+  claim if result { took_a_turn(old home.residents, home.residents, who) } else { home == old home }
 
   one = home.residents[who]
   if errands.windows.is_empty() or home.stargazer is not none or not one.tolerates(top_level) {
@@ -159,12 +170,7 @@ fn seek_window(edit home: Habitat, who: Size, edit errands: Errands) -> Bool {
   routes = reach.routes(home.shell, one)
   window = errands.windows.first_where(cell => not routes[cell].is_empty()) else return false
   errands.windows.clear()
-  if home.shell.tile(one.at) == :window {
-    home.look_out(who)
-  } else if routes[window].size > 1 {
-    home.swim(who, routes[window][1])
-  }
-
+  if routes[window].size > 1 { home.swim(who, routes[window][1]) }
   true
 }
 
