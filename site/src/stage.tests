@@ -1,5 +1,8 @@
-import test_tabs { BrowserTab, TestColor, becomes_true, open_blank_tab, wait }
-import ./playing { canvas, color, open_game, open_saved, point, report, save_of, spot, use, warmth }
+import test_tabs { BrowserTab, TestColor, becomes_true, css, open_blank_tab, wait }
+import ./playing {
+  canvas, color, first_city, open_game, open_paused, open_saved, point, report, save_of, spot, use,
+  warmth,
+}
 import ./rules/city { City, city_of }
 import ./rules/resident { Resident }
 import ./rules/sketch { at, grown_at }
@@ -149,4 +152,40 @@ test "after a scroll or a zoom, the pointer is on the cell that's now under it" 
 test "a pen counts as a finger, and a mouse doesn't" {
   expect is_finger(PointerEvent { pen: true }) and is_finger(PointerEvent { touch: true })
   expect not is_finger(PointerEvent {})
+}
+
+const freezing = "Let this freeze solid, for nothing."
+
+fn holding_refreeze() -> BrowserTab {
+  tab = open_paused(first_city(), width: 1280, height: 800)
+  tab.click("Refreeze")
+  tab
+}
+
+fn click(tab: BrowserTab) {
+  tab.pointer_down()
+  tab.pointer_up()
+}
+
+fn founders_census(tab: BrowserTab) -> Text { tab.texts(css(".census"))[7] }
+
+test "after a zoom by the keys, the line is of the cell that's now under a resting mouse" {
+  tab = holding_refreeze()
+  point(tab, 9, 22)
+  expect report(tab) == "Solid ice, in layer 8."
+  for _ in 0..2 { tab.press("+") }
+  expect report(tab) == freezing
+  click(tab)
+  expect founders_census(tab) == "3 grown, food for 3"
+}
+
+test "a click while the keys have outlined another cell only brings the preview back" {
+  tab = holding_refreeze()
+  point(tab, 8, 21)
+  tab.press("up")
+  expect report(tab) == "Solid ice, in layer 7."
+  click(tab)
+  expect founders_census(tab) == "3 grown, food for 5" and report(tab) == freezing
+  click(tab)
+  expect founders_census(tab) == "3 grown, food for 3"
 }
