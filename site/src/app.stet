@@ -32,6 +32,9 @@ claim before game.build(_, cell) {
   camera.Camera.cell_under returned some(cell) or stage.is_in_view(cell) returned true
 }
 
+// Nor is it used on one cell while another is outlined.
+claim before game.build(_, cell) { hand.outlines_another(cell) returned false }
+
 // Only a mouse or the keys can use a tool at once. A finger has to have seen the preview.
 claim before game.build(_, cell) {
   stage.is_finger returned false

@@ -72,6 +72,8 @@ pub fn tap_on(cell: Cell) {
 
 fn is_second_tap(cell: Cell) -> Bool { @is_tapped and @cursor == cell }
 
+fn outlines_another(cell: Cell) -> Bool { @shown is some(outlined) and outlined.cell != cell }
+
 pub fn use_on(cell: Cell) {
   if game.is_ending { return }
   point_at(cell)

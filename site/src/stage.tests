@@ -1,3 +1,4 @@
+import random
 import test_tabs { BrowserTab, TestColor, becomes_true, css, open_blank_tab, wait }
 import ./playing {
   canvas, color, first_city, open_game, open_paused, open_saved, point, report, save_of, spot, use,
@@ -188,4 +189,111 @@ test "a click while the keys have outlined another cell only brings the preview 
   expect founders_census(tab) == "3 grown, food for 5" and report(tab) == freezing
   click(tab)
   expect founders_census(tab) == "3 grown, food for 3"
+}
+
+test "a click that slips over a cell's edge cuts neither cell" {
+  tab = holding_refreeze()
+  (chamber, farm) = (spot(tab, 7, 21), spot(tab, 8, 21))
+  edge = (chamber.x + farm.x) / 2.0
+  tab.point_at(canvas(), edge - 1.0, farm.y)
+  tab.pointer_down()
+  tab.point_at(canvas(), edge + 1.0, farm.y)
+  tab.pointer_up()
+  expect tab.stored(:local, playing.save_key) == save_of(first_city()) and report(tab) == freezing
+}
+
+// Whether an outline passes on both sides of a point of the canvas. Its corners are rounded, so
+// this looks a little above and below too.
+fn is_in_outline(tab: BrowserTab, x: F64, y: F64) -> Bool {
+  [0.0, -10.0, 10.0].any(down => [-1.0, 1.0].all(way => any out in -10..135 {
+    rgb(tab.color_at(canvas(), x + way * F64(out), y + down)) is (255, 255, 255) | (157, 255, 207)
+  }))
+}
+
+// Whatever can come between pointing and clicking, while the mouse rests.
+type Interruption =
+  | zoom(Text)
+  | scroll(F64)
+  | ladder(Int)
+  | resize(Int, Int)
+  | take_back
+  | arrow(Text)
+  | tap
+
+const interruptions: List<Interruption> = [
+  :zoom("+"), :zoom("-"), :scroll(-130.0), :ladder(5), :resize(780, 700), :take_back, :arrow("up"),
+  :arrow("right"), :tap,
+]
+
+fn interrupt(tab: BrowserTab, interruption: Interruption) {
+  match interruption {
+    :zoom(key) => for _ in 0..2 { tab.press(key) }
+    :scroll(down) => tab.scroll_by(canvas(), 0.0, down)
+    :ladder(level) => tab.press_in("Go to level {level}: Nobody yet", "enter")
+    :resize(width, height) => tab.resize(width, height)
+    :take_back => {
+      tab.press("z")
+      wait(4s)
+    }
+    :arrow(key) => tab.press(key)
+    :tap => {
+      tab.finger_down(canvas(), 400.0, 60.0)
+      tab.finger_up()
+    }
+  }
+
+  wait(2s)
+}
+
+test "whatever comes between pointing and clicking, a click cuts only what's outlined" {
+  set_time_limit(120s)
+
+  // A shaky hand moves the mouse a pixel and back while its button is down.
+  is_shaky = each(false, true)
+  var rng = random.new(if is_shaky { 1 } else { 2 }), order = copy interruptions
+  rng.shuffle(edit order)
+
+  // Two rows in three are chambers that can be refrozen.
+  hall = "..............."
+  town = city_of([hall, hall, "#"].repeat(7) + [hall, hall], [grown_at(at(0, 23), 8)])
+  tab = open_paused(town, width: 1280, height: 800)
+  tab.click("Refreeze")
+  for interruption in order {
+    tab.resize(1280, 800)
+    wait(600ms)
+    box = tab.bounding_box(canvas())
+
+    // A test's wheel always turns in the middle.
+    (x, y) = if interruption is :scroll(_) {
+      (box.width / 2.0, box.height / 2.0)
+    } else {
+      (F64(rng.between(200, 620)), F64(rng.between(240, 440)))
+    }
+
+    tab.point_at(canvas(), x, y)
+    interrupt(tab, interruption)
+
+    // The canvas may have moved under the mouse.
+    down = y + box.y - tab.bounding_box(canvas()).y
+    is_put_away = report(tab).starts_with("Let a chamber or a fitting")
+    is_previewed = is_put_away or is_in_outline(tab, x, down)
+    expect is_previewed == (interruption is not :arrow(_) | :tap)
+
+    (line, before) = (report(tab), tab.stored(:local, playing.save_key))
+    tab.pointer_down()
+    if is_shaky {
+      for slip in [1.0, 0.0] { tab.point_at(canvas(), x + slip, down) }
+    }
+
+    tab.pointer_up()
+    is_cut = tab.stored(:local, playing.save_key) != before
+    if not is_put_away { expect is_cut == (is_previewed and line == freezing) }
+    if not is_previewed {
+      wait(600ms)
+      expect is_in_outline(tab, x, down)
+    }
+
+    // A refusal has its own color, and lasts this long.
+    wait(3s)
+  }
 }
