@@ -20,6 +20,10 @@ step. Drag or scroll to move, and pinch to zoom. On a keyboard, 1 to 8 choose a 
 move, Enter builds, Z or Ctrl+Z takes back the last cut, P pauses and ? opens the help. If the cursor
 is out of view, Enter only brings it back.
 
+When the view moves under a resting mouse, the outline and the line follow to the cell that's now
+under it, or are put away. A cursor that the keys or a finger placed stays on its cell. A click never
+cuts one cell while another is outlined: it builds nothing, and brings the preview to the mouse.
+
 If a tool is used or tapped on a cell that it doesn't work on, the line says why, and how to clear a
 fitting that's in the way. Pointing there only names the cell.
 
@@ -200,20 +204,21 @@ These rest on Stet's experimental model of a page. Each proves that a check come
 the check is right.
 
 - A tool is only used on a cell that the page has found under the pointer, or in view.
+- A tool is only used once the page has found that no other cell is outlined.
 - Starting over only happens after a yes to a question.
 - Any other save comes after a check of what's already saved.
 
 These rules of the page are only tested:
 
 - A finger builds only on a second tap, after its preview has shown.
+- The outline follows a resting mouse, and the check before a click goes by the outline that's drawn.
 - Only starting over, or following another tab, replaces the city.
 - The check before a save notices another tab's save, or one that can't be read.
 
 ### Where the proofs stop
 
 - They don't cover what the page says or draws: its sentences, their order and their colors. Nor do
-  they show that the cell that's cut is the one that was pointed at, or previewed. After a zoom by
-  the keys it may not be the one previewed (see REVIEWS.md).
+  they show that the cell that's cut is the one that was pointed at, or previewed.
 - They say nothing of a call that panics, or runs out of memory. Settling the pressure, checking a
   cut for danger and the search for routes are proved to end and never to panic. The rest isn't.
 - They take the tables of prices, of what each tool makes, and of which level has which wish, as

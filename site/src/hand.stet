@@ -74,8 +74,10 @@ fn is_second_tap(cell: Cell) -> Bool { @is_tapped and @cursor == cell }
 
 fn outlines_another(cell: Cell) -> Bool { @shown is some(outlined) and outlined.cell != cell }
 
+// If the player is being shown some other cell, this only brings the preview here.
 pub fn use_on(cell: Cell) {
   if game.is_ending { return }
+  if outlines_another(cell) { return point_at(cell) }
   point_at(cell)
   clear_line()
   held = @tool else return

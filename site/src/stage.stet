@@ -1,5 +1,6 @@
 // The canvas, and the gestures that move around it.
 import browser
+import page
 import extra/gestures
 import ./camera { Camera, Point }
 import ./draw/scene
@@ -18,6 +19,9 @@ type Destination = point(Point) | sky(over: Cell) | founders
 var starlight = 0.0
 var shot = Camera(1.0, 1.0)
 var pointers = gestures.Pointers.new()
+
+// Where the mouse is in the window, for as long as the cursor is following it.
+var mouse: Point? = none
 
 live glowing = hearth.lit_chambers(game.town.habitat.shell)
 
@@ -43,14 +47,33 @@ task reveal_sky {
   }
 }
 
+// The ice can move under a resting mouse, and so can the canvas.
+task follow_mouse {
+  restart on @shot
+
+  place = @mouse else return
+  box = page.rect("#ice") else return
+  hand.point_at(@shot.cell_under(place.x - box.x, place.y - box.y))
+}
+
+fn hover(event: PointerEvent) {
+  @mouse = Point { x: event.client_x, y: event.client_y }
+  hand.point_at(@shot.cell_under(event.x, event.y))
+}
+
+// The cursor stays here, or stays away, until the mouse is next used.
+fn place_cursor(cell: Cell?) {
+  @mouse = none
+  hand.point_at(cell)
+}
+
 fn is_in_view(cell: Cell) -> Bool { @shot.sees(camera.center_of(cell)) }
 
-// As in a drag, the cursor is put away if the view moves, since the mouse is then over another
-// cell.
+// The cursor is put away if the view moves, since following the mouse would clear the line.
 pub fn bring_into_view(cell: Cell) {
   glide_to.stop()
   if is_in_view(cell) { return }
-  hand.point_at(none)
+  place_cursor(none)
   glide_to(:point(camera.center_of(cell)), glide_time)
 }
 
@@ -63,7 +86,7 @@ pub fn step(across: Int, down: Int) {
     camera.nearest_cell(@shot.center)
   }
 
-  hand.point_at(next)
+  place_cursor(next)
   @shot = @shot.showing(camera.center_of(next))
   Window.focus("ice")
 }
@@ -158,22 +181,26 @@ fn press(event: PointerEvent) {
 fn move(event: PointerEvent) {
   if @pointers.move(event) is some(motion) {
     follow(motion)
-    hand.point_at(none)
-  } else if not is_finger(event) {
-    hand.point_at(@shot.cell_under(event.x, event.y))
+    place_cursor(none)
+  } else if not is_finger(event) and @pointers.count() == 0 {
+    // A slip during a click mustn't bring the outline to a cell that the click then cuts.
+    hover(event)
   }
 }
 
 // A press counts only if it ends as a tap or a click, and not as a drag or a pinch.
 fn lift(event: PointerEvent) {
-  if @pointers.lift(event) and @shot.cell_under(event.x, event.y) is some(cell) {
+  if not @pointers.lift(event) { return }
+  if @shot.cell_under(event.x, event.y) is some(cell) {
     if is_finger(event) { hand.tap_on(cell) } else { hand.use_on(cell) }
   }
+
+  if is_finger(event) { @mouse = none } else { hover(event) }
 }
 
 fn scroll(event: PointerEvent) {
   follow(gestures.wheel(event))
-  hand.point_at(@shot.cell_under(event.x, event.y))
+  hover(event)
 }
 
 pub view Stage() {
@@ -187,7 +214,7 @@ pub view Stage() {
     on.pointerdown={press(event)}
     on.pointermove={move(event)}
     on.pointerup={lift(event)}
-    on.pointerleave={if not is_finger(event) { hand.point_at(none) }}
+    on.pointerleave={if not is_finger(event) { place_cursor(none) }}
     on.pointercancel={@pointers.cancel(event)}
     on.wheel.prevent={scroll(event)}
   ></canvas>

@@ -297,3 +297,12 @@ test "whatever comes between pointing and clicking, a click cuts only what's out
     wait(3s)
   }
 }
+
+test "the keys keep their cursor through a zoom, wherever the mouse is resting" {
+  tab = holding_refreeze()
+  point(tab, 8, 22)
+  for key in ["up", "+", "+"] { tab.press(key) }
+  wait(600ms)
+  tab.press("enter")
+  expect founders_census(tab) == "3 grown, food for 3"
+}
