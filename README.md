@@ -38,6 +38,10 @@ it's seen again, the stargazer is drawn in the window that's nearest to them, th
 where they really are. If no window is left, the view takes in the sky and wherever they are. A new
 city opens on the sea and the founders.
 
+News shows for six seconds. On screens down to 320 by 568, either way up, it leaves the top bar, the
+line and the tools clear, though on a phone it covers the guide. The notice of a pause is left out
+where the ice's view is under 300 pixels tall.
+
 The city is saved in the browser at every tide, every cut and every cut that's taken back. If two
 tabs have it open, the one that didn't save last pauses and follows the other, even if the browser
 had frozen it meanwhile.

@@ -35,6 +35,7 @@ body { background: var(--deep) }
 
 .bar {
   grid-area: bar;
+  anchor-name: --bar;
   display: flex;
   align-items: center;
   gap: 1.25rem;
@@ -55,7 +56,7 @@ body { background: var(--deep) }
 
 /* The canvas */
 
-.stage { grid-area: stage; position: relative; min-height: 0 }
+.stage { grid-area: stage; position: relative; container-type: size; min-height: 0 }
 
 .stage canvas {
   position: absolute;
@@ -79,6 +80,11 @@ body { background: var(--deep) }
   white-space: nowrap;
   pointer-events: none;
   translate: -50%;
+}
+
+/* It would hide too much of a short view, and the Pause button is lit anyway. */
+@container (height < 300px) {
+  .paused { display: none }
 }
 
 /* The tools */
@@ -311,7 +317,14 @@ dialog { border: 1px solid var(--edge); background: var(--panel); color: var(--i
   .ending h2 { font-size: 1.5rem }
   .ending p { font-size: 0.95rem; line-height: 1.3 }
 
-  .toasts { --toasts-inset: 0.5rem 1rem auto auto; width: calc(100vw - 2rem) }
+  /* News hangs from the bar, and is small enough for three pieces to stop short of the line. A
+     browser that has no anchors allows for the bar at its tallest. */
+  .toasts { --toasts-inset: 6.25rem 0.5rem auto auto; width: calc(100vw - 1rem) }
+  .toast { margin-block: 0.2rem 0; padding-block: 0.15rem; font-size: 0.8rem; line-height: 1.2 }
+
+  @supports (top: anchor(bottom)) {
+    .toasts { --toasts-inset: anchor(--bar bottom) 0.5rem auto auto }
+  }
 }
 
 @media (width < 36rem) {
