@@ -1,7 +1,13 @@
 // The page's tests of finding someone with Look.
 import test_tabs { BrowserTab, wait }
 import ./camera { Point }
+import ./draw/people { Stride }
+import ./draw/reading { look_over }
 import ./playing { canvas, first_city, open_paused, report }
+import ./rules/city { City, city_of }
+import ./rules/resident { Resident }
+import ./rules/sketch { ancestors, at, grown_at, heir_at }
+import ./words
 
 with test_tabs
 
@@ -43,5 +49,26 @@ test "Look finds each founder at their middle, wherever they've drifted to" {
     }
 
     wait(2500ms)
+  }
+}
+
+// There's someone in each kind of open cell, an egg, and a row of people in windows and in the sea.
+fn crowded_city() -> City {
+  lines = ["WWWWWWWW######W"] + ["#"].repeat(18) + [".DFNHN", "#", "#", "#"]
+  in_windows = [0, 1, 2, 3, 4, 5, 6, 7, 14].map(column => heir_at(at(column, 0), 2))
+  in_rooms = [0, 1, 2, 3, 4].map(column => heir_at(at(column, 19), 7))
+  egg = Resident { ..heir_at(at(5, 19), 7), age: 0 }
+  in_the_sea = [0, 1, 2, 3, 4, 5, 6, 7, 14].map(column => grown_at(at(column, 23), 8))
+  city_of(lines, ancestors(3) + in_windows + in_rooms + [egg] + in_the_sea)
+}
+
+test "Look gives the line for anyone's own cell, at the place where they're drawn" {
+  set_time_limit(120s)
+  town = crowded_city()
+  sight = look_over(town)
+  for who, one in town.habitat.residents {
+    place = sight.shot.screen_at(people.place_of(town.habitat, who, Stride {}, 0.0))
+    line = words.look_at(town, one.at)
+    expect lines_at(sight.tab, place) == (line, line)
   }
 }
