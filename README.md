@@ -24,6 +24,9 @@ When the view moves under a resting mouse, the outline and the line follow to th
 under it, or are put away. A cursor that the keys or a finger placed stays on its cell. A click never
 cuts one cell while another is outlined: it builds nothing, and brings the preview to the mouse.
 
+With Look, pointing or tapping at the middle of anyone who's at rest gives the line for their cell.
+So for Look alone, the deep water counts as the sea's cell over it, and a dome as its window.
+
 If a tool is used or tapped on a cell that it doesn't work on, the line says why, and how to clear a
 fitting that's in the way. Pointing there only names the cell.
 

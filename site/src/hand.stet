@@ -54,6 +54,13 @@ pub fn point_at(cell: Cell?) {
   if cell is not none { @notice = none }
 }
 
+// For a click or a tap that only asks what's there.
+pub fn look_at(cell: Cell) {
+  if game.is_ending { return }
+  point_at(cell)
+  clear_line()
+}
+
 fn clear_line() {
   @refusal = none
   @notice = none

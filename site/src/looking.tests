@@ -3,7 +3,7 @@ import test_tabs { BrowserTab, wait }
 import ./camera { Point }
 import ./draw/people { Stride }
 import ./draw/reading { look_over }
-import ./playing { canvas, first_city, open_paused, report }
+import ./playing { canvas, first_city, open_paused, report, save_key, save_of }
 import ./rules/city { City, city_of }
 import ./rules/resident { Resident }
 import ./rules/sketch { ancestors, at, grown_at, heir_at }
@@ -71,4 +71,32 @@ test "Look gives the line for anyone's own cell, at the place where they're draw
     line = words.look_at(town, one.at)
     expect lines_at(sight.tab, place) == (line, line)
   }
+}
+
+test "whenever anyone is at rest, their middle is taken for their own cell" (ms: u32) {
+  home = crowded_city().habitat
+  for who, one in home.residents {
+    place = people.place_of(home, who, Stride {}, F64(ms) / 1000.0)
+    expect people.cell_around(home.shell, place) == one.at
+  }
+}
+
+test "only Look reaches past the grid, and not into the empty sky" {
+  set_time_limit(120s)
+  var town = first_city()
+  town.habitat = town.habitat.with_tile(at(5, 0), :window)
+  sight = look_over(town)
+  (tab, nothing) = (sight.tab, "Point at a place to see what’s there, and who.")
+  for (x, y) in [(270.0, -10.0), (330.0, -40.0), (-10.0, 1450.0)] {
+    expect lines_at(tab, sight.shot.screen_at(Point { x, y })) == (nothing, nothing)
+  }
+
+  dome = sight.shot.screen_at(Point { x: 330.0, y: -10.0 })
+  tab.point_at(canvas(), dome.x, dome.y)
+  expect report(tab).starts_with("A window.")
+  tab.press("6")
+  expect report(tab).starts_with("Let a chamber or a fitting freeze")
+  tab.pointer_down()
+  tab.pointer_up()
+  expect tab.stored(:local, save_key) == save_of(town)
 }

@@ -3,6 +3,7 @@ import browser
 import page
 import extra/gestures
 import ./camera { Camera, Point }
+import ./draw/people
 import ./draw/scene
 import ./game
 import ./hand
@@ -47,18 +48,24 @@ task reveal_sky {
   }
 }
 
+// Look finds people where they're drawn, which may be off the grid. The other tools keep to it.
+fn cell_pointed_at(x: F64, y: F64) -> Cell? {
+  if hand.tool is not none { return @shot.cell_under(x, y) }
+  people.cell_around(game.town.habitat.shell, @shot.world_at(x, y))
+}
+
 // The ice can move under a resting mouse, and so can the canvas.
 task follow_mouse {
-  restart on @shot
+  restart on @shot, hand.tool
 
   place = @mouse else return
   box = page.rect("#ice") else return
-  hand.point_at(@shot.cell_under(place.x - box.x, place.y - box.y))
+  hand.point_at(cell_pointed_at(place.x - box.x, place.y - box.y))
 }
 
 fn hover(event: PointerEvent) {
   @mouse = Point { x: event.client_x, y: event.client_y }
-  hand.point_at(@shot.cell_under(event.x, event.y))
+  hand.point_at(cell_pointed_at(event.x, event.y))
 }
 
 // The cursor stays here, or stays away, until the mouse is next used.
@@ -193,6 +200,8 @@ fn lift(event: PointerEvent) {
   if not @pointers.lift(event) { return }
   if @shot.cell_under(event.x, event.y) is some(cell) {
     if is_finger(event) { hand.tap_on(cell) } else { hand.use_on(cell) }
+  } else if cell_pointed_at(event.x, event.y) is some(cell) {
+    hand.look_at(cell)
   }
 
   if is_finger(event) { @mouse = none } else { hover(event) }

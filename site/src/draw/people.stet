@@ -1,11 +1,12 @@
 // The residents, who glow with the color of the pressure that they hatched in.
 import browser
 import math { pi, tau }
-import ../camera { Point, center_of }
+import ../camera { Point, cell_size, center_of, nearest_cell }
 import ../rules/goal
 import ../rules/grid { Cell }
 import ../rules/habitat { Habitat }
 import ../rules/resident { Resident }
+import ../rules/shell { Shell }
 import ./brush { Pen, disc, glow, hue_of, noise, outline, tint }
 import ./scenery { Bounds }
 
@@ -45,6 +46,20 @@ fn spot_in(home: Habitat, who: Size, cell: Cell, time: F64) -> Point {
     :window => Point { x: center.x + 3.0 * across, y: center.y - 30.0 + 2.0 * down }
     else => Point { x: center.x + 12.0 * across, y: center.y - 3.0 + 10.0 * down }
   }
+}
+
+// The cell that someone would be in, if they were drawn at this point. Those in the sea drift below
+// the grid, and those in a window rise above it into the dome.
+pub fn cell_around(ice: Shell, point: Point) -> Cell? {
+  cell = nearest_cell(point)
+  (across, down) = (point.x - center_of(cell).x, point.y - center_of(cell).y)
+  is_level_with_it = match ice.tile(cell) {
+    :sea => true
+    :window => down >= -cell_size
+    else => down.abs() <= cell_size / 2.0
+  }
+
+  if is_level_with_it and across.abs() <= cell_size / 2.0 { cell } else { none }
 }
 
 // The ending has the stargazer at the window, even when it's seen again. Its line is as pale as the
