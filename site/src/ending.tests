@@ -132,11 +132,11 @@ fn is_like(seen: TestColor, r: Int, g: Int, b: Int) -> Bool {
   (seen.r - r).abs() + (seen.g - g).abs() + (seen.b - b).abs() < 30
 }
 
-// How far down the canvas the pale top of the ice is.
+// How far down the canvas the pale top of the ice is. One pale pixel may be just a star.
 fn horizon(tab: BrowserTab, width: Int, height: Int) -> Int? {
   for y in 0..height {
     across = [3, 4, 5, 6, 7].map(tenths => pixel(tab, width * tenths / 10, y))
-    if across.any(seen => seen.b > 200 and seen.r < 190) { return y }
+    if across.count(seen => seen.b > 200 and seen.r < 190) > 1 { return y }
   }
 
   none
@@ -210,13 +210,21 @@ test "after a zoom, the ending rests on the stars and the window, and so it does
   }
 }
 
-test "after a pinch on a phone, the ending rests on the stars and the window" {
+test "after a pinch on a phone, the ending rests on the stars and the window, either way up" {
   set_time_limit(120s)
   tab = open_paused(player.window_city(), width: 390, height: 844)
   pinch_out(tab)
   tab.press("p")
   wait(9s)
   expect shows_stargazing(tab)
+  tab.resize(844, 390)
+  wait(2s)
+  expect shows_stargazing(tab)
+
+  // The player can still look away.
+  tab.scroll_by(canvas(), 0.0, 600.0)
+  wait(2s)
+  expect not shows_stargazing(tab)
 }
 
 test "after a zoom during the ending, new ice opens on the sea and the founders" {

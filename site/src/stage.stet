@@ -126,6 +126,13 @@ action glide_to(destination: Destination, time: Duration) {
     @shot = @shot.toward(end, (eased - done) / (1.0 - done))
     done = eased
   }
+
+  // The ending keeps its view if the phone is turned, until the player moves it.
+  :sky(over) = destination else return
+  while game.is_ending {
+    @shot = @shot.on_sky(over)
+    _ = await Window.next_frame()
+  }
 }
 
 fn follow(motion: gestures.Motion) {
