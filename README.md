@@ -124,6 +124,18 @@ Where the brief is silent:
   Between several, it's the one who was laid first. A saved city that has its stargazer keeps them.
 - The save is in the browser's local storage. A browser that's killed may lose the last minute.
 
+## Limits
+
+- A change in the canvas's size puts the zoom back to its first. On a phone on its side, a change in
+  the guide's words can be enough.
+- At 667 by 320, the first screen shows neither the dashed line nor the first door's marker.
+- At a large browser zoom there's little room for the ice, and at 400% on 1280 by 800 there's none.
+- A pause during the ending still says "You can still build.", though the tools are put away.
+- Holding P switches Pause on and off at each repeat.
+- A refusal stays up for 2.5 seconds, even if the cut has become safe and a click would build it.
+- A save that has lost its `"town"` key is taken for no save. The first city starts without a word,
+  and is saved over it.
+
 ## What's proved
 
 These hold for every city, whatever is built and in whatever order. They're about the game's rules.
@@ -159,9 +171,8 @@ Far less is proved of the page that plays by them, as "The page" says below.
 - So an allowed cut with no warning of hunger takes the food from nobody who had it.
 - A tool that's been tried gets a refusal exactly when something other than warmth stops it.
 
-That a finger's first tap gets the same preview is only tested. What's on the screen can also be
-out of date: a refusal stays up for 2.5 seconds, even if the cut has become safe and a click would
-build it.
+That a finger's first tap gets the same preview is only tested. A refusal that's on the screen can
+also be out of date, as "Limits" says.
 
 **Taking back**
 
@@ -204,6 +215,8 @@ is replaced or reloaded. That's only tested, and so is ignoring Z during the end
 - If a beat begins with anyone in a window, and no stargazer yet, the one of them who was laid first
   sees the stars in that beat, and stays in the window for it. No beat makes anyone else the
   stargazer, or replaces one.
+- The cell that's chosen for the ending is a window if the city has one, and the stargazer's own if
+  they're in one. That they're drawn there, and in view, is only tested.
 
 **The page**
 
@@ -257,7 +270,8 @@ on past it, and then won't load again. Relics and the chronicle are taken on tru
   score, or in its relics or chronicle.
 - The page: its figures and sentences, the mouse, touch and keys, saving, two tabs, a phone's screen
   and the ending. That includes Take back's line, its move of the view, and that its button leaves
-  the ice as tall as it was.
+  the ice as tall as it was. It also includes where the view comes to rest for an ending or a new
+  city, whom Look finds, and where the news and the notice of a pause go.
 - The drawing. Tests read back the numbers on neighborhoods and layers, a door and the pressure on
   each side of it, a farm's fruit, a nursery, a window, and a preview's color, price, new levels,
   sites and warning ring. They also read the colors of the water, an egg, a resident and the sky.
