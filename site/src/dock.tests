@@ -183,3 +183,15 @@ test "a preview that moves a lit hearth to another level shows in full on a phon
       + "Level 6 would have a lit hearth. Level 7 would have no lit hearth. Tap again to confirm."
   expect warns(tab) and shows_whole_report(tab)
 }
+
+test "the tools show their least prices, in the order of the keys that choose them" {
+  tab = open_paused(first_city(), width: 1280, height: 800)
+  expect tab.texts(css(".tool")) == [
+    "Melt 2+", "Door 8+", "Nursery 12+", "Farm 6+", "Window 300+", "Refreeze free", "Look free",
+    "Hearth 20+",
+  ]
+  for index, title in tab.texts(css(".tool span")) {
+    tab.press("{index + 1}")
+    expect tab.texts(css(`.tool[aria-pressed="true"] span`)) == [title]
+  }
+}

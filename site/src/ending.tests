@@ -301,3 +301,50 @@ test "if the window has gone, an ending that's seen again still shows the sky an
     any y in ground..height { is_like(pixel(tab, 2 * x, y), 241, 213, 177) }
   }
 }
+
+// `spot` goes by a view that rests at the sea, so this finds the nursery's shell only in that view.
+fn rests_at_the_sea(tab: BrowserTab) -> Bool {
+  (nursery, sea) = (playing.spot(tab, 6, 21), playing.spot(tab, 0, 23))
+  is_like(tab.color_at(canvas(), nursery.x, nursery.y + 17.5), 245, 143, 174)
+    and tab.color_at(canvas(), sea.x, sea.y + 60.0).g < 80
+}
+
+test "carrying the news down takes the view to the sea and leaves it there, and the ending goes on" {
+  set_time_limit(120s)
+  tab = open_paused(player.won(4), width: 1280, height: 800)
+  tab.click("See the ending again")
+  wait(6s)
+  expect shows_stargazing(tab) and not rests_at_the_sea(tab)
+  tab.click("Carry the news down")
+  for time in [10s, 3s] {
+    wait(time)
+    expect rests_at_the_sea(tab)
+  }
+
+  expect text(tab, ".ending h2") == "Ileo sees the stars" and text(tab, ".tide b") == "82"
+}
+
+// The columns whose dome has someone from level 2 in it. The whole width of the ice is in view.
+fn domes_in_use(tab: BrowserTab) -> List<Int> {
+  (width, height) = canvas_size(tab)
+  ground = horizon(tab, width, height) else panic("there's no ice")
+  [4, 5, 6].filter(column => {
+    x = playing.spot(tab, column, 0).x.to_int_clamped()
+    any y in ground - 10..ground + 4 { is_like(pixel(tab, x, y), 241, 213, 177) }
+  })
+}
+
+test "an ending that's seen again has the stargazer in the nearest window, or the leftmost of two" {
+  set_time_limit(120s)
+  var town = player.won(4)
+  while town.beat < 655 { life.advance(edit town) }
+  ileo = town.habitat.stargazer else panic("nobody saw the stars")
+  expect town.habitat.residents[ileo].at == at(5, 1)
+  town.habitat = town.habitat.with_tile(at(4, 0), :window).with_tile(at(6, 0), :window)
+  is_refrozen = each(false, true)
+  if is_refrozen { town.habitat = town.habitat.with_tile(at(5, 0), :ice) }
+  tab = open_paused(town, width: 1280, height: 800)
+  tab.click("See the ending again")
+  wait(6s)
+  expect domes_in_use(tab) == [if is_refrozen { 4 } else { 5 }]
+}

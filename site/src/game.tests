@@ -2,6 +2,9 @@ import test_tabs { css, wait }
 import ./ending { nearly_there }
 import ./playing { open_game, open_saved, point, report, save_key, save_of, text, use, warmth }
 import ./rules/hearth { nearly_square_city }
+import ./rules/player
+import ./rules/resident { Resident }
+import ./rules/sketch { at }
 
 with test_tabs
 
@@ -60,6 +63,20 @@ test "a saved city that breaks a rule isn't loaded, and only gives way to a new 
   use(tab, "Melt", 6, 22)
   tab.reload()
   expect warmth(tab) == "38" and not tab.is_visible(unreadable_notice)
+}
+
+test "a save loads if its stargazer was born in layer 3, and can't be read if it's layer 4" {
+  set_time_limit(120s)
+  (row, is_readable) = each((8, true), (9, false))
+  won = player.won(4)
+  ileo = won.habitat.residents[won.habitat.stargazer else panic("nobody saw the stars")]
+  expect ileo.birthplace == at(5, 4)
+  moved = Resident { ..ileo, birthplace: at(5, row) }
+  changed = save_of(won).replace(json.encode(ileo), json.encode(moved))
+  expect changed != save_of(won)
+  tab = open_saved(changed)
+  expect tab.is_visible(unreadable_notice) == not is_readable
+  expect (text(tab, ".guide h2") == "The city has seen the stars") == is_readable
 }
 
 test "a saved city with over a trillion warmth or beats can't be read, and is left as it is" {

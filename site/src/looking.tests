@@ -100,3 +100,16 @@ test "only Look reaches past the grid, and not into the empty sky" {
   tab.pointer_up()
   expect tab.stored(:local, save_key) == save_of(town)
 }
+
+test "Look says what stone, salt and a buried relic are" {
+  tab = open_paused(first_city(), width: 1280, height: 800)
+  tab.click("Look")
+  for (column, row, line) in [
+    (7, 18, "Stone. It can’t be melted."),
+    (12, 20, "Salt. It can’t be melted, but a farm beside it feeds 4."),
+    (4, 20, "Something glints in the ice of layer 7. Melt it out."),
+  ] {
+    playing.point(tab, column, row)
+    expect report(tab) == line
+  }
+}

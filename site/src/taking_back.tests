@@ -287,3 +287,18 @@ test "the help lists both keys, and they do nothing while it's open" {
   tab.press("z")
   expect warmth(tab) == "28"
 }
+
+test "it's refused once an egg has been laid in the nursery that it would clear" {
+  set_time_limit(120s)
+  tab = open_paused(first_city(), width: 1280, height: 800)
+  use(tab, "Door", 7, 20)
+  use(tab, "Farm", 7, 19)
+  use(tab, "Melt", 8, 19)
+  use(tab, "Nursery", 8, 19)
+  expect warmth(tab) == "2"
+  tab.press("p")
+  wait(8s)
+  tab.press("p")
+  tab.press("z")
+  expect report(tab) == "The last cut can’t be taken back now. Tala’s egg needs this nursery."
+}

@@ -1,4 +1,5 @@
 import test_tabs { wait }
+import ../playing
 import ../rules/grid { Cell }
 import ../rules/city { City, city_of }
 import ../rules/sketch { at, grown_at }
@@ -73,4 +74,26 @@ test "the cells that a tool could go in are marked, and the rest aren't" {
   sight.point("Melt", at(0, 0))
   marked = List.filled_by(cells.size, i => sight.color(cells[i], -23.0, 8.0) != plain[i])
   expect marked == [true, false, true, false, false, true]
+}
+
+// The amber of the ring around the first door's cell, and of the patch behind the words over it.
+fn first_step_marks(tab: test_tabs.BrowserTab) -> (Bool, Bool) {
+  box = tab.bounding_box(playing.canvas())
+  sight = Sight { tab, shot: camera.Camera(box.width, box.height) }
+  (
+    any out in 17..24 { sight.color(at(7, 20), 0.0, F64(out)) == amber },
+    [-90.0, 0.0, 90.0].all(across => sight.color(at(7, 20), across, -70.0) == amber),
+  )
+}
+
+test "the first door's place is ringed and labeled for as long as the city has no door" {
+  set_time_limit(120s)
+  tab = playing.open_paused(playing.first_city(), width: 1280, height: 800)
+  expect first_step_marks(tab) == (true, true)
+  playing.use(tab, "Door", 7, 20)
+  wait(2s)
+  expect first_step_marks(tab) == (false, false)
+  tab.click("Take back")
+  wait(2s)
+  expect first_step_marks(tab) == (true, true)
 }
