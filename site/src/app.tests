@@ -1,6 +1,6 @@
 import test_tabs { css, wait }
 import ./playing { canvas, color, open_game, point, report, spot, text, use, warmth }
-import ./rules/hearth { square_city_with }
+import ./rules/cities { first_city, square_city_with }
 import ./rules/sketch { at }
 
 with test_tabs
@@ -102,7 +102,7 @@ test "the sound stays muted after a reload" {
 }
 
 test "a tool that's used on the wrong kind of cell says why, and pointing only names the cell" {
-  tab = playing.open_paused(playing.first_city())
+  tab = playing.open_paused(first_city())
   tab.click("Farm")
   point(tab, 6, 21)
   expect report(tab) == "A nursery at level 8."

@@ -1,11 +1,8 @@
 import test_tabs { BrowserTab, css, wait }
-import ./playing {
-  canvas, first_city, open_paused, open_saved, point, report, save_key, save_of, use, warmth,
-}
-import ./preview { one_farm_for }
-import ./rules/hearth { after_cut, square_city }
+import ./playing { canvas, open_paused, open_saved, point, report, save_key, save_of, use, warmth }
+import ./rules/cities { after_cut, city_of, first_city, one_farm_for, square_city }
 import ./rules/life
-import ./rules/city { City, city_of }
+import ./rules/city { City }
 import ./rules/resident { Resident }
 import ./rules/sketch { at, grown_at, heir_at }
 

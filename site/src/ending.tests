@@ -1,35 +1,14 @@
 import random { Rng }
 import test_tabs { BrowserTab, TestColor, css, wait }
 import ./playing { canvas, open_paused, open_saved, save_of, text }
-import ./rules/city { City, Entry, city_of }
+import ./rules/cities { first_release, nearly_there }
+import ./rules/city { City, Entry }
 import ./rules/life
 import ./rules/player
-import ./rules/resident { Resident }
 import ./rules/shell { Tile }
 import ./rules/sketch { at, grown_at }
 
 with test_tabs
-
-// At tide 50, Voumi is two cells under a window. Their line goes back to Ora through a room in each
-// layer, and Sevu is no relation.
-pub fn nearly_there() -> City {
-  lines = ["W", ".", "D", ".", ".", "#"] + ["#", "###.", "#"].repeat(5) + ["#", "#"]
-  founder = grown_at(at(5, 23), 8)
-  var residents = [founder, founder].list(), parent: Size = 0
-  for (home, row) in [(7, 19), (6, 16), (5, 13), (4, 10), (3, 7)] {
-    residents.push(Resident { ..grown_at(at(3, row), home), parent })
-    parent = residents.size - 1
-  }
-
-  residents.push(Resident { ..grown_at(at(0, 2), 2), parent })
-  City {
-    ..city_of(lines, residents),
-    beat: 392,
-    warmth: 500,
-    relics: [at(9, 9), at(9, 12)],
-    chronicle: [Entry { tide: 3, event: :relic_found(7) }],
-  }
-}
 
 // The sky just over the horizon, at the right of the view.
 fn sky_blue(tab: BrowserTab) -> Int { tab.color_at(canvas(), 900.0, 400.0).b }
@@ -77,7 +56,7 @@ test "the first city's ending is Ileo's, but the one that the first release save
   expect text(tab, ".line li") == "Nimu 8|Voen 7|Othix 6|Ilim 5|Uma 4|Quelo 3|Ileo 2"
   expect tab.texts(css(".score div"))[0] == "Tides 82"
 
-  tab.store(:local, playing.save_key, "\{\"town\": {city.first_release}}")
+  tab.store(:local, playing.save_key, "\{\"town\": {first_release}}")
   tab.click("Pause")
   wait(1s)
   tab.click("See the ending again")

@@ -1,7 +1,6 @@
 import test_tabs { css, wait }
-import ./ending { nearly_there }
 import ./playing { open_game, open_saved, point, report, save_key, save_of, text, use, warmth }
-import ./rules/hearth { nearly_square_city }
+import ./rules/cities { nearly_square_city, nearly_there }
 import ./rules/player
 import ./rules/resident { Resident }
 import ./rules/sketch { at }

@@ -2,12 +2,10 @@ import json
 import random
 import test_tabs { BrowserTab, css, wait }
 import ./dock
-import ./ending
-import ./playing {
-  canvas, first_city, open_paused, point, report, save_key, save_of, spot, tap, warmth,
-}
+import ./playing { canvas, open_paused, point, report, save_key, save_of, spot, tap, warmth }
 import ./words
-import ./rules/city { City, city_of }
+import ./rules/cities { city_of, first_city, nearly_there }
+import ./rules/city { City }
 import ./rules/sketch { at, grown_at }
 
 with test_tabs
@@ -80,7 +78,7 @@ test "a tap waits as long as it takes, and asks to confirm once the city can pay
 }
 
 test "a tap during the ending, when there's no line to read, doesn't count as a first" {
-  tab = open_paused(ending.nearly_there())
+  tab = open_paused(nearly_there())
   tab.resize(1280, 800)
   tab.tap("Pause")
   wait(8s)

@@ -3,8 +3,9 @@ import test_tabs { BrowserTab, wait }
 import ./camera { Point }
 import ./draw/people { Stride }
 import ./draw/reading { look_over }
-import ./playing { canvas, first_city, open_paused, report, save_key, save_of }
-import ./rules/city { City, city_of }
+import ./playing { canvas, open_paused, report, save_key, save_of }
+import ./rules/cities { city_of, first_city }
+import ./rules/city { City }
 import ./rules/resident { Resident }
 import ./rules/sketch { ancestors, at, grown_at, heir_at }
 import ./words

@@ -1,8 +1,8 @@
 // The page's tests of where its messages go.
 import test_tabs { BoundingBox, BrowserTab, css, wait }
-import ./playing { canvas, first_city, open_paused, report }
-import ./rules/city { City, city_of }
-import ./rules/hearth { after_cut }
+import ./playing { canvas, open_paused, report }
+import ./rules/cities { after_cut, city_of, first_city }
+import ./rules/city { City }
 import ./rules/life
 import ./rules/resident { Resident }
 import ./rules/sketch { at, grown_at, heir_at }

@@ -1,7 +1,6 @@
 import test_tabs { css, wait }
 import ./playing { open_game, point, report, settle_level_seven, text, use }
-import ./rules/city { city_of }
-import ./rules/hearth { after_cut, nearly_square_city, square_city }
+import ./rules/cities { after_cut, city_of, nearly_square_city, square_city }
 import ./rules/sketch { ancestors }
 
 with test_tabs

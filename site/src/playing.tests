@@ -38,8 +38,6 @@ pub fn open_paused(town: City, width: Int = 390, height: Int = 640) -> BrowserTa
   tab
 }
 
-pub fn first_city() -> City { City(4) }
-
 pub fn save_of(town: City) -> Text { json.fill(`{"town": ?}`, town) }
 
 // Where a cell is on the canvas, as long as the view hasn't been moved.

@@ -1,9 +1,10 @@
 import random
-import ./rules/city { city_of }
+import ./rules/cities {
+  after_cut, city_of, nearly_square_city, one_farm_for, square_city, square_city_with,
+}
 import ./rules/habitat { Habitat }
-import ./rules/hearth { after_cut, from_row, nearly_square_city, square_city, square_city_with }
 import ./rules/resident { Resident }
-import ./rules/sketch { ancestors, at, grown_at, heir_at }
+import ./rules/sketch { ancestors, at, from_row, grown_at, heir_at }
 
 // Its level 7 neighborhood has four chambers, and goes right up to the layer above. The first
 // resident is called Ora.
@@ -111,13 +112,6 @@ test "taking out a door says what it would do to the chambers under it" {
 test "a cut may shut someone in, with no warning" {
   shown = of(lower_town([grown_at(at(1, 20), 8)]), :refreeze, at(0, 21))
   expect shown.verdict == :allowed and shown.sentence == "Let this freeze solid, for nothing."
-}
-
-// Those who hatched at level 7 are in the sea. Its only farm is in an empty room of three chambers,
-// which goes right up to the layer above.
-pub fn one_farm_for(mouths: Size) -> City {
-  lines = ["#######.", "#######F", "#######.", "#######D", "#######."]
-  city_of(lines, [grown_at(at(9, 23), 8)] + [heir_at(at(3, 23), 7)].repeat(mouths))
 }
 
 test "a cut that takes away a level's food warns of it, and is still allowed" {

@@ -1,20 +1,16 @@
 import random
 import test_tabs { BrowserTab, TestColor, becomes_true, css, open_blank_tab, wait }
 import ./playing {
-  canvas, color, first_city, open_game, open_paused, open_saved, point, report, save_of, spot, use,
-  warmth,
+  canvas, color, open_game, open_paused, open_saved, point, report, save_of, spot, use, warmth,
 }
-import ./rules/city { City, city_of }
+import ./rules/cities { city_of, first_city, two_rooms }
 import ./rules/resident { Resident }
 import ./rules/sketch { at, grown_at }
 
 with test_tabs
 
-// Two rooms at level 7 go up to the line of layer 6. Ora is shut in the left one. The right one is
-// empty, and Sevu can get to it from the sea.
-fn two_rooms() -> BrowserTab {
-  lines = ["##.###.", "######.", "######.", "######D", "######."]
-  tab = open_saved(save_of(city_of(lines, [grown_at(at(2, 18), 8), grown_at(at(14, 23), 8)])))
+fn open_two_rooms() -> BrowserTab {
+  tab = open_saved(save_of(two_rooms()))
   tab.click("Pause")
   tab.click("Go to level 8: 2 grown, food for 3")
   wait(2s)
@@ -30,17 +26,17 @@ fn water(tab: BrowserTab, column: Int, row: Int) -> TestColor {
 }
 
 test "a cut over an occupied room is refused, and leaves the ice and the warmth as they were" {
-  tab = two_rooms()
-  use(tab, "Melt", 2, 17)
-  expect report(tab) == "This would put Ora at level 6, and they can only bear levels 7 to 8."
+  tab = open_two_rooms()
+  use(tab, "Melt", 3, 17)
+  expect report(tab) == "This would put Sevu at level 6, and they can only bear levels 7 to 8."
   expect warmth(tab) == "40"
   tab.click("Look")
-  point(tab, 2, 17)
+  point(tab, 3, 17)
   expect report(tab) == "Solid ice, in layer 6."
 }
 
 test "a cut over an empty room goes ahead, and the whole room changes color" {
-  tab = two_rooms()
+  tab = open_two_rooms()
   expect rgb(water(tab, 6, 19)) == (20, 11, 65)
   use(tab, "Melt", 6, 17)
   tab.click("Look")

@@ -1,12 +1,11 @@
 // The page's tests of taking back the last cut. The rule itself has rules/last_cut.tests.
 import json { Json }
 import test_tabs { BrowserTab, becomes_true, css, wait }
-import ./ending { nearly_there }
-import ./playing {
-  canvas, first_city, open_paused, point, report, save_key, save_of, tap, text, use, warmth,
+import ./playing { canvas, open_paused, point, report, save_key, save_of, tap, text, use, warmth }
+import ./rules/cities {
+  after_cut, city_of, first_city, nearly_square_city, nearly_there, square_city,
 }
-import ./rules/city { City, city_of }
-import ./rules/hearth { after_cut, nearly_square_city, square_city }
+import ./rules/city { City }
 import ./rules/sketch { at, grown_at }
 
 with test_tabs

@@ -1,5 +1,5 @@
 import test_tabs
-import ../rules/city { city_of }
+import ../rules/cities { city_of, one_founder }
 import ../rules/sketch { at, grown_at }
 import ./reading { Rgb, Sight, look_over }
 
@@ -14,7 +14,7 @@ const level_eight: Rgb = (15, 46, 82)
 
 test "a door is brass, and shows the pressure on each side that's open" {
   set_time_limit(120s)
-  sight = look_over(city_of(["#.", "#D", "#."], [grown_at(at(14, 23), 8)]))
+  sight = look_over(one_founder(["#.", "#D", "#."]))
   door = at(1, 21)
   expect sight.color(door, 22.0, 0.0) == brass_rgb
   expect sight.color(door, 0.0, -29.0) == level_seven
@@ -51,13 +51,13 @@ fn fruits_in(sight: Sight, cell: Cell) -> Int {
 
 test "a farm has a fruit for each resident that it feeds, even under its neighborhood's number" {
   set_time_limit(120s)
-  sight = look_over(city_of(["#F###F##F#F*", "#####*##", "#", "#", "#"], [grown_at(at(14, 23), 8)]))
+  sight = look_over(one_founder(["#F###F##F#F*", "#####*##", "#", "#", "#"]))
   expect [1, 5, 8, 10].map(column => fruits_in(sight, at(column, 18))) == [2, 4, 2, 4]
 }
 
 test "a window has a dome over the ice, a nursery has a cup, and a plain chamber has neither" {
   set_time_limit(120s)
-  sight = look_over(city_of(["#W###N###."] + List.filled(22, "#"[..]), [grown_at(at(14, 23), 8)]))
+  sight = look_over(one_founder(["#W###N###."] + List.filled(22, "#"[..])))
   cells = [at(1, 0), at(5, 0), at(9, 0)]
   expect cells.filter(cell => sight.color(cell, 0.0, -49.0) == brass_rgb) == [at(1, 0)]
   expect cells.filter(cell => sight.color(cell, 0.0, 19.0) == (245, 143, 174)) == [at(5, 0)]

@@ -1,16 +1,13 @@
 import test_tabs { wait }
 import ../playing
-import ../rules/city { city_of }
-import ../rules/hearth { from_row }
-import ../rules/sketch { at, grown_at }
+import ../rules/cities { one_founder }
+import ../rules/sketch { at, from_row, grown_at }
 import ./reading { Sight, look_over }
 
 with test_tabs
 
 // A square with a lit hearth, and beyond its door, a room with a cold one.
-fn two_hearths() -> Sight {
-  look_over(city_of(from_row(18, ["#NF", "#.H....D..H"]), [grown_at(at(14, 23), 8)]))
-}
+fn two_hearths() -> Sight { look_over(one_founder(from_row(18, ["#NF", "#.H....D..H"]))) }
 
 // This is hsl(250 70% 15%).
 const plain_water = (20, 11, 65)

@@ -1,7 +1,8 @@
 import test_tabs { wait }
 import ../playing
+import ../rules/cities { first_city, two_rooms }
 import ../rules/grid { Cell }
-import ../rules/city { City, city_of }
+import ../rules/city { City }
 import ../rules/sketch { at, grown_at }
 import ./reading { Rgb, Sight, look_over }
 
@@ -12,13 +13,8 @@ const green: Rgb = (157, 255, 207)
 const amber: Rgb = (255, 212, 121)
 const red: Rgb = (255, 107, 122)
 
-// Two rooms at level 7 go up to the line of layer 6. Sevu is shut in the left one. The right one is
-// empty, and Ora can get to it from the sea.
-fn two_rooms() -> Sight {
-  lines = ["###.##.", "###.##.", "######.", "######D", "######."]
-  town = city_of(lines, [grown_at(at(14, 23), 8), grown_at(at(3, 19), 8)])
-  look_over(City { ..town, warmth: 15 })
-}
+// The city can pay for a farm, but not for a nursery.
+fn over_two_rooms() -> Sight { look_over(City { ..two_rooms(), warmth: 15 }) }
 
 fn outline_of(sight: Sight, cell: Cell) -> Rgb { sight.color(cell, -29.0, 0.0) }
 
@@ -28,7 +24,7 @@ fn shift_in(sight: Sight, cell: Cell) -> Text { sight.read(cell, 0.0, 0.0, 36.0,
 
 test "the cursor is green, amber or red as a cut is allowed, too dear or refused, under its price" {
   set_time_limit(120s)
-  sight = two_rooms()
+  sight = over_two_rooms()
   cell = at(5, 20)
   expect outline_of(sight, cell) != white
   sight.point("Look", cell)
@@ -43,7 +39,7 @@ test "the cursor is green, amber or red as a cut is allowed, too dear or refused
 
 test "each chamber that a cut would change shows its new pressure, and no other does" {
   set_time_limit(120s)
-  sight = two_rooms()
+  sight = over_two_rooms()
   expect shift_in(sight, at(6, 19)) == ""
   sight.point("Melt", at(6, 17))
   expect [18, 19, 20, 22].map(row => shift_in(sight, at(6, row))) == ["→6", "→6", "→6", ""]
@@ -58,7 +54,7 @@ fn is_ringed(sight: Sight, cell: Cell) -> Bool {
 
 test "whoever a cut would harm is ringed in red, and nobody is for a safe one" {
   set_time_limit(120s)
-  sight = two_rooms()
+  sight = over_two_rooms()
   sight.point("Melt", at(3, 17))
   expect outline_of(sight, at(3, 17)) == red
   expect is_ringed(sight, at(3, 19))
@@ -68,7 +64,7 @@ test "whoever a cut would harm is ringed in red, and nobody is for a safe one" {
 
 test "the cells that a tool could go in are marked, and the rest aren't" {
   set_time_limit(120s)
-  sight = two_rooms()
+  sight = over_two_rooms()
   cells = [at(5, 20), at(4, 21), at(4, 19), at(6, 19), at(6, 16), at(10, 22)]
   plain = cells.map(cell => sight.color(cell, -23.0, 8.0))
   sight.point("Melt", at(0, 0))
@@ -88,7 +84,7 @@ fn first_step_marks(tab: test_tabs.BrowserTab) -> (Bool, Bool) {
 
 test "the first door's place is ringed and labeled for as long as the city has no door" {
   set_time_limit(120s)
-  tab = playing.open_paused(playing.first_city(), width: 1280, height: 800)
+  tab = playing.open_paused(first_city(), width: 1280, height: 800)
   expect first_step_marks(tab) == (true, true)
   playing.use(tab, "Door", 7, 20)
   wait(2s)

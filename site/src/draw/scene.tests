@@ -1,10 +1,8 @@
 import test_tabs { wait }
 import ../camera { Camera }
-import ../ending { nearly_there }
 import ../playing
-import ../rules/city { City, city_of }
+import ../rules/cities { nearly_there, one_founder, with_residents }
 import ../rules/grid { Cell }
-import ../rules/habitat { with_residents }
 import ../rules/life
 import ../rules/resident { Resident }
 import ../rules/sketch { at, grown_at }
@@ -15,11 +13,9 @@ with test_tabs
 // The number on a chamber's top left corner.
 fn tag(sight: Sight, cell: Cell) -> Text { sight.read(cell, -21.0, -20.0, 10.0, 13.0, :dark) }
 
-fn founders_town(lines: [Str]) -> City { city_of(lines, [grown_at(at(14, 23), 8)]) }
-
 test "a neighborhood in each layer shows its number, and so does the layer" {
   set_time_limit(120s)
-  sight = look_over(founders_town(["#"] + ["#.", "#", "#"].repeat(7) + ["#."]))
+  sight = look_over(one_founder(["#"] + ["#.", "#", "#"].repeat(7) + ["#."]))
   numbers: List<Text> = ["1", "2", "3", "4", "5", "6", "7", "8"]
   expect [1, 4, 7, 10, 13, 16, 19, 22].map(row => tag(sight, at(1, row))) == numbers
 
@@ -35,7 +31,7 @@ test "a neighborhood's number is its pressure and not its layer, and changes wit
   set_time_limit(120s)
 
   // The room's left corner is in layer 7, and the cut takes its right side up into layer 6.
-  sight = look_over(founders_town(["#####.", "###...", "#####.", "#####D", "#####."]))
+  sight = look_over(one_founder(["#####.", "###...", "#####.", "#####D", "#####."]))
   expect tag(sight, at(3, 19)) == "7"
   playing.use(sight.tab, "Melt", 5, 17)
   sight.tab.click("Look")

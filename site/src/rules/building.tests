@@ -1,11 +1,9 @@
-import ./city { city_of }
+import ./cities { city_of, one_founder }
 import ./resident { Resident }
 import ./sketch { ancestors, at, grown_at, heir_at }
 
-fn founders_town(lines: [Str]) -> City { city_of(lines, [grown_at(at(0, 23), 8)]) }
-
 test "a fitting costs its price, and the melting too if it goes into ice" {
-  town = founders_town([".#", "D#", ".#"])
+  town = one_founder([".#", "D#", ".#"], column: 0)
   expect plan(town, :melt, at(1, 22)).cost == 2
   expect plan(town, :nursery, at(0, 20)).cost == 12
   expect plan(town, :nursery, at(1, 20)).cost == 16
@@ -16,13 +14,13 @@ test "a fitting costs its price, and the melting too if it goes into ice" {
 }
 
 test "each farm at a pressure costs six more than the last" {
-  town = founders_town(["F.F", "#D#", "#.."])
+  town = one_founder(["F.F", "#D#", "#.."], column: 0)
   expect plan(town, :farm, at(1, 20)).cost == 18
   expect plan(town, :farm, at(2, 22)).cost == 6
 }
 
 test "building spends warmth, down to the last of it but no further" {
-  var town = City { ..founders_town(["."]), warmth: 14 }
+  var town = City { ..one_founder(["."], column: 0), warmth: 14 }
   build(edit town, :nursery, at(1, 22))
   expect town.warmth == 0 and town.habitat.shell.tile(at(1, 22)) == :nursery
   expect build(edit town, :melt, at(2, 22)) fails Obstacle.too_little_warmth(2)
@@ -30,9 +28,9 @@ test "building spends warmth, down to the last of it but no further" {
 
 test "work needs a grown resident who can get beside it, but refreezing doesn't" {
   lines = [".", "D", ".", ".", "D", "."]
-  expect plan(founders_town(lines), :melt, at(0, 16)) fails Obstacle.out_of_reach
-  expect plan(founders_town(lines), :farm, at(0, 17)).cost == 6
-  expect plan(founders_town(["F", "#", "#"]), :refreeze, at(0, 20)).cost == 0
+  expect plan(one_founder(lines, column: 0), :melt, at(0, 16)) fails Obstacle.out_of_reach
+  expect plan(one_founder(lines, column: 0), :farm, at(0, 17)).cost == 6
+  expect plan(one_founder(["F", "#", "#"], column: 0), :refreeze, at(0, 20)).cost == 0
 
   grown = heir_at(at(0, 20), 7)
   child = Resident { ..grown, age: 30 }
@@ -41,7 +39,7 @@ test "work needs a grown resident who can get beside it, but refreezing doesn't"
 }
 
 test "stone, salt and the sea can't be changed, and one fitting doesn't replace another" {
-  town = founders_town(["O*F"])
+  town = one_founder(["O*F"], column: 0)
   tool = each(Tool.melt, :door, :nursery, :farm, :window, :refreeze, :hearth)
   expect plan(town, tool, at(0, 22)) fails Obstacle.wrong_tile(:stone)
   expect plan(town, tool, at(1, 22)) fails Obstacle.wrong_tile(:salt)
@@ -52,7 +50,7 @@ test "stone, salt and the sea can't be changed, and one fitting doesn't replace 
 }
 
 test "a relic pays once, however often its cell is melted" {
-  var town = City { ..founders_town([]), relics: [at(0, 22)] }
+  var town = City { ..one_founder([], column: 0), relics: [at(0, 22)] }
   build(edit town, :melt, at(0, 22))
   expect town.warmth == 48
   build(edit town, :refreeze, at(0, 22))

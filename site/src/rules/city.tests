@@ -1,15 +1,11 @@
 import json
 import random
-import ./habitat { inhabited }
+import ./cities { city_of, first_release }
 import ./goal
 import ./life
 import ./player
 import ./resident { Resident }
 import ./sketch { ancestors, at, grown_at, heir_at }
-
-pub fn city_of(lines: [Str], residents: List<Resident>) -> City {
-  City { seed: 1, habitat: inhabited(lines, residents), relics: [] }
-}
 
 test "a new city has three founders, and food for two more" {
   town = City(1)
@@ -32,9 +28,6 @@ test "only grown residents who are fed give warmth" {
   expect city_of(["F", "#", "#"], ancestors(8) + [grown, child]).income() == 1 + 1
   expect city_of(["F", "#", "#"], ancestors(8) + [grown, grown, grown]).income() == 2 + 1
 }
-
-// The plain player's winning city on seed 4, as the first release saved it.
-pub const first_release: Str = embed "golden/first-release.json"
 
 test "a city that the first release saved still loads" {
   town = json.decode<City>(first_release)

@@ -1,11 +1,10 @@
 import json
 import random { Rng }
 import ./building { Tool }
-import ./city { city_of }
-import ./hearth { from_row }
+import ./cities { city_of }
 import ./life
 import ./player
-import ./sketch { ancestors, at, grown_at, heir_at }
+import ./sketch { ancestors, at, from_row, grown_at, heir_at }
 
 fn founders_goal(lines: [Str]) -> Goal { next_goal(city_of(lines, [grown_at(at(5, 23), 8)])) }
 

@@ -1,29 +1,5 @@
-import json
+import ./cities { inhabited, loaded_habitat }
 import ./sketch { ancestors, at, grown_at, heir_at, sketch }
-
-// It goes through the saved form, so it's none if the habitat would break any of its claims.
-fn loaded(lines: [Str], residents: List<Resident>) -> Habitat? {
-  var ice = sketch(lines)
-  for one in residents {
-    if grid.column_of(one.at) == 14 and ice.tile(one.at) == :ice {
-      ice = ice.with_tile(one.at, :hollow)
-    }
-  }
-
-  json.try_decode<Habitat>(json.fill(`{"shell": ?, "residents": ?}`, ice, residents))
-}
-
-// The rooms of any `ancestors` don't have to be drawn.
-pub fn inhabited(lines: [Str], residents: List<Resident>) -> Habitat {
-  loaded(lines, residents) else panic("no game could have this habitat")
-}
-
-pub fn with_residents(home: Habitat, more: [Resident]) -> Habitat {
-  everyone = home.residents + more
-  json.decode<Habitat>(
-    json.fill(`{"shell": ?, "residents": ?, "stargazer": ?}`, home.shell, everyone, home.stargazer)
-  )
-}
 
 // A level 7 neighborhood that goes right up to the layer above.
 const lower_town = [".#", ".#", "N.", "D#", ".#"]
@@ -74,13 +50,13 @@ test "an egg takes the pressure of its nursery, hatches after 24 beats and is gr
 
 test "a saved habitat isn't loaded if it skips a rung of the ladder, or doesn't start in the sea" {
   heir = heir_at(at(1, 20), 7)
-  expect loaded(lower_town, ancestors(8) + [heir]) is not none
-  expect loaded(lower_town, ancestors(8) + [Resident { ..heir, home: 6 }]) is none
-  expect loaded(lower_town, ancestors(8) + [Resident { ..heir, parent: none }]) is none
+  expect loaded_habitat(lower_town, ancestors(8) + [heir]) is not none
+  expect loaded_habitat(lower_town, ancestors(8) + [Resident { ..heir, home: 6 }]) is none
+  expect loaded_habitat(lower_town, ancestors(8) + [Resident { ..heir, parent: none }]) is none
 }
 
 test "a saved habitat isn't loaded if two eggs share a nursery" {
   egg = Resident { ..heir_at(at(0, 20), 7), age: 0 }
-  expect loaded(lower_town, ancestors(8) + [egg, Resident { ..egg, age: 24 }]) is not none
-  expect loaded(lower_town, ancestors(8) + [egg, Resident { ..egg, age: 23 }]) is none
+  expect loaded_habitat(lower_town, ancestors(8) + [egg, Resident { ..egg, age: 24 }]) is not none
+  expect loaded_habitat(lower_town, ancestors(8) + [egg, Resident { ..egg, age: 23 }]) is none
 }

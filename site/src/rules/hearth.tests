@@ -1,14 +1,7 @@
-import ./building { Tool }
-import ./city { City, city_of }
-import ./habitat { with_residents }
+import ./cities { after_cut, city_of, square_city, square_city_with }
 import ./life
 import ./resident { Resident }
-import ./sketch { ancestors, at, heir_at, sketch }
-
-// The lines for a sketch whose first line is in this row.
-pub fn from_row(row: Int, lines: [Str]) -> List<Str> {
-  lines.list() + List.filled(23 - row - lines.size, "#"[..])
-}
+import ./sketch { ancestors, at, from_row, heir_at, sketch }
 
 fn lacking(row: Int, lines: [Str]) -> List<Need> {
   ice = sketch(from_row(row, lines))
@@ -58,32 +51,6 @@ test "a street can end at the edge of the ice, but doesn't go on in the next row
 test "the wish goes by the neighborhood's pressure, and not by the hearth's layer" {
   expect lacking(17, [".", "HN", "F."]) == [:wish(:street)]
   expect lit_in(20, ["NF", "H."]) == [7]
-}
-
-pub fn after_cut(take town: City, tool: Tool, column: Int, row: Int) -> City {
-  building.build(edit town, tool, at(column, row))
-  town
-}
-
-// Everyone's first city, with a hearth at (9, 19) that only lacks a chamber at (10, 18).
-pub fn nearly_square_city() -> City {
-  var town = City { ..City(4), warmth: 200 }
-  for (tool, column, row) in [
-    (Tool.door, 7, 20), (Tool.nursery, 7, 19), (Tool.farm, 8, 19), (Tool.hearth, 9, 19),
-    (Tool.melt, 10, 19), (Tool.melt, 9, 18),
-  ] {
-    town = after_cut(town, tool, column, row)
-  }
-
-  town
-}
-
-pub fn square_city() -> City { after_cut(nearly_square_city(), :melt, 10, 18) }
-
-// The square city, with someone grown who hatched at level 7 in each of these places.
-pub fn square_city_with(places: [Cell]) -> City {
-  town = square_city()
-  City { ..town, habitat: with_residents(town.habitat, places.map(cell => heir_at(cell, 7))) }
 }
 
 test "a hearth pays once for each of its level who's grown, as far as the food goes" {

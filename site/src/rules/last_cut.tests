@@ -1,6 +1,5 @@
 import random
-import ./city { city_of }
-import ./hearth { square_city }
+import ./cities { after_cut, city_of, square_city, square_city_with }
 import ./life
 import ./resident
 import ./sketch { at, grown_at }
@@ -17,8 +16,8 @@ test "a cut that's taken back at once leaves the city as it was, whatever the to
   )
 
   // With the sea shut off, even the door can be melted.
-  before = hearth.square_city_with([at(8, 19)])
-  start = hearth.after_cut(before, :refreeze, 7, 21)
+  before = square_city_with([at(8, 19)])
+  start = after_cut(before, :refreeze, 7, 21)
   var town = copy start, last = LastCut.nothing
   build(edit town, edit last, tool, at(column, row))
   expect town.habitat != start.habitat

@@ -1,5 +1,5 @@
 import ./building { Tool }
-import ./city { city_of }
+import ./cities { city_of }
 import ./player
 import ./sketch { ancestors, at, grown_at, heir_at }
 

@@ -46,3 +46,8 @@ pub fn sketch(lines: [Str]) -> Shell {
 
   drawn
 }
+
+// The lines for a sketch whose first line is in this row.
+pub fn from_row(row: Int, lines: [Str]) -> List<Str> {
+  lines.list() + List.filled(23 - row - lines.size, "#"[..])
+}
