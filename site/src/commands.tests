@@ -1,5 +1,5 @@
 import test_tabs { BrowserTab, css, wait }
-import ./playing { canvas, open_game, report, text, use, warmth }
+import ./playing { canvas, founders_census, open_game, report, text, use, warmth }
 
 with test_tabs
 
@@ -35,14 +35,12 @@ fn over_the_farm() -> BrowserTab {
   tab
 }
 
-fn has_its_farm(tab: BrowserTab) -> Bool { tab.texts(css(".census"))[7] == "3 grown, food for 5" }
-
 test "Enter doesn't use the tool on a cell that the ladder has left out of view" {
   tab = over_the_farm()
   tab.press_in("Go to level 1: Nobody yet", "enter")
   wait(2s)
   tab.press_in(canvas(), "enter")
-  expect has_its_farm(tab)
+  expect founders_census(tab) == "3 grown, food for 5"
 
   // The cursor has come to the middle of the view instead.
   expect report(tab) == "Solid ice, in layer 1."

@@ -1,6 +1,6 @@
 import random { Rng }
 import test_tabs { BrowserTab, TestColor, css, wait }
-import ./playing { canvas, open_paused, open_saved, save_of, text }
+import ./playing { canvas, click, open_paused, open_saved, save_of, text }
 import ./rules/cities { first_release, nearly_there }
 import ./rules/city { City, Entry }
 import ./rules/life
@@ -27,8 +27,7 @@ test "the first to reach a window ends the game, and the sky comes out" {
 
   // A click on the ice builds nothing.
   tab.point_at(canvas(), 150.0, 600.0)
-  tab.pointer_down()
-  tab.pointer_up()
+  click(tab)
   expect playing.warmth(tab) == "500"
 
   // Time has stood still since, and goes on when the player does.

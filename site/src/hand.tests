@@ -2,7 +2,7 @@ import json
 import random
 import test_tabs { BrowserTab, css, wait }
 import ./dock
-import ./playing { canvas, open_paused, point, report, save_key, save_of, spot, tap, warmth }
+import ./playing { canvas, click, open_paused, point, report, save_key, save_of, spot, tap, warmth }
 import ./words
 import ./rules/cities { city_of, first_city, nearly_there }
 import ./rules/city { City }
@@ -41,8 +41,7 @@ test "a tap on another cell, or a drag, starts again, but a mouse builds at once
   expect report(tab) == door_offer + asking and warmth(tab) == "40"
 
   tab.point_at(canvas(), place.x, place.y + 20.0)
-  tab.pointer_down()
-  tab.pointer_up()
+  click(tab)
   expect report(tab) == "A pressure door at level 7." and warmth(tab) == "28"
 }
 
@@ -114,10 +113,7 @@ fn take_step(tab: BrowserTab, step: Step, town: City) {
       point(tab, column, 19)
       point(tab, column, 20)
       if step is :enter(_) { tab.press_in(canvas(), "enter") }
-      if step is :click(_) {
-        tab.pointer_down()
-        tab.pointer_up()
-      }
+      if step is :click(_) { click(tab) }
     }
     :choose(tool) => tab.tap(dock.title_of(tool))
     :arrows => for key in ["left", "right"] { tab.press(key) }
@@ -211,8 +207,7 @@ test "every tool that doesn't work on a kind of cell says so as a refusal, to a 
     name = words.place(town, at(column, row))
     expect report(tab) == name
 
-    tab.pointer_down()
-    tab.pointer_up()
+    click(tab)
     reason = report(tab)
     expect reason != name and tab.is_visible(css(".verdict-refused"))
     if tile is :door | :nursery | :farm | :window | :hearth {
@@ -238,8 +233,7 @@ test "a refusal and a notice each stay for their own time, even if one cuts the 
   wait(1s)
   expect report(tab) == name
 
-  tab.pointer_down()
-  tab.pointer_up()
+  click(tab)
   tab.press("z")
   expect report(tab) == "There’s no cut to take back."
   wait(3s)

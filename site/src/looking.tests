@@ -3,7 +3,7 @@ import test_tabs { BrowserTab, wait }
 import ./camera { Point }
 import ./draw/people { Stride }
 import ./draw/reading { look_over }
-import ./playing { canvas, open_paused, report, save_key, save_of }
+import ./playing { canvas, click, open_paused, report, save_key, save_of }
 import ./rules/cities { city_of, first_city }
 import ./rules/city { City }
 import ./rules/resident { Resident }
@@ -97,8 +97,7 @@ test "only Look reaches past the grid, and not into the empty sky" {
   expect report(tab).starts_with("A window.")
   tab.press("6")
   expect report(tab).starts_with("Let a chamber or a fitting freeze")
-  tab.pointer_down()
-  tab.pointer_up()
+  click(tab)
   expect tab.stored(:local, save_key) == save_of(town)
 }
 

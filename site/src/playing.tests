@@ -7,35 +7,50 @@ import ./rules/sketch { at }
 
 pub fn canvas() -> Text { css("canvas") }
 
-pub fn open_game() -> BrowserTab {
-  tab = open_tab("/")
+// Few frames make a long wait quick to test. This lasts until one has been drawn.
+fn slow_down(tab: BrowserTab) {
   tab.set_frame_rate(2)
   wait(600ms)
+}
+
+pub fn open_game() -> BrowserTab {
+  tab = open_tab("/")
+  slow_down(tab)
   tab
 }
 
 pub const save_key = "upward-through-the-ice"
 
-pub fn open_saved(saved: Str) -> BrowserTab {
+// Opens the page with this as its save. `set_up` gets the tab before the page has loaded.
+pub fn visit_saved(saved: Str, set_up: fn(BrowserTab)) -> BrowserTab {
   tab = open_blank_tab()
+  set_up(tab)
   tab.store(:local, save_key, saved)
   tab.visit("/")
-  tab.set_frame_rate(2)
-  wait(600ms)
+  tab
+}
+
+pub fn open_saved(saved: Str) -> BrowserTab {
+  tab = visit_saved(saved, _ => {})
+  slow_down(tab)
   tab
 }
 
 // The city is paused before its first beat, on a phone that has a mouse and keys too.
 pub fn open_paused(town: City, width: Int = 390, height: Int = 640) -> BrowserTab {
-  tab = open_blank_tab()
-  tab.add_touch_screen()
-  tab.resize(width, height)
-  tab.store(:local, save_key, save_of(town))
-  tab.visit("/")
-  tab.click("Pause")
-  tab.set_frame_rate(2)
-  wait(600ms)
+  tab = visit_saved(save_of(town), blank => {
+    blank.add_touch_screen()
+    blank.resize(width, height)
+  })
+
+  pause_at_once(tab)
   tab
+}
+
+// For a page that has just loaded.
+pub fn pause_at_once(tab: BrowserTab) {
+  tab.click("Pause")
+  slow_down(tab)
 }
 
 pub fn save_of(town: City) -> Text { json.fill(`{"town": ?}`, town) }
@@ -51,11 +66,16 @@ pub fn point(tab: BrowserTab, column: Int, row: Int) {
   tab.point_at(canvas(), place.x, place.y)
 }
 
+// Clicks wherever the mouse is.
+pub fn click(tab: BrowserTab) {
+  tab.pointer_down()
+  tab.pointer_up()
+}
+
 pub fn use(tab: BrowserTab, tool: Str, column: Int, row: Int) {
   tab.click(tool)
   point(tab, column, row)
-  tab.pointer_down()
-  tab.pointer_up()
+  click(tab)
 }
 
 pub fn tap(tab: BrowserTab, column: Int, row: Int) {
@@ -81,3 +101,6 @@ pub fn text(tab: BrowserTab, selector: Str) -> Text { tab.texts(css(selector)).j
 pub fn report(tab: BrowserTab) -> Text { text(tab, ".report") }
 
 pub fn warmth(tab: BrowserTab) -> Text { text(tab, ".warmth b") }
+
+// What the ladder says of level 8.
+pub fn founders_census(tab: BrowserTab) -> Text { tab.texts(css(".census"))[7] }

@@ -1,7 +1,8 @@
 import random
-import test_tabs { BrowserTab, TestColor, becomes_true, css, open_blank_tab, wait }
+import test_tabs { BrowserTab, TestColor, becomes_true, css, wait }
 import ./playing {
-  canvas, color, open_game, open_paused, open_saved, point, report, save_of, spot, use, warmth,
+  canvas, click, color, founders_census, open_game, open_paused, open_saved, point, report, save_of,
+  spot, use, warmth,
 }
 import ./rules/cities { city_of, first_city, two_rooms }
 import ./rules/resident { Resident }
@@ -75,9 +76,7 @@ test "a resident glows with the level that they hatched at, and not the one that
 // Ora has just left column 6 of row 20 for column 5, on the way to a nursery.
 fn mid_stroke() -> BrowserTab {
   town = city_of(["N......F", "########", "########"], [grown_at(at(6, 20), 8)])
-  tab = open_blank_tab()
-  tab.store(:local, playing.save_key, save_of(town))
-  tab.visit("/")
+  tab = playing.visit_saved(save_of(town), _ => {})
   tab.click("Look")
   point(tab, 5, 20)
   expect becomes_true(1s, () => report(tab).contains("Ora is here"))
@@ -158,13 +157,6 @@ fn holding_refreeze() -> BrowserTab {
   tab.click("Refreeze")
   tab
 }
-
-fn click(tab: BrowserTab) {
-  tab.pointer_down()
-  tab.pointer_up()
-}
-
-fn founders_census(tab: BrowserTab) -> Text { tab.texts(css(".census"))[7] }
 
 test "after a zoom by the keys, the line is of the cell that's now under a resting mouse" {
   tab = holding_refreeze()

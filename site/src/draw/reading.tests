@@ -1,6 +1,6 @@
 // Lets a test read the canvas as a player would: a color, or a number. Places are given from the
 // middle of a cell, in the world's units, of which a cell has 60 each way.
-import test_tabs { BrowserTab, open_blank_tab, wait }
+import test_tabs { BrowserTab, wait }
 import ../camera { Camera, Point }
 import ../playing { canvas }
 import ../rules/city { City }
@@ -12,15 +12,13 @@ pub data Sight { tab: BrowserTab, shot: Camera }
 
 // Shows the whole city at once, paused and still, and sharp enough for its numbers to be read.
 pub fn look_over(town: City) -> Sight {
-  tab = open_blank_tab()
-  tab.resize(1280, 2100, pixel_ratio: 2.0)
-  tab.set_reduced_motion(true)
-  tab.store(:local, playing.save_key, playing.save_of(town))
-  tab.visit("/")
-  tab.set_frame_rate(2)
-  tab.click("Pause")
+  tab = playing.visit_saved(playing.save_of(town), blank => {
+    blank.resize(1280, 2100, pixel_ratio: 2.0)
+    blank.set_reduced_motion(true)
+  })
+
   tab.click("Look")
-  wait(600ms)
+  playing.pause_at_once(tab)
   box = tab.bounding_box(canvas())
   Sight { tab, shot: Camera(box.width, box.height) }
 }
