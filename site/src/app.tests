@@ -1,5 +1,5 @@
 import test_tabs { css, wait }
-import ./playing { canvas, color, open_game, point, report, spot, text, use, warmth }
+import ./playing { canvas, open_game, point, report, spot, text, use, warmth }
 import ./rules/cities { first_city, square_city_with }
 import ./rules/sketch { at }
 
@@ -25,22 +25,6 @@ test "a cut that would let the sea up is refused, and a door makes it possible" 
   use(tab, "Door", 7, 20)
   use(tab, "Melt", 7, 19)
   expect report(tab) == "A chamber at level 7." and warmth(tab) == "24"
-}
-
-test "water is drawn in the color of its pressure" {
-  tab = open_game()
-  expect color(tab, 8, 19).g > 100
-  use(tab, "Door", 7, 20)
-  use(tab, "Melt", 7, 19)
-  use(tab, "Melt", 8, 19)
-  use(tab, "Melt", 2, 22)
-  tab.click("Look")
-  wait(500ms)
-
-  // These are hsl(250 70% 15%) and hsl(212 70% 15%).
-  (seven, eight) = (color(tab, 8, 19), color(tab, 2, 22))
-  expect (seven.r, seven.g, seven.b) == (20, 11, 65)
-  expect (eight.r, eight.g, eight.b) == (11, 36, 65)
 }
 
 test "what can't be paid for isn't built until a tide brings more warmth" {

@@ -1,5 +1,7 @@
 import random { Rng }
-import test_tabs { BrowserTab, TestColor, css, wait }
+import test_tabs { BrowserTab, css, wait }
+import ./draw/colors { Rgb }
+import ./draw/reading { pixel, sight_of }
 import ./playing { canvas, click, open_paused, open_saved, save_of, text }
 import ./rules/cities { first_release, nearly_there }
 import ./rules/city { City, Entry }
@@ -11,13 +13,13 @@ import ./rules/sketch { at, grown_at }
 with test_tabs
 
 // The sky just over the horizon, at the right of the view.
-fn sky_blue(tab: BrowserTab) -> Int { tab.color_at(canvas(), 900.0, 400.0).b }
+fn sky_blue(tab: BrowserTab) -> Int { blue_at(tab, 900, 400) }
 
 test "the first to reach a window ends the game, and the sky comes out" {
   set_time_limit(120s)
   tab = open_saved(save_of(nearly_there()))
   expect text(tab, ".guide h2") == "Someone is on their way"
-  expect tab.color_at(canvas(), 900.0, 100.0).b == 11
+  expect blue_at(tab, 900, 100) == 11
   wait(8s)
   expect text(tab, ".ending h2") == "Voumi sees the stars"
   expect tab.texts(css(".line li"))
@@ -85,7 +87,7 @@ test "the best score outlasts a slower city, and a new city has no sky yet" {
   expect (tab.stored(:local, playing.save_key) else "").contains(`"best_tide":41`)
   tab.click("Go to level 1: Nobody yet")
   wait(2s)
-  expect tab.color_at(canvas(), 900.0, 100.0).b == 11
+  expect blue_at(tab, 900, 100) == 11
 }
 
 test "the clock still runs if another tab takes over while the player is asked about new ice" {
@@ -104,17 +106,21 @@ fn canvas_size(tab: BrowserTab) -> (Int, Int) {
   (box.width.to_int_clamped(), box.height.to_int_clamped())
 }
 
-fn pixel(tab: BrowserTab, x: Int, y: Int) -> TestColor { tab.color_at(canvas(), F64(x), F64(y)) }
+fn blue_at(tab: BrowserTab, x: Int, y: Int) -> Int { pixel(tab, F64(x), F64(y)).2 }
 
-fn is_like(seen: TestColor, r: Int, g: Int, b: Int) -> Bool {
-  (seen.r - r).abs() + (seen.g - g).abs() + (seen.b - b).abs() < 30
+fn is_like(seen: Rgb, wanted: Rgb) -> Bool {
+  (seen.0 - wanted.0).abs() + (seen.1 - wanted.1).abs() + (seen.2 - wanted.2).abs() < 30
+}
+
+fn has_color(tab: BrowserTab, x: Int, y: Int, wanted: Rgb) -> Bool {
+  is_like(pixel(tab, F64(x), F64(y)), wanted)
 }
 
 // How far down the canvas the pale top of the ice is. One pale pixel may be just a star.
 fn horizon(tab: BrowserTab, width: Int, height: Int) -> Int? {
   for y in 0..height {
-    across = [3, 4, 5, 6, 7].map(tenths => pixel(tab, width * tenths / 10, y))
-    if across.count(seen => seen.b > 200 and seen.r < 190) > 1 { return y }
+    across = [3, 4, 5, 6, 7].map(tenths => pixel(tab, F64(width * tenths / 10), F64(y)))
+    if across.count(((red, _, blue)) => blue > 200 and red < 190) > 1 { return y }
   }
 
   none
@@ -125,11 +131,11 @@ fn horizon(tab: BrowserTab, width: Int, height: Int) -> Int? {
 fn shows_stargazing(tab: BrowserTab) -> Bool {
   (width, height) = canvas_size(tab)
   ground = horizon(tab, width, height) else return false
-  if ground < 40 or ground > height - 15 or pixel(tab, width / 2, 5).b < 20 { return false }
+  if ground < 40 or ground > height - 15 or blue_at(tab, width / 2, 5) < 20 { return false }
   for y in ground - 6..ground + 12 by 2 {
     for x in 10..width - 10 by 3 {
-      if not is_like(pixel(tab, x, y), 241, 213, 177) { continue }
-      if any up in 1..20 { is_like(pixel(tab, x, y - up), 227, 185, 100) } { return true }
+      if not has_color(tab, x, y, colors.level_two_body) { continue }
+      if any up in 1..20 { has_color(tab, x, y - up, colors.brass) } { return true }
     }
   }
 
@@ -147,10 +153,10 @@ fn new_ice_shows_founders(tab: BrowserTab) -> Bool {
   var founders = 0, last_body = -100, has_nursery = false, has_farm = false
   for x in max(width / 2 - 150, 0)..width / 2 + 150 by 4 {
     for y in max(height - 260, 0)..height by 3 {
-      seen = pixel(tab, x, y)
-      if is_like(seen, 245, 143, 174) { has_nursery = true }
-      if is_like(seen, 55, 196, 140) { has_farm = true }
-      if (seen.r, seen.g, seen.b) != (177, 207, 241) { continue }
+      seen = pixel(tab, F64(x), F64(y))
+      if is_like(seen, colors.nursery_cup) { has_nursery = true }
+      if is_like(seen, (55, 196, 140)) { has_farm = true }
+      if seen != colors.founder_body { continue }
       if x - last_body > 20 { founders += 1 }
       last_body = x
     }
@@ -274,17 +280,17 @@ test "if the window has gone, an ending that's seen again still shows the sky an
   wait(6s)
   (width, height) = canvas_size(tab)
   ground = horizon(tab, width, height) else panic("there's no ice")
-  expect ground > 25 and pixel(tab, width / 2, 5).b >= 20
+  expect ground > 25 and blue_at(tab, width / 2, 5) >= 20
   expect any x in 0..width / 4 {
-    any y in ground..height { is_like(pixel(tab, 2 * x, y), 241, 213, 177) }
+    any y in ground..height { has_color(tab, 2 * x, y, colors.level_two_body) }
   }
 }
 
-// `spot` goes by a view that rests at the sea, so this finds the nursery's shell only in that view.
+// The founders' nursery and the dark of the deep water are where a view from the sea has them.
 fn rests_at_the_sea(tab: BrowserTab) -> Bool {
-  (nursery, sea) = (playing.spot(tab, 6, 21), playing.spot(tab, 0, 23))
-  is_like(tab.color_at(canvas(), nursery.x, nursery.y + 17.5), 245, 143, 174)
-    and tab.color_at(canvas(), sea.x, sea.y + 60.0).g < 80
+  sight = sight_of(tab)
+  (_, green, _) = sight.color(at(0, 23), 0.0, 65.0)
+  is_like(sight.color(at(6, 21), 0.0, 19.0), colors.nursery_cup) and green < 80
 }
 
 test "carrying the news down takes the view to the sea and leaves it there, and the ending goes on" {
@@ -308,7 +314,7 @@ fn domes_in_use(tab: BrowserTab) -> List<Int> {
   ground = horizon(tab, width, height) else panic("there's no ice")
   [4, 5, 6].filter(column => {
     x = playing.spot(tab, column, 0).x.to_int_clamped()
-    any y in ground - 10..ground + 4 { is_like(pixel(tab, x, y), 241, 213, 177) }
+    any y in ground - 10..ground + 4 { has_color(tab, x, y, colors.level_two_body) }
   })
 }
 

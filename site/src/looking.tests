@@ -1,8 +1,9 @@
 // The page's tests of finding someone with Look.
 import test_tabs { BrowserTab, wait }
 import ./camera { Point }
+import ./draw/colors
 import ./draw/people { Stride }
-import ./draw/reading { look_over }
+import ./draw/reading { look_over, pixel }
 import ./playing { canvas, click, open_paused, report, save_key, save_of }
 import ./rules/cities { city_of, first_city }
 import ./rules/city { City }
@@ -19,8 +20,7 @@ fn founder_in(tab: BrowserTab, column: Int) -> Point {
   for across in -27..=27 by 3 {
     for down in -6..=60 by 3 {
       place = Point { x: start.x + F64(across), y: start.y + F64(down) }
-      seen = tab.color_at(canvas(), place.x, place.y)
-      if (seen.r, seen.g, seen.b) == (177, 207, 241) { body.push(place) }
+      if pixel(tab, place.x, place.y) == colors.founder_body { body.push(place) }
     }
   }
 

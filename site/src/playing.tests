@@ -1,6 +1,6 @@
 // Steps and questions that the page's tests share.
 import json
-import test_tabs { BrowserTab, TestColor, css, open_blank_tab, open_tab, role, wait }
+import test_tabs { BrowserTab, css, open_blank_tab, open_tab, role, wait }
 import ./camera { Camera, Point }
 import ./rules/city { City }
 import ./rules/sketch { at }
@@ -47,6 +47,15 @@ pub fn open_paused(town: City, width: Int = 390, height: Int = 640) -> BrowserTa
   tab
 }
 
+// The view opens on the highest resident, and `spot` needs it to be at the sea.
+pub fn open_at_the_sea(town: City) -> BrowserTab {
+  tab = open_paused(town)
+  tab.resize(1280, 800)
+  tab.click(css("li:last-child .rung"))
+  wait(2s)
+  tab
+}
+
 // For a page that has just loaded.
 pub fn pause_at_once(tab: BrowserTab) {
   tab.click("Pause")
@@ -55,10 +64,15 @@ pub fn pause_at_once(tab: BrowserTab) {
 
 pub fn save_of(town: City) -> Text { json.fill(`{"town": ?}`, town) }
 
+// The view that rests at the sea, with its first zoom.
+pub fn first_shot(tab: BrowserTab) -> Camera {
+  box = tab.bounding_box(canvas())
+  Camera(box.width, box.height)
+}
+
 // Where a cell is on the canvas, as long as the view hasn't been moved.
 pub fn spot(tab: BrowserTab, column: Int, row: Int) -> Point {
-  box = tab.bounding_box(canvas())
-  Camera(box.width, box.height).screen_at(camera.center_of(at(column, row)))
+  first_shot(tab).screen_at(camera.center_of(at(column, row)))
 }
 
 pub fn point(tab: BrowserTab, column: Int, row: Int) {
@@ -89,11 +103,6 @@ pub fn settle_level_seven(tab: BrowserTab) {
   use(tab, "Door", 7, 20)
   use(tab, "Nursery", 7, 19)
   use(tab, "Farm", 8, 19)
-}
-
-pub fn color(tab: BrowserTab, column: Int, row: Int) -> TestColor {
-  place = spot(tab, column, row)
-  tab.color_at(canvas(), place.x, place.y)
 }
 
 pub fn text(tab: BrowserTab, selector: Str) -> Text { tab.texts(css(selector)).join("|") }

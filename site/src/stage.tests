@@ -1,109 +1,24 @@
 import random
-import test_tabs { BrowserTab, TestColor, becomes_true, css, wait }
+import test_tabs { BrowserTab, css, wait }
+import ./draw/colors
+import ./draw/reading { pixel }
 import ./playing {
-  canvas, click, color, founders_census, open_game, open_paused, open_saved, point, report, save_of,
+  canvas, click, founders_census, open_at_the_sea, open_game, open_paused, point, report, save_of,
   spot, use, warmth,
 }
 import ./rules/cities { city_of, first_city, two_rooms }
-import ./rules/resident { Resident }
 import ./rules/sketch { at, grown_at }
 
 with test_tabs
 
-fn open_two_rooms() -> BrowserTab {
-  tab = open_saved(save_of(two_rooms()))
-  tab.click("Pause")
-  tab.click("Go to level 8: 2 grown, food for 3")
-  wait(2s)
-  tab
-}
-
-fn rgb(seen: TestColor) -> (Int, Int, Int) { (seen.r, seen.g, seen.b) }
-
-// The color a few pixels inside a cell's right edge, clear of whatever is drawn in its middle.
-fn water(tab: BrowserTab, column: Int, row: Int) -> TestColor {
-  place = spot(tab, column, row)
-  tab.color_at(canvas(), place.x + 16.0, place.y + 12.0)
-}
-
 test "a cut over an occupied room is refused, and leaves the ice and the warmth as they were" {
-  tab = open_two_rooms()
+  tab = open_at_the_sea(two_rooms())
   use(tab, "Melt", 3, 17)
   expect report(tab) == "This would put Sevu at level 6, and they can only bear levels 7 to 8."
   expect warmth(tab) == "40"
   tab.click("Look")
   point(tab, 3, 17)
   expect report(tab) == "Solid ice, in layer 6."
-}
-
-test "a cut over an empty room goes ahead, and the whole room changes color" {
-  tab = open_two_rooms()
-  expect rgb(water(tab, 6, 19)) == (20, 11, 65)
-  use(tab, "Melt", 6, 17)
-  tab.click("Look")
-  wait(2s)
-
-  // This is hsl(282 70% 15%).
-  expect rgb(water(tab, 6, 19)) == (49, 11, 65)
-  expect warmth(tab) == "32"
-}
-
-test "an egg is drawn in its nursery, in the color of its level" {
-  egg = Resident { ..grown_at(at(3, 20), 7), age: 10, parent: 0 }
-  tab = open_saved(save_of(city_of(["###N#N", "######", "######"], [grown_at(at(9, 23), 8), egg])))
-  tab.click("Pause")
-  tab.click("Go to level 8: 1 grown, food for 3")
-  wait(2s)
-
-  // Its yolk is hsl(250 70% 60%).
-  (full, empty) = (spot(tab, 3, 20), spot(tab, 5, 20))
-  expect rgb(tab.color_at(canvas(), full.x, full.y + 3.0)) == (105, 82, 224)
-  expect rgb(tab.color_at(canvas(), empty.x, empty.y + 3.0)) != (105, 82, 224)
-}
-
-test "a resident glows with the level that they hatched at, and not the one that they're in" {
-  tab = open_saved(save_of(city_of(["###D", "####", "####"], [grown_at(at(3, 20), 8)])))
-  tab.set_reduced_motion(true)
-  tab.reload()
-  tab.click("Go to level 8: 1 grown, food for 3")
-  wait(2s)
-
-  // This is hsl(212 70% 82%).
-  place = spot(tab, 3, 20)
-  expect rgb(tab.color_at(canvas(), place.x, place.y - 7.0)) == (177, 207, 241)
-}
-
-// Ora has just left column 6 of row 20 for column 5, on the way to a nursery.
-fn mid_stroke() -> BrowserTab {
-  town = city_of(["N......F", "########", "########"], [grown_at(at(6, 20), 8)])
-  tab = playing.visit_saved(save_of(town), _ => {})
-  tab.click("Look")
-  point(tab, 5, 20)
-  expect becomes_true(1s, () => report(tab).contains("Ora is here"))
-  tab
-}
-
-// Looks for the color of a founder's body, which is hsl(212 70% 82%).
-fn shows_a_founder(tab: BrowserTab, column: Int, row: Int) -> Bool {
-  place = spot(tab, column, row)
-  offsets = [-18.0, -12.0, -6.0, 0.0, 6.0, 12.0, 18.0]
-  offsets.any(across => offsets.any(down => {
-    rgb(tab.color_at(canvas(), place.x + across, place.y + down)) == (177, 207, 241)
-  }))
-}
-
-test "a pause leaves a swimmer drawn where they are, and not in the cell that they've left" {
-  set_time_limit(120s)
-  tab = mid_stroke()
-  tab.press("p")
-  tab.set_frame_rate(2)
-  if each(true, false) {
-    use(tab, "Refreeze", 6, 20)
-    expect report(tab) == "Solid ice, in layer 7."
-  }
-
-  wait(2s)
-  expect not shows_a_founder(tab, 6, 20) and shows_a_founder(tab, 5, 20)
 }
 
 test "a pinch builds nothing" {
@@ -194,7 +109,7 @@ test "a click that slips over a cell's edge cuts neither cell" {
 // this looks a little above and below too.
 fn is_in_outline(tab: BrowserTab, x: F64, y: F64) -> Bool {
   [0.0, -10.0, 10.0].any(down => [-1.0, 1.0].all(way => any out in -10..135 {
-    rgb(tab.color_at(canvas(), x + way * F64(out), y + down)) is (255, 255, 255) | (157, 255, 207)
+    [colors.white, colors.green].has(pixel(tab, x + way * F64(out), y + down))
   }))
 }
 

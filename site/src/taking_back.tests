@@ -1,7 +1,7 @@
 // The page's tests of taking back the last cut. The rule itself has rules/last_cut.tests.
 import json { Json }
 import test_tabs { BrowserTab, becomes_true, css, wait }
-import ./playing { canvas, open_paused, point, report, save_key, save_of, tap, text, use, warmth }
+import ./playing { canvas, open_at_the_sea, open_paused, point, report, save_key, save_of, tap, text, use, warmth }
 import ./rules/cities {
   after_cut, city_of, first_city, nearly_square_city, nearly_there, square_city,
 }
@@ -18,15 +18,6 @@ Saved is Json
 
 fn saved_city(tab: BrowserTab) -> City {
   json.decode<Saved>(tab.stored(:local, save_key) else panic("nothing was saved")).town
-}
-
-// The view opens on the highest resident, and `spot` needs it to be at the sea.
-fn open_at_the_sea(town: City) -> BrowserTab {
-  tab = open_paused(town)
-  tab.resize(1280, 800)
-  tab.click(css("li:last-child .rung"))
-  wait(2s)
-  tab
 }
 
 // The mouse comes from another cell, which clears a notice.

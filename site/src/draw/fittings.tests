@@ -1,11 +1,11 @@
 import test_tabs
 import ../rules/cities { city_of, one_founder }
 import ../rules/sketch { at, grown_at }
-import ./reading { Rgb, Sight, look_over }
+import ./colors { Rgb }
+import ./reading { Sight, look_over }
 
 with test_tabs
 
-const brass_rgb: Rgb = (227, 185, 100)
 const fruit_rgb: Rgb = (226, 255, 154)
 
 // These are hsl(250 70% 19%) and hsl(212 70% 19%).
@@ -16,13 +16,15 @@ test "a door is brass, and shows the pressure on each side that's open" {
   set_time_limit(120s)
   sight = look_over(one_founder(["#.", "#D", "#."]))
   door = at(1, 21)
-  expect sight.color(door, 22.0, 0.0) == brass_rgb
+  expect sight.color(door, 22.0, 0.0) == colors.brass
   expect sight.color(door, 0.0, -29.0) == level_seven
     and sight.color(door, 0.0, 29.0) == level_eight
 
   // Each of those has a brass collar, and there's none toward the ice.
-  expect sight.color(door, 11.3, -29.0) == brass_rgb and sight.color(door, 11.3, 29.0) == brass_rgb
-  expect sight.color(door, 29.0, 11.3) != brass_rgb and sight.color(door, -29.0, 11.3) != brass_rgb
+  expect sight.color(door, 11.3, -29.0) == colors.brass
+    and sight.color(door, 11.3, 29.0) == colors.brass
+  expect sight.color(door, 29.0, 11.3) != colors.brass
+    and sight.color(door, -29.0, 11.3) != colors.brass
 }
 
 test "a door is shut unless someone is in it" {
@@ -59,6 +61,6 @@ test "a window has a dome over the ice, a nursery has a cup, and a plain chamber
   set_time_limit(120s)
   sight = look_over(one_founder(["#W###N###."] + List.filled(22, "#"[..])))
   cells = [at(1, 0), at(5, 0), at(9, 0)]
-  expect cells.filter(cell => sight.color(cell, 0.0, -49.0) == brass_rgb) == [at(1, 0)]
-  expect cells.filter(cell => sight.color(cell, 0.0, 19.0) == (245, 143, 174)) == [at(5, 0)]
+  expect cells.filter(cell => sight.color(cell, 0.0, -49.0) == colors.brass) == [at(1, 0)]
+  expect cells.filter(cell => sight.color(cell, 0.0, 19.0) == colors.nursery_cup) == [at(5, 0)]
 }

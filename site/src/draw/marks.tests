@@ -4,14 +4,10 @@ import ../rules/cities { first_city, two_rooms }
 import ../rules/grid { Cell }
 import ../rules/city { City }
 import ../rules/sketch { at, grown_at }
-import ./reading { Rgb, Sight, look_over }
+import ./colors { Rgb, amber, green, red, white }
+import ./reading { Sight, look_over, sight_of }
 
 with test_tabs
-
-const white: Rgb = (255, 255, 255)
-const green: Rgb = (157, 255, 207)
-const amber: Rgb = (255, 212, 121)
-const red: Rgb = (255, 107, 122)
 
 // The city can pay for a farm, but not for a nursery.
 fn over_two_rooms() -> Sight { look_over(City { ..two_rooms(), warmth: 15 }) }
@@ -73,9 +69,7 @@ test "the cells that a tool could go in are marked, and the rest aren't" {
 }
 
 // The amber of the ring around the first door's cell, and of the patch behind the words over it.
-fn first_step_marks(tab: test_tabs.BrowserTab) -> (Bool, Bool) {
-  box = tab.bounding_box(playing.canvas())
-  sight = Sight { tab, shot: camera.Camera(box.width, box.height) }
+fn first_step_marks(sight: Sight) -> (Bool, Bool) {
   (
     any out in 17..24 { sight.color(at(7, 20), 0.0, F64(out)) == amber },
     [-90.0, 0.0, 90.0].all(across => sight.color(at(7, 20), across, -70.0) == amber),
@@ -85,11 +79,11 @@ fn first_step_marks(tab: test_tabs.BrowserTab) -> (Bool, Bool) {
 test "the first door's place is ringed and labeled for as long as the city has no door" {
   set_time_limit(120s)
   tab = playing.open_paused(first_city(), width: 1280, height: 800)
-  expect first_step_marks(tab) == (true, true)
+  expect first_step_marks(sight_of(tab)) == (true, true)
   playing.use(tab, "Door", 7, 20)
   wait(2s)
-  expect first_step_marks(tab) == (false, false)
+  expect first_step_marks(sight_of(tab)) == (false, false)
   tab.click("Take back")
   wait(2s)
-  expect first_step_marks(tab) == (true, true)
+  expect first_step_marks(sight_of(tab)) == (true, true)
 }

@@ -1,14 +1,23 @@
-// Lets a test read the canvas as a player would: a color, or a number. Places are given from the
-// middle of a cell, in the world's units, of which a cell has 60 each way.
+// Lets a test read the canvas as a player would: a color, or a number.
 import test_tabs { BrowserTab, wait }
 import ../camera { Camera, Point }
 import ../playing { canvas }
 import ../rules/city { City }
 import ../rules/grid { Cell }
+import ./colors { Rgb }
 
-pub type Rgb = (Int, Int, Int)
+// The place is in the screen's pixels, from the canvas's top left corner.
+pub fn pixel(tab: BrowserTab, x: F64, y: F64) -> Rgb {
+  seen = tab.color_at(canvas(), x, y)
+  (seen.r, seen.g, seen.b)
+}
 
+// Reads the canvas by its cells. Places are given from the middle of a cell, in the world's units,
+// of which a cell has 60 each way.
 pub data Sight { tab: BrowserTab, shot: Camera }
+
+// It's right as long as the view rests at the sea, with its first zoom.
+pub fn sight_of(tab: BrowserTab) -> Sight { Sight { tab, shot: playing.first_shot(tab) } }
 
 // Shows the whole city at once, paused and still, and sharp enough for its numbers to be read.
 pub fn look_over(town: City) -> Sight {
@@ -19,8 +28,7 @@ pub fn look_over(town: City) -> Sight {
 
   tab.click("Look")
   playing.pause_at_once(tab)
-  box = tab.bounding_box(canvas())
-  Sight { tab, shot: Camera(box.width, box.height) }
+  sight_of(tab)
 }
 
 pub fn Sight.point(self, tool: Str, cell: Cell) {
@@ -31,9 +39,8 @@ pub fn Sight.point(self, tool: Str, cell: Cell) {
 
 pub fn Sight.color(self, cell: Cell, across: F64, down: F64) -> Rgb {
   middle = camera.center_of(cell)
-  pixel = @shot.screen_at(Point { x: middle.x + across, y: middle.y + down })
-  seen = @tab.color_at(canvas(), pixel.x, pixel.y)
-  (seen.r, seen.g, seen.b)
+  place = @shot.screen_at(Point { x: middle.x + across, y: middle.y + down })
+  pixel(@tab, place.x, place.y)
 }
 
 pub type Ink = dark | light

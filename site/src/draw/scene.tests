@@ -1,12 +1,11 @@
 import test_tabs { wait }
-import ../camera { Camera }
 import ../playing
 import ../rules/cities { nearly_there, one_founder, with_residents }
 import ../rules/grid { Cell }
 import ../rules/life
 import ../rules/resident { Resident }
 import ../rules/sketch { at, grown_at }
-import ./reading { Sight, look_over }
+import ./reading { Sight, look_over, sight_of }
 
 with test_tabs
 
@@ -51,8 +50,7 @@ test "the ending's line of ancestors passes behind a resident, and doesn't run i
   sight = look_over(town)
   sight.tab.click("See the ending again")
   wait(4s)
-  box = sight.tab.bounding_box(playing.canvas())
-  ended = Sight { tab: sight.tab, shot: Camera(box.width, box.height) }
+  ended = sight_of(sight.tab)
   colors = List.filled_by(48, step => ended.color(door, 0.0, 0.5 * F64(step) - 24.0))
 
   // The face is hsl(348 70% 82%).
