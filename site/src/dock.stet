@@ -34,10 +34,10 @@ pub view Dock() {
       <p class="report verdict-{notice.verdict.name}" role="status">
         <span>{notice.sentence}</span>
       </p>
-    } else if hand.shown is some(shown) {
-      <p class="report verdict-{shown.verdict.name}" class.caution={shown.warns()} role="status">
+    } else if hand.said is some(shown) {
+      <p class="report verdict-{shown.verdict.name}" class.caution={shown.is_warning} role="status">
         <span>
-          if shown.warns() { <Icon name={icons.triangle_alert}/> }
+          if shown.is_warning { <Icon name={icons.triangle_alert}/> }
           {shown.sentence}
         </span>
       </p>

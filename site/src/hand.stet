@@ -1,7 +1,8 @@
 // The tool that the player holds, and the cell that they're pointing it at.
 import ./draw/marks { Burst }
 import ./game
-import ./preview { Notice, Preview }
+import ./messages { Message }
+import ./preview { Preview }
 import ./rules/building { Tool }
 import ./rules/grid { Cell }
 import ./rules/habitat { Danger }
@@ -16,23 +17,30 @@ pub var cursor: Cell? = none
 pub var bursts: List<Burst> = []
 
 // The last refusal. It stays up for a while, even if whoever it was about swims away.
-var refusal: Preview? = none
+var refusal: (Preview, Message)? = none
 
 // For a while, the line says this in place of a preview.
-pub var notice: Notice? = none
+pub var notice: Message? = none
 
 // A finger can't hover, so its first tap only puts the cursor down. Then a second tap uses the
 // tool.
 var is_tapped = false
 
 live under_cursor = @cursor.map(cell => if @is_tapped {
-  preview.of_tap(game.town, @tool, cell)
+  preview.of_attempt(game.town, @tool, cell)
 } else {
   preview.of(game.town, @tool, cell)
 })
 
 // The tools are put away during the ending.
-pub live shown: Preview? = if game.is_ending { none } else { @refusal else @under_cursor }
+pub live shown: Preview? =
+  if game.is_ending { none } else { @refusal.map(it => it.0) else @under_cursor }
+
+pub live said: Message? = @refusal.map(it => it.1) else @under_cursor.map(it => if @is_tapped {
+  messages.of_first_tap(game.town, it)
+} else {
+  messages.of_preview(game.town, it)
+})
 
 pub live sites: List<Cell> = if not game.is_ending and @tool is some(held) {
   building.sites_for(game.town, held)
@@ -111,14 +119,14 @@ pub fn take_back() {
   cut = game.take_back() catch failure {
     sound.refused()
     return hold_notice(match failure {
-      Refusal(reason) => preview.not_taken_back(reason)
-      Danger(danger) => preview.unsafe_to_take_back(game.town, danger)
+      Refusal(reason) => messages.not_taken_back(reason)
+      Danger(danger) => messages.unsafe_to_take_back(game.town, danger)
       Fault(_) => panic("the ice held before the last cut, and has had no other since")
     })
   }
 
   @bursts.push(Burst { cell: cut.cell, is_refusal: false, caption: signed(cut.paid) })
-  hold_notice(preview.taken_back(cut))
+  hold_notice(messages.taken_back(cut))
   stage.bring_into_view(cut.cell)
 }
 
@@ -129,12 +137,12 @@ fn signed(change: Int) -> Text {
 action hold_refusal(reason: Preview) {
   restart if running
 
-  @refusal = reason
+  @refusal = (reason, messages.of_preview(game.town, reason))
   await sleep(2.5s)
   @refusal = none
 }
 
-action hold_notice(news: Notice) {
+action hold_notice(news: Message) {
   restart if running
 
   @notice = news

@@ -180,7 +180,7 @@ test "whatever comes between taps, a finger builds just the cut that the line as
     take_step(tab, step, town)
     expect is_saved(tab, town)
     if tapped is some(column) {
-      expected = preview.of(town, held, at(column, 20))
+      expected = messages.of_preview(town, preview.of(town, held, at(column, 20)))
       if expected.verdict == :allowed { expect report(tab) == expected.sentence + asking }
       expect report(tab).ends_with(asking) == (expected.verdict == :allowed)
     } else {

@@ -1,13 +1,11 @@
-// What the player is told about a cell, before and after they use a tool on it.
+// What would come of using a tool on a cell. These are only the facts, and messages.stet words them.
 import ./rules/building { Obstacle, Plan, Tool }
 import ./rules/city { City }
 import ./rules/food
 import ./rules/grid { Cell, Level, cell_count, sea_level, top_level }
 import ./rules/habitat { Danger, Habitat }
-import ./rules/hearth
-import ./rules/last_cut { Cut, Refusal }
-import ./rules/shell { Fault, Shell, Tile }
-import ./words
+import ./rules/hearth { Need }
+import ./rules/shell { Fault, Shell }
 
 pub type Verdict = neutral | allowed | costly | refused
 
@@ -19,19 +17,39 @@ pub data Shortage { level: Level, food: Int, mouths: Int }
 // A level that would have a lit hearth where it has none, or none where it has one.
 pub data Lighting { level: Level, is_lit: Bool }
 
+// What the player would get for the price.
+pub data Offer {
+  tool: Tool,
+  level: Level,       // The cell's, after the cut.
+  reward: Size,       // From a relic.
+  needs: List<Need>,  // All that would keep a new hearth cold.
+}
+
+// The reason for a verdict.
+pub type Finding =
+  | only_looking
+  | only_pointing  // At a cell that the tool doesn't work on.
+  | wrong_tile(Tool)
+  | out_of_reach
+  | fault(Fault)
+  | danger(Danger)
+  | offer(Offer)
+
 pub data Preview {
   cell: Cell,
   verdict: Verdict,
-  sentence: Text,
+  finding: Finding,
   cost: Size? = none,
   shifts: List<Shift> = [],  // The other chambers whose pressure would change.
   shortages: List<Shortage> = [],
   lightings: List<Lighting> = [],
-  at_risk: Size? = none,  // The resident for whose sake it's refused.
 }
 
-// What came of pressing Take back, which has no preview.
-pub data Notice { verdict: Verdict, sentence: Text }
+// The resident for whose sake it's refused.
+pub fn Preview.at_risk(self) -> Size? {
+  :danger(danger) = @finding else return none
+  danger.who()
+}
 
 pub fn Preview.warns(self) -> Bool {
   not @shortages.is_empty() or @lightings.any(lighting => not lighting.is_lit)
@@ -122,7 +140,7 @@ pub fn of(town: City, tool: Tool?, cell: Cell) -> Preview {
   }
 
   // Whoever is pointed out would really be harmed.
-  claim if result.at_risk is some(who) and tool is some(held) {
+  claim if result.at_risk() is some(who) and tool is some(held) {
     who < town.habitat.residents.size
       and not habitat.is_safe_in(
         town.habitat.shell.after(cell, held.makes),
@@ -130,43 +148,31 @@ pub fn of(town: City, tool: Tool?, cell: Cell) -> Preview {
       )
   }
 
-  held = tool else return Preview { cell, verdict: :neutral, sentence: words.look_at(town, cell) }
+  held = tool else return Preview { cell, verdict: :neutral, finding: :only_looking }
   planned = building.plan(town, held, cell) catch refusal {
     return match refusal {
-      Obstacle(:out_of_reach) => refused(cell, "No grown resident can get there yet.")
-      Obstacle(_) => Preview { cell, verdict: :neutral, sentence: words.place(town, cell) }
-      Fault(fault) => refused(cell, fault_sentence(fault))
-      Danger(danger) => endangering(town, cell, danger)
+      Obstacle(:out_of_reach) => refused(cell, :out_of_reach)
+      Obstacle(_) => Preview { cell, verdict: :neutral, finding: :only_pointing }
+      Fault(fault) => refused(cell, :fault(fault))
+      Danger(danger) => refused(cell, :danger(danger))
     }
   }
 
-  shifts = shifts_in(town, planned, cell)
-  shortages = shortages_in(town, planned)
-  lightings = lightings_in(town.habitat.shell, planned.habitat.shell)
-  shortfall = planned.cost - town.warmth
-  var sentence = "{offer(town, held, planned, cell)}, {price(planned.cost)}."
-  if planned.reward > 0 { sentence.add(" A relic here will give {planned.reward}.") }
-  if shifts.first() is some(shift) { sentence.add(" {shift_sentence(town, shifts, shift)}") }
-  if held == :hearth { sentence.add(coldness(planned.habitat.shell, cell)) }
-  for short in shortages {
-    sentence.add(" Level {short.level} would have food for {short.food} of its {short.mouths}.")
-  }
-
-  for lighting in lightings { sentence.add(" {lighting_sentence(lighting)}") }
-  if shortfall > 0 { sentence.add(" You need {shortfall} more.") }
+  after = planned.habitat.shell
+  needs: List<Need> = if held == :hearth { hearth.lacks(after, cell) } else { [] }
   Preview {
     cell,
-    verdict: if shortfall > 0 { :costly } else { :allowed },
-    sentence,
+    verdict: if planned.cost > town.warmth { :costly } else { :allowed },
+    finding: :offer(Offer { tool: held, level: after.level(cell), reward: planned.reward, needs }),
     cost: planned.cost,
-    shifts,
-    shortages,
-    lightings,
+    shifts: shifts_in(town, planned, cell),
+    shortages: shortages_in(town, planned),
+    lightings: lightings_in(town.habitat.shell, after),
   }
 }
 
-// What's shown when a tool is tried on a cell. Pointing only names a cell that the tool doesn't
-// work on, but this says why it doesn't.
+// For a tool that's tried on a cell. Pointing at a cell that the tool doesn't work on is neutral,
+// but trying it there is refused.
 pub fn of_attempt(town: City, tool: Tool?, cell: Cell) -> Preview {
   claim if tool is some(held) {
     (result.verdict == :refused) == not building.is_allowed(town.habitat, held, cell)
@@ -174,60 +180,14 @@ pub fn of_attempt(town: City, tool: Tool?, cell: Cell) -> Preview {
 
   claim if result.verdict != :refused { result == of(town, tool, cell) }
 
-  tile = town.habitat.shell.tile(cell)
-  if tool is some(held) and not building.works_on(held, tile) {
-    return refused(cell, wrong_tile_sentence(held, tile))
+  if tool is some(held) and not building.works_on(held, town.habitat.shell.tile(cell)) {
+    return refused(cell, :wrong_tile(held))
   }
 
   of(town, tool, cell)
 }
 
-// What a first tap shows.
-pub fn of_tap(town: City, tool: Tool?, cell: Cell) -> Preview {
-  var shown = of_attempt(town, tool, cell)
-  if shown.verdict == :allowed { shown.sentence.add(" Tap again to confirm.") }
-  shown
-}
-
-pub fn taken_back(cut: Cut) -> Notice {
-  refund = if cut.paid > 0 { ", and its {cut.paid} warmth" } else { "" }
-  Notice { verdict: :allowed, sentence: "Took back the last cut{refund}." }
-}
-
-pub fn not_taken_back(refusal: Refusal) -> Notice {
-  match refusal {
-    :no_cut => Notice { verdict: :neutral, sentence: "There’s no cut to take back." }
-    :found_relic => Notice {
-      verdict: :refused,
-      sentence: "A cut that found a relic can’t be taken back.",
-    }
-  }
-}
-
-pub fn unsafe_to_take_back(town: City, danger: Danger) -> Notice {
-  (_, harm) = harm_in(town, danger)
-  Notice { verdict: :refused, sentence: "The last cut can’t be taken back now. {harm}" }
-}
-
-fn refused(cell: Cell, sentence: Str) -> Preview { Preview { cell, verdict: :refused, sentence } }
-
-fn offer(town: City, tool: Tool, planned: Plan, cell: Cell) -> Text {
-  level = planned.habitat.shell.level(cell)
-  match tool {
-    :melt if town.habitat.shell.tile(cell) == :door => "Take out this door"
-    :melt => "Melt a chamber at level {level}"
-    :door => "Fit a pressure door at level {level}"
-    :nursery => "Fit a nursery at level {level}"
-    :farm => "Plant a farm that feeds {town.yield_at(cell)} at level {level}"
-    :window => "Open a window on whatever is above"
-    :refreeze => "Let this freeze solid"
-    :hearth => "Fit a hearth at level {level}"
-  }
-}
-
-fn price(cost: Size) -> Text {
-  if cost == 0 { "for nothing" } else { "for {cost} warmth" }
-}
+fn refused(cell: Cell, finding: Finding) -> Preview { Preview { cell, verdict: :refused, finding } }
 
 fn shifts_in(town: City, planned: Plan, changed: Cell) -> List<Shift> {
   claim are_shifts(town.habitat.shell, planned.habitat.shell, changed, result)
@@ -240,13 +200,6 @@ fn shifts_in(town: City, planned: Plan, changed: Cell) -> List<Shift> {
   }
 
   shifts
-}
-
-fn shift_sentence(town: City, shifts: [Shift], first: Shift) -> Text {
-  chambers = shifts.size.with_noun("other chamber", "other chambers")
-  is_bearable = town.habitat.residents.any(one => one.tolerates(first.level))
-  warning = if is_bearable { "" } else { ", which nobody can bear yet" }
-  "{chambers} would go from level {town.habitat.shell.level(first.cell)} to {first.level}{warning}."
 }
 
 fn shortages_in(town: City, planned: Plan) -> List<Shortage> {
@@ -265,12 +218,6 @@ fn shortages_in(town: City, planned: Plan) -> List<Shortage> {
   shortages
 }
 
-// Says why a new hearth would be cold, if it would.
-fn coldness(after: Shell, cell: Cell) -> Text {
-  needs = hearth.lacks(after, cell)
-  if needs.is_empty() { "" } else { " To be lit, it would need {words.list_of(needs)}." }
-}
-
 fn lightings_in(before: Shell, after: Shell) -> List<Lighting> {
   claim are_lightings(before, after, result)
 
@@ -282,55 +229,4 @@ fn lightings_in(before: Shell, after: Shell) -> List<Lighting> {
   }
 
   lightings
-}
-
-fn lighting_sentence(lighting: Lighting) -> Text {
-  "Level {lighting.level} would have {if lighting.is_lit { "a" } else { "no" }} lit hearth."
-}
-
-table wrong_tile_sentence(tool: Tool, tile: Tile) -> Str {
-  :melt     | :sea     => "The open sea has no ice to melt."
-  :refreeze | :sea     => "The open sea can’t be frozen."
-  _         | :sea     => "Nothing can be fitted in the open sea. Build in the ice, or in a chamber."
-  :refreeze | :stone   => "Stone is solid already, so there’s nothing to refreeze."
-  _         | :stone   => "Stone can’t be melted or built in. Go around it."
-  :refreeze | :salt    => "Salt is solid already, so there’s nothing to refreeze."
-  _         | :salt    => "Salt can’t be melted or built in. Build beside it."
-  _         | :ice     => "This ice is solid already, so there’s nothing to refreeze."
-  _         | :hollow  => "This chamber is melted already."
-  :door     | :door    => "There’s a door here already. To clear it, melt it or refreeze it."
-  _         | :door    => "A door is in the way. Melt it or refreeze it first."
-  :nursery  | :nursery => "There’s a nursery here already. To clear it, refreeze it."
-  _         | :nursery => "A nursery is in the way. Refreeze it first."
-  :farm     | :farm    => "There’s a farm here already. To clear it, refreeze it."
-  _         | :farm    => "A farm is in the way. Refreeze it first."
-  :window   | :window  => "There’s a window here already. To clear it, refreeze it."
-  _         | :window  => "A window is in the way. Refreeze it first."
-  :hearth   | :hearth  => "There’s a hearth here already. To clear it, refreeze it."
-  _         | :hearth  => "A hearth is in the way. Refreeze it first."
-}
-
-table fault_sentence(fault: Fault) -> Str {
-  :sea_would_burst  => "The sea would burst into a higher layer. Put a pressure door between them."
-  :would_cave_in(_) => "A neighborhood that spans three layers would cave in. Use a pressure door."
-  :window_too_deep  => "A window has to be in the very top row."
-}
-
-fn endangering(town: City, cell: Cell, danger: Danger) -> Preview {
-  (who, sentence) = harm_in(town, danger)
-  Preview { cell, verdict: :refused, sentence, at_risk: who }
-}
-
-// Who would be harmed, and a sentence that says how.
-fn harm_in(town: City, danger: Danger) -> (Size, Text) {
-  match danger {
-    :frozen_in(who) => (who, "{words.mention(town, who)} would be frozen in.")
-    :nest_lost(who) => (who, "{words.mention(town, who)} needs this nursery.")
-    :wrong_pressure(who, level) => (who, pressure_sentence(town, who, level))
-  }
-}
-
-fn pressure_sentence(town: City, who: Size, level: Level) -> Text {
-  range = words.range_of(town.habitat.residents[who])
-  "This would put {words.mention(town, who)} at level {level}, and they can only bear {range}."
 }

@@ -87,7 +87,7 @@ fn overlay(pen: Pen, town: City, frame: Frame) {
   for flash in frame.bursts { marks.burst(pen, flash) }
   shown = frame.shown else return
   marks.cursor(pen, shown)
-  who = shown.at_risk else return
+  who = shown.at_risk() else return
 
   // A refusal stays up for a while, and the city may have been replaced since.
   if who >= town.habitat.residents.size { return }

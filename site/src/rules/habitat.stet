@@ -13,6 +13,12 @@ pub type Danger =
   | wrong_pressure(who: Size, level: Level)
   | nest_lost(who: Size)
 
+pub fn Danger.who(self) -> Size {
+  match self {
+    :frozen_in(who) | :wrong_pressure(who, _) | :nest_lost(who) => who
+  }
+}
+
 pub type Habitat {
   pub readonly shell: Shell,
   pub readonly residents: List<Resident>,
