@@ -15,6 +15,7 @@ import ./rules/building
 import ./rules/last_cut
 import ./sound
 import ./stage { Stage }
+import ./viewport
 
 // A city can't be got back, so the page only gives one up after asking.
 claim before game.start_over() { dialog.confirm returned true }
@@ -29,7 +30,7 @@ claim never uses building.build except [last_cut.build]
 
 // A tool is only used on a cell that's under the pointer, or in view.
 claim before game.build(_, cell) {
-  camera.Camera.cell_under returned some(cell) or stage.is_in_view(cell) returned true
+  camera.Camera.cell_under returned some(cell) or viewport.is_in_view(cell) returned true
 }
 
 // Nor is it used on one cell while another is outlined.
@@ -38,7 +39,7 @@ claim before game.build(_, cell) { hand.outlines_another(cell) returned false }
 // Only a mouse or the keys can use a tool at once. A finger has to have seen the preview.
 claim before game.build(_, cell) {
   stage.is_finger returned false
-    or stage.is_in_view(cell) returned true
+    or viewport.is_in_view(cell) returned true
     or hand.is_second_tap(cell) returned true
 }
 
@@ -88,7 +89,7 @@ action offer_new_city() {
 fn begin_again() {
   game.start_over()
   hand.choose(:melt)
-  stage.visit_founders()
+  viewport.visit_founders()
 }
 
 // This can't be closed, since nothing that was built behind it would be saved.

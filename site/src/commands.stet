@@ -5,6 +5,7 @@ import ./game
 import ./hand
 import ./rules/building { Tool }
 import ./stage
+import ./viewport
 
 pub type Order =
   | choose(Tool?)
@@ -50,7 +51,7 @@ pub fn press(key: KeyEvent) {
   match order {
     :choose(tool) => hand.choose(tool)
     :step(across, down) => stage.step(across, down)
-    :zoom(factor) => stage.zoom(factor)
+    :zoom(factor) => viewport.zoom(factor)
     // A held key would go on to say that there's no cut to take back.
     :take_back => if not key.repeat { hand.take_back() }
     :pause => game.toggle(:paused)

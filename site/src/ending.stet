@@ -6,6 +6,7 @@ import ./rules/grid
 import ./rules/hearth
 import ./rules/wish { Wish }
 import ./stage
+import ./viewport
 import ./words
 
 pub view Ending(stargazer: Size, on.start_over) {
@@ -13,7 +14,7 @@ pub view Ending(stargazer: Size, on.start_over) {
   live line = @town.habitat.line_of(stargazer)
   live founder = words.name_of(@town, @line[0])
 
-  task look_up { stage.visit_sky(goal.lookout(@town.habitat, stargazer)) }
+  task look_up { viewport.visit_sky(goal.lookout(@town.habitat, stargazer)) }
 
   <section class="ending" aria-label="The ending">
     <h2 tabindex="-1" autofocus>"{words.name_of(@town, stargazer)} sees the stars"</h2>
@@ -43,7 +44,7 @@ pub view Ending(stargazer: Size, on.start_over) {
       </div>
     </dl>
     <div class="choices">
-      <button class="primary" on.click={stage.visit_layer(grid.sea_level, time: 9s)}>
+      <button class="primary" on.click={viewport.visit_layer(grid.sea_level, time: 9s)}>
         "Carry the news down"
       </button>
       <button on.click={game.show_ending(false)}>"Keep building"</button>

@@ -9,6 +9,7 @@ import ./rules/hearth
 import ./rules/wish
 import ./stage
 import ./story
+import ./viewport
 import ./words
 
 const most_dots = 16
@@ -54,7 +55,7 @@ view Rung(generation: Generation, is_lit: Bool) {
     aria-description={@wanted.map(it => story.wish_and_hearth(it, is_lit))}
     on.click={
       game.cover(none)
-      stage.visit_layer(generation.level)
+      viewport.visit_layer(generation.level)
     }
   >
     <b>{generation.level}</b>
