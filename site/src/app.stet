@@ -5,11 +5,13 @@ import widgets/toasts
 import widgets/tooltips
 import ./camera
 import ./commands
+import ./cursor
 import ./dock { Dock }
 import ./ending { Ending }
 import ./game
 import ./hand
 import ./help { Help }
+import ./line
 import ./panels { Chronicle, Guide, Ladder, RecordsSheet }
 import ./rules/building
 import ./rules/last_cut
@@ -34,13 +36,13 @@ claim before game.build(_, cell) {
 }
 
 // Nor is it used on one cell while another is outlined.
-claim before game.build(_, cell) { hand.outlines_another(cell) returned false }
+claim before game.build(_, cell) { line.outlines_another(cell) returned false }
 
 // Only a mouse or the keys can use a tool at once. A finger has to have seen the preview.
 claim before game.build(_, cell) {
   stage.is_finger returned false
     or viewport.is_in_view(cell) returned true
-    or hand.is_second_tap(cell) returned true
+    or cursor.is_second_tap(cell) returned true
 }
 
 view Page() {

@@ -1,6 +1,8 @@
 // The row of tools, and the line above it that says what the chosen one would do.
 import icons { Icon }
+import ./cursor
 import ./hand
+import ./line
 import ./rules/building { Tool }
 
 pub table title_of(tool: Tool?) -> Str {
@@ -30,19 +32,15 @@ pub const tools: List<Tool?> = [:melt, :door, :nursery, :farm, :window, :refreez
 
 pub view Dock() {
   <div class="dock">
-    if hand.notice is some(notice) {
-      <p class="report verdict-{notice.verdict.name}" role="status">
-        <span>{notice.sentence}</span>
-      </p>
-    } else if hand.said is some(shown) {
-      <p class="report verdict-{shown.verdict.name}" class.caution={shown.is_warning} role="status">
+    if line.message is some(said) {
+      <p class="report verdict-{said.verdict.name}" class.caution={said.is_warning} role="status">
         <span>
-          if shown.is_warning { <Icon name={icons.triangle_alert}/> }
-          {shown.sentence}
+          if said.is_warning { <Icon name={icons.triangle_alert}/> }
+          {said.sentence}
         </span>
       </p>
     } else {
-      <p class="report" role="status"><span>{purpose_of(hand.tool)}</span></p>
+      <p class="report" role="status"><span>{purpose_of(cursor.tool)}</span></p>
     }
     <div class="tools" role="group" aria-label="Tools">
       for index, tool in tools key index { <ToolButton tool={tool}/> }
@@ -58,7 +56,7 @@ view ToolButton(tool: Tool?) {
   <button
     class="tool plain"
     aria-label={title_of(tool)}
-    aria-pressed={hand.tool == tool}
+    aria-pressed={cursor.tool == tool}
     on.click={hand.choose(tool)}
   >
     match tool {

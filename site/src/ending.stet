@@ -5,7 +5,6 @@ import ./rules/goal
 import ./rules/grid
 import ./rules/hearth
 import ./rules/wish { Wish }
-import ./stage
 import ./viewport
 import ./words
 

@@ -2,8 +2,8 @@
 import json { Json }
 import storage
 import widgets/toasts
+import ./cursor
 import ./draw/people { Stride }
-import ./hand
 import ./rules/building { Tool }
 import ./rules/city { City }
 import ./rules/grid { Cell }
@@ -121,7 +121,7 @@ fn replace_town(take next: City) {
   @last = :nothing
   @stride = Stride {}
   @is_ending = false
-  hand.forget_tap()
+  cursor.forget_tap()
 }
 
 fn save() {

@@ -223,25 +223,6 @@ test "every tool that doesn't work on a kind of cell says so as a refusal, to a 
   expect is_saved(tab, town)
 }
 
-test "a refusal and a notice each stay for their own time, even if one cuts the other short" {
-  tab = open_paused(first_city(), width: 1280, height: 800)
-  (reason, name) = ("A nursery is in the way. Refreeze it first.", "A nursery at level 8.")
-  playing.use(tab, "Farm", 6, 21)
-  expect report(tab) == reason
-  wait(2s)
-  expect report(tab) == reason
-  wait(1s)
-  expect report(tab) == name
-
-  click(tab)
-  tab.press("z")
-  expect report(tab) == "There’s no cut to take back."
-  wait(3s)
-  expect report(tab) == "There’s no cut to take back."
-  wait(1500ms)
-  expect report(tab) == name
-}
-
 test "a finger takes the cursor from a resting mouse, and keeps its first tap through a zoom" {
   tab = open_paused(first_city(), width: 1280, height: 800)
   tab.click("Door")

@@ -3,6 +3,7 @@ import browser
 import ./draw/scene
 import ./game
 import ./hand
+import ./line
 import ./rules/goal
 import ./rules/hearth
 import ./viewport
@@ -45,7 +46,7 @@ pub fn animate(canvas: HTMLCanvasElement) {
       shows_lineage: game.is_ending,
       glowing: @glowing,
       sites: hand.sites,
-      shown: hand.shown,
+      shown: line.outlined,
       bursts: hand.bursts,
     }
 

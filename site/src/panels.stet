@@ -7,7 +7,6 @@ import ./rules/city { Generation }
 import ./rules/goal
 import ./rules/hearth
 import ./rules/wish
-import ./stage
 import ./story
 import ./viewport
 import ./words

@@ -3,6 +3,7 @@ import browser
 import page
 import extra/gestures
 import ./camera { Point }
+import ./cursor { Holder }
 import ./draw/people
 import ./game
 import ./hand
@@ -12,61 +13,47 @@ import ./viewport
 
 var pointers = gestures.Pointers.new()
 
-// Where the mouse is in the window, for as long as the cursor is following it.
-var mouse: Point? = none
-
 // Look finds people where they're drawn, which may be off the grid. The other tools keep to it.
 fn cell_pointed_at(x: F64, y: F64) -> Cell? {
-  if hand.tool is not none { return viewport.shot.cell_under(x, y) }
+  if cursor.tool is not none { return viewport.shot.cell_under(x, y) }
   people.cell_around(game.town.habitat.shell, viewport.shot.world_at(x, y))
 }
 
 // The ice can move under a resting mouse, and so can the canvas.
 task follow_mouse {
-  restart on viewport.shot, hand.tool
+  restart on viewport.shot, cursor.tool
 
-  place = @mouse else return
+  :mouse(place) = cursor.holder else return
   box = page.rect("#ice") else return
-  hand.point_at(cell_pointed_at(place.x - box.x, place.y - box.y))
+  hand.point_at(cell_pointed_at(place.x - box.x, place.y - box.y), :mouse(place))
+}
+
+fn mouse_of(event: PointerEvent) -> Holder {
+  :mouse(Point { x: event.client_x, y: event.client_y })
 }
 
 fn hover(event: PointerEvent) {
-  @mouse = Point { x: event.client_x, y: event.client_y }
-  hand.point_at(cell_pointed_at(event.x, event.y))
-}
-
-// The cursor stays here, or stays away, until the mouse is next used.
-fn place_cursor(cell: Cell?) {
-  @mouse = none
-  hand.point_at(cell)
-}
-
-// The cursor is put away if the view moves, since following the mouse would clear the line.
-pub fn bring_into_view(cell: Cell) {
-  viewport.stop()
-  if viewport.is_in_view(cell) { return }
-  place_cursor(none)
-  viewport.visit_cell(cell)
+  hand.point_at(cell_pointed_at(event.x, event.y), mouse_of(event))
 }
 
 // Moves the cursor by a cell. If it's not on the screen, it starts again from the middle.
 pub fn step(across: Int, down: Int) {
   viewport.stop()
-  next = if hand.cursor is some(cell) and viewport.is_in_view(cell) {
+  next = if cursor.cell is some(cell) and viewport.is_in_view(cell) {
     grid.cell_at(grid.column_of(cell) + across, grid.row_of(cell) + down) else cell
   } else {
     camera.nearest_cell(viewport.shot.center)
   }
 
-  place_cursor(next)
+  hand.point_at(next, :keys)
   viewport.make_room_for(next)
   Window.focus("ice")
 }
 
 // A cursor that's out of view comes back first, so that the player sees what they'd cut.
 fn use_at_cursor() {
-  if hand.cursor is some(cell) and viewport.is_in_view(cell) {
-    hand.use_on(cell)
+  if cursor.cell is some(cell) and viewport.is_in_view(cell) {
+    hand.use_on(cell, cursor.holder)
   } else {
     step(0, 0)
   }
@@ -79,13 +66,13 @@ fn press(event: PointerEvent) {
   if event.button == 0 { @pointers.press(event) }
 
   // Two fingers are a pinch, even if they never move.
-  if @pointers.count() > 1 { hand.forget_tap() }
+  if @pointers.count() > 1 { cursor.forget_tap() }
 }
 
 fn move(event: PointerEvent) {
   if @pointers.move(event) is some(motion) {
     viewport.follow(motion)
-    place_cursor(none)
+    hand.point_at(none, :keys)
   } else if not is_finger(event) and @pointers.count() == 0 {
     // A slip during a click mustn't bring the outline to a cell that the click then cuts.
     hover(event)
@@ -95,13 +82,26 @@ fn move(event: PointerEvent) {
 // A press counts only if it ends as a tap or a click, and not as a drag or a pinch.
 fn lift(event: PointerEvent) {
   if not @pointers.lift(event) { return }
+  if is_finger(event) { end_tap(event) } else { end_click(event) }
+}
+
+fn end_tap(event: PointerEvent) {
+  cursor.forget_mouse()
   if viewport.shot.cell_under(event.x, event.y) is some(cell) {
-    if is_finger(event) { hand.tap_on(cell) } else { hand.use_on(cell) }
+    hand.tap_on(cell)
   } else if cell_pointed_at(event.x, event.y) is some(cell) {
-    hand.look_at(cell)
+    hand.select(cell, :finger)
+  }
+}
+
+fn end_click(event: PointerEvent) {
+  if viewport.shot.cell_under(event.x, event.y) is some(cell) {
+    hand.use_on(cell, mouse_of(event))
+  } else if cell_pointed_at(event.x, event.y) is some(cell) {
+    hand.select(cell, mouse_of(event))
   }
 
-  if is_finger(event) { @mouse = none } else { hover(event) }
+  hover(event)
 }
 
 fn scroll(event: PointerEvent) {
@@ -120,7 +120,7 @@ pub view Stage() {
     on.pointerdown={press(event)}
     on.pointermove={move(event)}
     on.pointerup={lift(event)}
-    on.pointerleave={if not is_finger(event) { place_cursor(none) }}
+    on.pointerleave={if not is_finger(event) { hand.point_at(none, :keys) }}
     on.pointercancel={@pointers.cancel(event)}
     on.wheel.prevent={scroll(event)}
   ></canvas>

@@ -1,7 +1,9 @@
 // The page's tests of taking back the last cut. The rule itself has rules/last_cut.tests.
 import json { Json }
 import test_tabs { BrowserTab, becomes_true, css, wait }
-import ./playing { canvas, open_at_the_sea, open_paused, point, report, save_key, save_of, tap, text, use, warmth }
+import ./playing {
+  canvas, open_at_the_sea, open_paused, point, report, save_key, save_of, tap, text, use, warmth,
+}
 import ./rules/cities {
   after_cut, city_of, first_city, nearly_square_city, nearly_there, square_city,
 }
