@@ -56,8 +56,8 @@ view Page() {
       <Stage/>
       if game.pace == :paused { <p class="paused">"Paused. You can still build."</p> }
     </div>
-    if game.is_ending and game.town.habitat.stargazer is some(who) {
-      <Ending stargazer={who} on.start_over={offer_new_city()}/>
+    if game.ending is some(stargazing) {
+      <Ending stargazing={stargazing} on.start_over={offer_new_city()}/>
     } else {
       <Dock/>
       <Guide/>

@@ -1,22 +1,29 @@
 // What's shown once somebody has looked through the window.
 import ./draw/brush { hue_of }
 import ./game
-import ./rules/goal
 import ./rules/grid
 import ./rules/hearth
+import ./rules/spotlight { Stargazing }
 import ./rules/wish { Wish }
 import ./viewport
 import ./words
 
-pub view Ending(stargazer: Size, on.start_over) {
+pub view Ending(stargazing: Stargazing, on.start_over) {
   live town = game.town
-  live line = @town.habitat.line_of(stargazer)
+  live line = @town.habitat.line_of(stargazing.who)
   live founder = words.name_of(@town, @line[0])
 
-  task look_up { viewport.visit_sky(goal.lookout(@town.habitat, stargazer)) }
+  task look_up { viewport.visit_sky(stargazing.lookout) }
+
+  // The view stays on the sky if the phone is turned, unless the player has moved it since.
+  task keep_looking_up {
+    restart on viewport.size
+
+    viewport.return_to(:sky(stargazing.lookout))
+  }
 
   <section class="ending" aria-label="The ending">
-    <h2 tabindex="-1" autofocus>"{words.name_of(@town, stargazer)} sees the stars"</h2>
+    <h2 tabindex="-1" autofocus>"{words.name_of(@town, stargazing.who)} sees the stars"</h2>
     <p>
       "There is no more ice. There is another ocean, with no roof at all, and it’s full of lights. "
       "{@founder} can never come up to see it, so each generation will tell the one below."

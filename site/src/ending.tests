@@ -211,6 +211,34 @@ test "after a pinch on a phone, the ending rests on the stars and the window, ei
   expect not shows_stargazing(tab)
 }
 
+test "once the player has looked away, turning the phone doesn't bring the sky back" {
+  set_time_limit(120s)
+  tab = open_paused(player.won(4), width: 390, height: 844)
+  tab.click("See the ending again")
+  wait(6s)
+  expect shows_stargazing(tab)
+  tab.scroll_by(canvas(), 0.0, 600.0)
+  tab.resize(844, 390)
+  wait(2s)
+  expect not shows_stargazing(tab)
+}
+
+test "an ending that's over lets go of the view, and glides back to the sky when it's seen again" {
+  set_time_limit(120s)
+  tab = open_paused(player.won(4), width: 390, height: 844)
+  tab.click("See the ending again")
+  wait(6s)
+  tab.click("Keep building")
+  tab.resize(844, 390)
+  wait(2s)
+  tab.click("See the ending again")
+  wait(1s)
+  (width, height) = canvas_size(tab)
+  on_the_way = horizon(tab, width, height)
+  wait(5s)
+  expect shows_stargazing(tab) and horizon(tab, width, height) != on_the_way
+}
+
 test "after a zoom during the ending, new ice opens on the sea and the founders" {
   set_time_limit(120s)
   tab = open_paused(player.window_city(), width: 1280, height: 800)

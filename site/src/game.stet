@@ -9,6 +9,7 @@ import ./rules/city { City }
 import ./rules/grid { Cell }
 import ./rules/last_cut { Cut, LastCut }
 import ./rules/life
+import ./rules/spotlight { Stargazing }
 import ./sound
 import ./story
 
@@ -51,6 +52,9 @@ pub var stride = Stride {}
 pub var pace = Pace.steady
 pub var overlay: Overlay? = none
 pub var is_ending = false
+
+// The ending's words, its view and its drawing all go by this.
+pub live ending: Stargazing? = if @is_ending { spotlight.stargazing(@town.habitat) } else { none }
 
 // This isn't saved, so a reload leaves nothing to take back.
 var last = LastCut.nothing

@@ -4,8 +4,8 @@ import ./draw/scene
 import ./game
 import ./hand
 import ./line
-import ./rules/goal
 import ./rules/hearth
+import ./rules/spotlight
 import ./viewport
 
 const reveal_ms = 5000.0
@@ -29,7 +29,7 @@ task reveal_sky {
 
 pub fn animate(canvas: HTMLCanvasElement) {
   pen = canvas.get_context("2d") else return
-  highest = goal.highest_resident(game.town.habitat)
+  highest = spotlight.highest_resident(game.town.habitat)
   viewport.open(F64(canvas.client_width), F64(canvas.client_height), highest)
 
   // This stops the swaying and the twinkling, though people still swim.
@@ -43,7 +43,7 @@ pub fn animate(canvas: HTMLCanvasElement) {
       time: if is_still { 0.0 } else { now / 1000.0 },
       stride: game.stride,
       starlight: @starlight,
-      shows_lineage: game.is_ending,
+      ending: game.ending,
       glowing: @glowing,
       sites: hand.sites,
       shown: line.outlined,

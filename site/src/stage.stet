@@ -38,7 +38,6 @@ fn hover(event: PointerEvent) {
 
 // Moves the cursor by a cell. If it's not on the screen, it starts again from the middle.
 pub fn step(across: Int, down: Int) {
-  viewport.stop()
   next = if cursor.cell is some(cell) and viewport.is_in_view(cell) {
     grid.cell_at(grid.column_of(cell) + across, grid.row_of(cell) + down) else cell
   } else {

@@ -2,7 +2,6 @@
 import browser
 import math { pi, tau }
 import ../camera { Point, cell_size, center_of, nearest_cell }
-import ../rules/goal
 import ../rules/grid { Cell }
 import ../rules/habitat { Habitat }
 import ../rules/resident { Resident }
@@ -35,7 +34,7 @@ pub fn place_of(home: Habitat, who: Size, stride: Stride, time: F64) -> Point {
 }
 
 // Each resident drifts about a spot of their own, so that a crowd isn't drawn as one.
-fn spot_in(home: Habitat, who: Size, cell: Cell, time: F64) -> Point {
+pub fn spot_in(home: Habitat, who: Size, cell: Cell, time: F64) -> Point {
   center = center_of(cell)
   if home.residents[who].stage() == :egg { return Point { x: center.x, y: center.y + 2.0 } }
   across = (time * 0.45 + tau * noise(who, 1)).sin()
@@ -62,27 +61,23 @@ pub fn cell_around(ice: Shell, point: Point) -> Cell? {
   if is_level_with_it and across.abs() <= cell_size / 2.0 { cell } else { none }
 }
 
-// The ending has the stargazer at the window, even when it's seen again. Its line is as pale as the
-// people are, so it takes a dark rim to show that they're in front.
-pub fn all(pen: Pen, home: Habitat, seen: Bounds, stride: Stride, time: F64, is_ending: Bool) {
+pub fn all(pen: Pen, home: Habitat, seen: Bounds, stride: Stride, time: F64) {
   for who, one in home.residents {
-    place = if is_ending and home.stargazer == who {
-      spot_in(home, who, goal.lookout(home, who), time)
-    } else {
-      place_of(home, who, stride, time)
-    }
-
-    if not seen.is_near(place) { continue }
-    pen.save()
-    pen.translate(place.x, place.y)
-    if one.stage() == :egg {
-      egg(pen, one, time)
-    } else {
-      swimmer(pen, one, time + 7.0 * F64(who), is_rimmed: is_ending)
-    }
-
-    pen.restore()
+    place = place_of(home, who, stride, time)
+    if seen.is_near(place) { paint(pen, who, one, place, time) }
   }
+}
+
+pub fn paint(pen: Pen, who: Size, one: Resident, place: Point, time: F64, is_rimmed: Bool = false) {
+  pen.save()
+  pen.translate(place.x, place.y)
+  if one.stage() == :egg {
+    egg(pen, one, time)
+  } else {
+    swimmer(pen, one, time + 7.0 * F64(who), is_rimmed)
+  }
+
+  pen.restore()
 }
 
 // The arc around an egg closes as it comes near to hatching.

@@ -4,16 +4,17 @@ import ../camera { Camera }
 import ../preview { Preview }
 import ../rules/city { City }
 import ../rules/grid { Cell }
+import ../rules/spotlight { Stargazing }
 import ../rules/terrain
 import ./brush { Pen }
 import ./chambers
 import ./fittings
 import ./hearths
-import ./lineage
 import ./marks { Burst }
 import ./people { Stride }
 import ./scenery
 import ./sky
+import ./stargazing
 
 // `time` is in seconds, and `sharpness` is how many of the canvas's pixels go to one of the
 // screen's.
@@ -23,7 +24,7 @@ pub data Frame {
   time: F64,
   stride: Stride,
   starlight: F64,
-  shows_lineage: Bool,
+  ending: Stargazing?,
   glowing: List<Cell>,  // The neighborhoods of the lit hearths.
   sites: List<Cell>,
   shown: Preview?,
@@ -67,11 +68,11 @@ fn world(pen: Pen, town: City, frame: Frame) {
   marks.sites(pen, frame.sites)
   fittings.all(pen, town, glowing, seen, frame.time)
   chambers.pressure_tags(pen, ice)
-  if frame.shows_lineage and town.habitat.stargazer is some(who) {
-    lineage.paint(pen, town, who, frame.time)
+  if frame.ending is some(ending) {
+    stargazing.paint(pen, town, ending, seen, frame.stride, frame.time)
+  } else {
+    people.all(pen, town.habitat, seen, frame.stride, frame.time)
   }
-
-  people.all(pen, town.habitat, seen, frame.stride, frame.time, is_ending: frame.shows_lineage)
 }
 
 fn visible(cells: [Cell], seen: scenery.Bounds) -> List<Cell> {

@@ -1,11 +1,11 @@
 import test_tabs { wait }
 import ../playing
-import ../rules/cities { nearly_there, one_founder, with_residents }
+import ../rules/cities { one_founder }
 import ../rules/grid { Cell }
 import ../rules/life
 import ../rules/resident { Resident }
-import ../rules/sketch { at, grown_at }
-import ./reading { Sight, look_over, sight_of }
+import ../rules/sketch { at }
+import ./reading { Sight, look_over }
 
 with test_tabs
 
@@ -36,26 +36,4 @@ test "a neighborhood's number is its pressure and not its layer, and changes wit
   sight.tab.click("Look")
   wait(2s)
   expect [at(3, 19), at(5, 17), at(5, 22)].map(cell => tag(sight, cell)) == ["6", "6", "8"]
-}
-
-test "the ending's line of ancestors passes behind a resident, and doesn't run into their face" {
-  set_time_limit(120s)
-  var town = nearly_there()
-  while town.habitat.stargazer is none { life.advance(edit town) }
-
-  // The line goes straight down column 3, and someone in a door keeps near its middle.
-  door = at(3, 11)
-  onlooker = Resident { ..town.habitat.residents[5], at: door }
-  town.habitat = with_residents(town.habitat.with_tile(door, :door), [onlooker])
-  sight = look_over(town)
-  sight.tab.click("See the ending again")
-  wait(4s)
-  ended = sight_of(sight.tab)
-  colors = List.filled_by(48, step => ended.color(door, 0.0, 0.5 * F64(step) - 24.0))
-
-  // The face is hsl(348 70% 82%).
-  face = (241, 177, 190)
-  expect colors.count(color => color == face) >= 16
-  brow = colors.find(face) else panic("there's no face")
-  expect colors[0].0 > 240 and colors[brow - 2] == (16, 20, 40)
 }

@@ -1,7 +1,7 @@
 // The next thing that the city needs on its way up.
 import ./building { Tool }
 import ./city { City }
-import ./grid { Cell, Level, cell_count, column_of, row_of, sea_level, top_level }
+import ./grid { Level, cell_count, sea_level, top_level }
 import ./habitat { Habitat }
 import ./hearth
 import ./nesting
@@ -21,32 +21,6 @@ pub type Goal =
 
 // The lowest pressure that anyone calls home.
 pub fn frontier(home: Habitat) -> Level { home.residents.map(one => one.home).min() else sea_level }
-
-// Where the action is, for a player who comes back to a city.
-pub fn highest_resident(home: Habitat) -> Cell {
-  home.residents.map(one => one.at).min() else cell_count - 1
-}
-
-// Where the ending shows the stargazer, who may have swum off since. It's the nearest window, or
-// where they are if there's none left.
-pub fn lookout(home: Habitat, stargazer: Size) -> Cell {
-  require stargazer < home.residents.size
-  spec place = home.residents[stargazer].at
-  claim if any cell: Cell { home.shell.tile(cell) == :window } {
-    home.shell.tile(result) == :window
-  } else {
-    result == place
-  }
-
-  claim if home.shell.tile(place) == :window { result == place }
-
-  at = home.residents[stargazer].at
-  home.shell.cells_with(:window).min_by(cell => distance(cell, at)) else at
-}
-
-fn distance(a: Cell, b: Cell) -> Int {
-  (row_of(a) - row_of(b)).abs() + (column_of(a) - column_of(b)).abs()
-}
 
 pub fn next_goal(town: City) -> Goal {
   if town.habitat.stargazer is not none { return :done }

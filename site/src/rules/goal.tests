@@ -53,7 +53,7 @@ fn build_at_random(edit town: City, edit rng: Rng) {
   tool = tools[rng.below(tools.size)]
   sites = if tool == :refreeze {
     List
-      .filled_by(cell_count, cell => Cell(cell))
+      .filled_by(cell_count, cell => grid.Cell(cell))
       .filter(cell => town.habitat.shell.tile(cell).is_open)
   } else {
     building.sites_for(town, tool)
