@@ -18,7 +18,7 @@ test "a door can be fitted with the keyboard alone, even after a button had the 
   expect warmth(tab) == "28" and report(tab) == "A pressure door at level 7."
 }
 
-test "key 8 chooses the hearth, and 7 still looks" {
+test "key 8 chooses Hearth, and 7 chooses Look" {
   tab = open_game()
   for key in ["p", "8", "up", "down", "enter"] { tab.press(key) }
   expect tab.attribute("Hearth", "aria-pressed") == "true"

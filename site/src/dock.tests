@@ -80,7 +80,8 @@ test "on any screen Take back is in view and clear of the rest, and takes no roo
   set_time_limit(120s)
   tab = open_paused(first_city())
 
-  // The ice had these heights before there was such a button.
+  // Take back shares the tools' row, and mustn't make it any taller. So the ice has all the height
+  // that the bar, the guide, the line and the eight tools leave it, which is the last figure here.
   for (width, height, ice_height) in [
     (320, 568, 252.0), (390, 568, 271.0), (400, 320, 87.0), (480, 320, 124.0), (480, 568, 288.0),
     (600, 320, 149.0), (800, 568, 390.0), (1280, 568, 406.0),

@@ -49,7 +49,7 @@ test "the plain player's ending has no hearths" {
     == ["Tides 82", "Your best 82", "Residents 32", "Relics 0 of 7", "Hearths 0 of 7"]
 }
 
-test "the first city's ending is Ileo's, but the one that the first release saved is still Zunoa's" {
+test "the first city's ending is Ileo's, but a save that already has its stargazer keeps them" {
   set_time_limit(120s)
   tab = open_saved(save_of(player.window_city()))
   wait(4s)

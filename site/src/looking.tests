@@ -69,16 +69,16 @@ test "Look gives the line for anyone's own cell, at the place where they're draw
   sight = look_over(town)
   for who, one in town.habitat.residents {
     place = sight.shot.screen_at(people.place_of(town.habitat, who, Stride {}, 0.0))
-    line = words.look_at(town, one.at)
+    line = words.place_and_people(town, one.at)
     expect lines_at(sight.tab, place) == (line, line)
   }
 }
 
 test "whenever anyone is at rest, their middle is taken for their own cell" (ms: u32) {
-  home = crowded_city().habitat
-  for who, one in home.residents {
-    place = people.place_of(home, who, Stride {}, F64(ms) / 1000.0)
-    expect people.cell_around(home.shell, place) == one.at
+  habitat = crowded_city().habitat
+  for who, one in habitat.residents {
+    place = people.place_of(habitat, who, Stride {}, F64(ms) / 1000.0)
+    expect people.cell_around(habitat.shell, place) == one.at
   }
 }
 

@@ -13,7 +13,7 @@ pub data Message { verdict: Verdict, sentence: Text, is_warning: Bool = false }
 // The preview has to be of this very city.
 pub fn of_preview(town: City, shown: Preview) -> Message {
   sentence: Text = match shown.finding {
-    :only_looking => words.look_at(town, shown.cell)
+    :only_looking => words.place_and_people(town, shown.cell)
     :only_pointing => words.place(town, shown.cell)
     :wrong_tile(tool) => wrong_tile_sentence(tool, town.habitat.shell.tile(shown.cell))
     :out_of_reach => "No grown resident can get there yet."

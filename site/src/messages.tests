@@ -178,12 +178,13 @@ test "only a level's first lit hearth and its last are mentioned, and cutting pe
   expect said(town, :refreeze, at(7, 20)).sentence == freezing
 }
 
-// This counts from the ticket's words, and shares nothing with `food`.
-fn fed_at(home: Habitat, level: Int) -> Int {
+// A farm feeds two who hatched at its level, or four beside salt, and the sea feeds three at level
+// 8. This shares nothing with `food`, so that it can check it.
+fn fed_at(habitat: Habitat, level: Int) -> Int {
   var fed = if level == 8 { 3 } else { 0 }
-  for farm in home.shell.cells_with(:farm) {
-    is_salted = grid.neighbors(farm).any(cell => home.shell.tile(cell) == :salt)
-    if home.shell.level(farm) == level {
+  for farm in habitat.shell.cells_with(:farm) {
+    is_salted = grid.neighbors(farm).any(cell => habitat.shell.tile(cell) == :salt)
+    if habitat.shell.level(farm) == level {
       fed += if is_salted { 4 } else { 2 }
     }
   }

@@ -1,4 +1,4 @@
-// What would come of using a tool on a cell. These are only the facts, and messages.stet words them.
+// What would come of using a tool on a cell. These are the facts, and messages.stet words them.
 import ./rules/building { Obstacle, Plan, Tool }
 import ./rules/city { City }
 import ./rules/food

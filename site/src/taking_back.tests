@@ -22,7 +22,7 @@ fn saved_city(tab: BrowserTab) -> City {
   json.decode<Saved>(tab.stored(:local, save_key) else panic("nothing was saved")).town
 }
 
-// The mouse comes from another cell, which clears a notice.
+// The mouse comes from another cell, which clears Take back's answer.
 fn line_at(tab: BrowserTab, column: Int, row: Int) -> Text {
   point(tab, 7, 23)
   point(tab, column, row)
@@ -209,7 +209,7 @@ test "the view stays where it is if the cell is in sight" {
   expect warmth(tab) == "40" and line_at(tab, 8, 21) == "A farm that feeds 2 at level 8."
 }
 
-test "the notice lasts a few seconds, through a held key and the mouse leaving the ice" {
+test "its answer lasts a few seconds, through a held key and the mouse leaving the ice" {
   tab = open_paused(first_city())
   use(tab, "Melt", 7, 20)
   use(tab, "Door", 7, 20)
@@ -223,7 +223,7 @@ test "the notice lasts a few seconds, through a held key and the mouse leaving t
   expect report(tab).starts_with("A door lets people through")
 }
 
-test "the notice gives way to a tool that's chosen or used" {
+test "its answer gives way to a tool that's chosen or used" {
   tab = open_paused(first_city())
   use(tab, "Door", 7, 20)
   tab.press("z")

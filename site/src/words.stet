@@ -112,8 +112,7 @@ fn idleness(town: City, nursery: Cell) -> Str {
   }
 }
 
-// The place, and whoever is in it.
-pub fn look_at(town: City, cell: Cell) -> Text {
+pub fn place_and_people(town: City, cell: Cell) -> Text {
   residents = town.habitat.residents
   who = residents.find_where(one => one.at == cell) else return place(town, cell)
   others = residents.count(one => one.at == cell) - 1

@@ -15,31 +15,31 @@ const ink = "#101428"
 pub data Stride { from: List<Cell> = [], progress: F64 = 0.0 }
 
 // The cell that someone is drawn swimming from.
-fn Stride.start_of(self, home: Habitat, who: Size) -> Cell {
-  require who < home.residents.size
+fn Stride.start_of(self, habitat: Habitat, who: Size) -> Cell {
+  require who < habitat.residents.size
 
   // Nobody is seen in ice, or at a pressure that they can't bear, whatever has just been cut.
-  claim home.residents[who].can_enter(home.shell, result)
+  claim habitat.residents[who].can_enter(habitat.shell, result)
 
-  one = home.residents[who]
-  if @from.get(who) is some(cell) and one.can_enter(home.shell, cell) { cell } else { one.at }
+  one = habitat.residents[who]
+  if @from.get(who) is some(cell) and one.can_enter(habitat.shell, cell) { cell } else { one.at }
 }
 
-pub fn place_of(home: Habitat, who: Size, stride: Stride, time: F64) -> Point {
-  one = home.residents[who]
-  to = spot_in(home, who, one.at, time)
-  from = spot_in(home, who, stride.start_of(home, who), time)
+pub fn place_of(habitat: Habitat, who: Size, stride: Stride, time: F64) -> Point {
+  one = habitat.residents[who]
+  to = spot_in(habitat, who, one.at, time)
+  from = spot_in(habitat, who, stride.start_of(habitat, who), time)
   eased = 0.5 - 0.5 * (pi * stride.progress).cos()
   Point { x: from.x + (to.x - from.x) * eased, y: from.y + (to.y - from.y) * eased }
 }
 
 // Each resident drifts about a spot of their own, so that a crowd isn't drawn as one.
-pub fn spot_in(home: Habitat, who: Size, cell: Cell, time: F64) -> Point {
+pub fn spot_in(habitat: Habitat, who: Size, cell: Cell, time: F64) -> Point {
   center = center_of(cell)
-  if home.residents[who].stage() == :egg { return Point { x: center.x, y: center.y + 2.0 } }
+  if habitat.residents[who].stage() == :egg { return Point { x: center.x, y: center.y + 2.0 } }
   across = (time * 0.45 + tau * noise(who, 1)).sin()
   down = (time * 0.6 + tau * noise(who, 2)).sin()
-  match home.shell.tile(cell) {
+  match habitat.shell.tile(cell) {
     :sea => Point { x: center.x + 22.0 * across, y: center.y + 32.0 + 24.0 * down }
     :door => Point { x: center.x + 3.0 * across, y: center.y - 2.0 + 3.0 * down }
     :window => Point { x: center.x + 3.0 * across, y: center.y - 30.0 + 2.0 * down }
@@ -61,9 +61,9 @@ pub fn cell_around(ice: Shell, point: Point) -> Cell? {
   if is_level_with_it and across.abs() <= cell_size / 2.0 { cell } else { none }
 }
 
-pub fn all(pen: Pen, home: Habitat, seen: Bounds, stride: Stride, time: F64) {
-  for who, one in home.residents {
-    place = place_of(home, who, stride, time)
+pub fn all(pen: Pen, habitat: Habitat, seen: Bounds, stride: Stride, time: F64) {
+  for who, one in habitat.residents {
+    place = place_of(habitat, who, stride, time)
     if seen.is_near(place) { paint(pen, who, one, place, time) }
   }
 }

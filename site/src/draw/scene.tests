@@ -2,8 +2,6 @@ import test_tabs { wait }
 import ../playing
 import ../rules/cities { one_founder }
 import ../rules/grid { Cell }
-import ../rules/life
-import ../rules/resident { Resident }
 import ../rules/sketch { at }
 import ./reading { Sight, look_over }
 

@@ -59,23 +59,23 @@ pub type Obstacle = wrong_tile(Tile) | out_of_reach | too_little_warmth(cost: Si
 pub data Plan { habitat: Habitat, cost: Size, reward: Size }
 
 // Apart from its price, these are the only things that can stop a tool.
-pub spec fn is_allowed(home: Habitat, tool: Tool, cell: Cell) -> Bool {
-  works_on(tool, home.shell.tile(cell))
-    and (tool == :refreeze or has_a_worker(home.shell, home.residents, cell))
-    and home.can_take(cell, tool.makes)
+pub spec fn is_allowed(habitat: Habitat, tool: Tool, cell: Cell) -> Bool {
+  works_on(tool, habitat.shell.tile(cell))
+    and (tool == :refreeze or has_a_worker(habitat.shell, habitat.residents, cell))
+    and habitat.can_take(cell, tool.makes)
 }
 
 // The tool's price, which for a farm is multiplied by its place among those at its pressure, and
 // the melting if the cell is still ice.
-pub spec fn cost_of(home: Habitat, tool: Tool, cell: Cell) -> Int {
-  level = home.shell.after(cell, tool.makes).level(cell)
+pub spec fn cost_of(habitat: Habitat, tool: Tool, cell: Cell) -> Int {
+  level = habitat.shell.after(cell, tool.makes).level(cell)
   fitting = if tool == :farm {
-    Tool.farm.price * (food.farms_at(home.shell, level) + 1)
+    Tool.farm.price * (food.farms_at(habitat.shell, level) + 1)
   } else {
     tool.price
   }
 
-  fitting + (if home.shell.tile(cell) == :ice { melting_cost(layer_of(cell)) } else { 0 })
+  fitting + (if habitat.shell.tile(cell) == :ice { melting_cost(layer_of(cell)) } else { 0 })
 }
 
 pub spec fn can_build(town: City, tool: Tool, cell: Cell) -> Bool {
@@ -202,31 +202,31 @@ pub spec fn has_a_worker(shell: Shell, residents: [Resident], cell: Cell) -> Boo
 }
 
 // For each cell, whether a grown resident can get to it or beside it.
-fn work_sites(home: Habitat) -> List<Bool> {
+fn work_sites(habitat: Habitat) -> List<Bool> {
   claim result.size == cell_count
   claim every cell: Cell {
-    result[cell] == has_a_worker(home.shell, home.residents, cell)
+    result[cell] == has_a_worker(habitat.shell, habitat.residents, cell)
   }
 
   var sites = List.filled(cell_count, false)
   var searched = Set<(Level, Cell)>()
-  for who, one in home.residents {
+  for who, one in habitat.residents {
     invariant every cell: Cell {
-      if sites[cell] { has_a_worker(home.shell, home.residents, cell) }
+      if sites[cell] { has_a_worker(habitat.shell, habitat.residents, cell) }
     }
 
     // Someone is only skipped if all of their sites have been marked already.
-    invariant every other, peer in home.residents {
+    invariant every other, peer in habitat.residents {
       if peer.stage() == :grown and (other < who or searched.has((peer.home, peer.at))) {
         every cell: Cell {
-          if can_get_beside(home.shell, peer, cell) { sites[cell] }
+          if can_get_beside(habitat.shell, peer, cell) { sites[cell] }
         }
       }
     }
 
     // Those of one generation who can reach each other can reach the same places.
     if one.stage() != :grown or searched.has((one.home, one.at)) { continue }
-    add_sites(home.shell, one, edit sites, edit searched)
+    add_sites(habitat.shell, one, edit sites, edit searched)
   }
 
   sites

@@ -24,10 +24,15 @@ pub fn inhabited(lines: [Str], residents: List<Resident>) -> Habitat {
   loaded_habitat(lines, residents) else panic("no game could have this habitat")
 }
 
-pub fn with_residents(home: Habitat, more: [Resident]) -> Habitat {
-  everyone = home.residents + more
+pub fn with_residents(habitat: Habitat, more: [Resident]) -> Habitat {
+  everyone = habitat.residents + more
   json.decode<Habitat>(
-    json.fill(`{"shell": ?, "residents": ?, "stargazer": ?}`, home.shell, everyone, home.stargazer)
+    json.fill(
+      `{"shell": ?, "residents": ?, "stargazer": ?}`,
+      habitat.shell,
+      everyone,
+      habitat.stargazer,
+    )
   )
 }
 
@@ -47,7 +52,8 @@ pub fn after_cut(take town: City, tool: Tool, column: Int, row: Int) -> City {
 
 pub fn first_city() -> City { City(4) }
 
-// The plain player's winning city on seed 4, as the first release saved it.
+// A won city as the page's first release saved it, with Zunoa as its stargazer. Players may have
+// saves like it, so it has to go on loading.
 pub const first_release: Str = embed "golden/first-release.json"
 
 // Everyone's first city, with a hearth at (9, 19) that only lacks a chamber at (10, 18).

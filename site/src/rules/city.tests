@@ -34,10 +34,11 @@ test "a city that the first release saved still loads" {
   expect json.encode(town) == first_release.trim() and town.habitat.stargazer is not none
 }
 
-// The same game as the first release played it, at the beat when someone first got into the window.
+// The plain player's game on seed 4, at the beat when someone first gets into the window. It guards
+// how a game with no hearth goes: each price, route, egg and random step leaves its mark here.
 const first_in_a_window: Str = embed "golden/first-in-a-window.json"
 
-test "until someone is in the window, the plain player has the very city that they always did" {
+test "the same ice and the same cuts always lead to the very same city" {
   set_time_limit(120s)
   expect json.encode(player.play_until(4, player.has_someone_in_a_window))
     == first_in_a_window.trim()

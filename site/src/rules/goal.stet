@@ -20,7 +20,9 @@ pub type Goal =
   | done
 
 // The lowest pressure that anyone calls home.
-pub fn frontier(home: Habitat) -> Level { home.residents.map(one => one.home).min() else sea_level }
+pub fn frontier(habitat: Habitat) -> Level {
+  habitat.residents.map(one => one.home).min() else sea_level
+}
 
 pub fn next_goal(town: City) -> Goal {
   if town.habitat.stargazer is not none { return :done }

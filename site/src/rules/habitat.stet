@@ -174,7 +174,7 @@ pub fn Habitat.swim(edit self, who: Size, to: Cell) {
   @residents[who].at = to
 }
 
-pub fn Habitat.look_out(edit self, who: Size) {
+pub fn Habitat.make_stargazer(edit self, who: Size) {
   proved require @stargazer is none and who < @residents.size
   proved require @shell.tile(@residents[who].at) == :window
 

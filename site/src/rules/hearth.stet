@@ -36,16 +36,18 @@ pub spec fn is_warmed(shell: Shell, one: Resident) -> Bool {
   }
 }
 
-pub spec fn extra_at(home: Habitat, level: Level) -> Int {
+pub spec fn extra_at(habitat: Habitat, level: Level) -> Int {
   opaque
 
-  warmed = home.residents.count(
-    one => one.home == level and one.stage() == :grown and is_warmed(home.shell, one)
+  warmed = habitat.residents.count(
+    one => one.home == level and one.stage() == :grown and is_warmed(habitat.shell, one)
   )
-  (8 - level) * min(warmed, food.mouths_fed(home.shell, level))
+  (8 - level) * min(warmed, food.mouths_fed(habitat.shell, level))
 }
 
-pub spec fn extra_due(home: Habitat) -> Int { range_list(1, 9).sum(level => extra_at(home, level)) }
+pub spec fn extra_due(habitat: Habitat) -> Int {
+  range_list(1, 9).sum(level => extra_at(habitat, level))
+}
 
 // All that keeps a hearth in this chamber cold.
 pub fn lacks(shell: Shell, cell: Cell) -> List<Need> {
@@ -96,36 +98,38 @@ pub fn lit_chambers(shell: Shell) -> List<Cell> {
 }
 
 // What the hearths add to a tide's warmth.
-pub fn extra_warmth(home: Habitat) -> Int {
-  claim result == extra_due(home)
-  claim if every cell: Cell { home.shell.tile(cell) != :hearth } { result == 0 }
+pub fn extra_warmth(habitat: Habitat) -> Int {
+  claim result == extra_due(habitat)
+  claim if every cell: Cell { habitat.shell.tile(cell) != :hearth } { result == 0 }
 
-  lit = lit_hearths(home.shell)
+  lit = lit_hearths(habitat.shell)
   var total = 0
   for level in top_level..=sea_level {
-    total += extra_from(home, level, lit.filter(cell => home.shell.level(cell) == level))
+    total += extra_from(habitat, level, lit.filter(cell => habitat.shell.level(cell) == level))
   }
 
   total
 }
 
-fn extra_from(home: Habitat, level: Level, hearths: [Cell]) -> Int {
-  proved require every cell: Cell { hearths.has(cell) == is_lit_at(home.shell, cell, level) }
-  claim result == extra_at(home, level)
+fn extra_from(habitat: Habitat, level: Level, hearths: [Cell]) -> Int {
+  proved require every cell: Cell { hearths.has(cell) == is_lit_at(habitat.shell, cell, level) }
+  claim result == extra_at(habitat, level)
   claim if hearths.is_empty() { result == 0 }
 
   // The harm: a hearth never takes warmth, and nobody gives twice, or while they're hungry.
-  claim 0 <= result <= (8 - level) * min(home.grown_at(level), food.mouths_fed(home.shell, level))
+  claim 0
+    <= result
+    <= (8 - level) * min(habitat.grown_at(level), food.mouths_fed(habitat.shell, level))
 
   if hearths.is_empty() { return 0 }
   swimmer =
-    home.residents.first_where(one => one.home == level and one.stage() == :grown) else return 0
-  in_reach = reach.places_in_reach_of(home.shell, swimmer, hearths)
-  prove every one in home.residents {
-    if reach.are_alike(swimmer, one) { in_reach[one.at] == is_warmed(home.shell, one) }
+    habitat.residents.first_where(one => one.home == level and one.stage() == :grown) else return 0
+  in_reach = reach.places_in_reach_of(habitat.shell, swimmer, hearths)
+  prove every one in habitat.residents {
+    if reach.are_alike(swimmer, one) { in_reach[one.at] == is_warmed(habitat.shell, one) }
   }
 
   warmed =
-    home.residents.count(one => one.home == level and one.stage() == :grown and in_reach[one.at])
-  (sea_level - level) * min(warmed, food.harvest(home.shell, level).food)
+    habitat.residents.count(one => one.home == level and one.stage() == :grown and in_reach[one.at])
+  (sea_level - level) * min(warmed, food.harvest(habitat.shell, level).food)
 }

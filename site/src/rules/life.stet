@@ -16,8 +16,10 @@ const chance_to_stray = 0.2
 // The errands that nobody has taken yet in this beat.
 data Errands { nests: List<Cell>, windows: List<Cell> }
 
-spec fn Errands.all_have_room(self, home: Habitat) -> Bool {
-  every nest in @nests { home.shell.tile(nest) == :nursery and home.has_room_in(nest) }
+spec fn Errands.all_have_room(self, habitat: Habitat) -> Bool {
+  every nest in @nests {
+    habitat.shell.tile(nest) == :nursery and habitat.has_room_in(nest)
+  }
 }
 
 // A level has more people than before only if it can feed them all.
@@ -86,7 +88,7 @@ pub fn advance(edit town: City) {
   town.habitat.grow_older()
   record_hatchings(edit town)
 
-  gazing = look_out(edit town)
+  gazing = see_stars(edit town)
   var rng = random.stream(town.seed, town.beat)
   var errands = errands_in(town)
   spec aged = town.habitat.residents
@@ -116,10 +118,10 @@ fn record_hatchings(edit town: City) {
 }
 
 // If nobody has seen the stars, the eldest who's in a window does. That takes up their turn.
-fn look_out(edit town: City) -> Size? {
+fn see_stars(edit town: City) -> Size? {
   if town.habitat.stargazer is not none { return none }
   who = try town.habitat.residents.find_where(one => town.habitat.shell.tile(one.at) == :window)
-  town.habitat.look_out(who)
+  town.habitat.make_stargazer(who)
   town.record(:stars_seen(who))
   who
 }
@@ -140,89 +142,94 @@ fn errands_in(town: City) -> Errands {
   }
 }
 
-fn act(edit home: Habitat, who: Size, edit errands: Errands, edit rng: Rng) {
-  require who < home.residents.size
-  proved require errands.all_have_room(home)
-  claim errands.all_have_room(home) and feeds_newcomers(old home, home)
-  claim took_a_turn(old home.residents, home.residents, who)
+fn act(edit habitat: Habitat, who: Size, edit errands: Errands, edit rng: Rng) {
+  require who < habitat.residents.size
+  proved require errands.all_have_room(habitat)
+  claim errands.all_have_room(habitat) and feeds_newcomers(old habitat, habitat)
+  claim took_a_turn(old habitat.residents, habitat.residents, who)
 
-  if home.residents[who].stage() == :egg { return }
-  if seek_window(edit home, who, edit errands) { return }
-  if seek_nursery(edit home, who, edit errands) { return }
-  wander(edit home, who, edit rng)
+  if habitat.residents[who].stage() == :egg { return }
+  if seek_window(edit habitat, who, edit errands) { return }
+  if seek_nursery(edit habitat, who, edit errands) { return }
+  wander(edit habitat, who, edit rng)
 }
 
 // Returns false, and does nothing, if there's no window for this resident to go to.
-fn seek_window(edit home: Habitat, who: Size, edit errands: Errands) -> Bool {
-  require who < home.residents.size and home.residents[who].stage() != :egg
-  spec before = old home.residents[who]
+fn seek_window(edit habitat: Habitat, who: Size, edit errands: Errands) -> Bool {
+  require who < habitat.residents.size and habitat.residents[who].stage() != :egg
+  spec before = old habitat.residents[who]
   claim result
-    == (old home.stargazer is none
+    == (old habitat.stargazer is none
       and before.home <= 2
-      and any window in old errands.windows { reach.can_reach(home.shell, before, window) })
-  claim if result { took_a_turn(old home.residents, home.residents, who) } else { home == old home }
+      and any window in old errands.windows { reach.can_reach(habitat.shell, before, window) })
+  claim if result {
+    took_a_turn(old habitat.residents, habitat.residents, who)
+  } else {
+    habitat == old habitat
+  }
 
-  one = home.residents[who]
-  if errands.windows.is_empty() or home.stargazer is not none or not one.tolerates(top_level) {
+  one = habitat.residents[who]
+  if errands.windows.is_empty() or habitat.stargazer is not none or not one.tolerates(top_level) {
     return false
   }
 
-  routes = reach.routes(home.shell, one)
+  routes = reach.routes(habitat.shell, one)
   window = errands.windows.first_where(cell => not routes[cell].is_empty()) else return false
   errands.windows.clear()
-  if routes[window].size > 1 { home.swim(who, routes[window][1]) }
+  if routes[window].size > 1 { habitat.swim(who, routes[window][1]) }
   true
 }
 
 // Returns false, and does nothing, unless the nursery that this resident chooses is ready.
-fn seek_nursery(edit home: Habitat, who: Size, edit errands: Errands) -> Bool {
-  require who < home.residents.size
-  proved require errands.all_have_room(home)
-  claim errands.all_have_room(home) and feeds_newcomers(old home, home)
-  spec before = old home.residents[who]
+fn seek_nursery(edit habitat: Habitat, who: Size, edit errands: Errands) -> Bool {
+  require who < habitat.residents.size
+  proved require errands.all_have_room(habitat)
+  claim errands.all_have_room(habitat) and feeds_newcomers(old habitat, habitat)
+  spec before = old habitat.residents[who]
 
   // A parent who's grown and rested does go, if one of the highest nurseries in reach is ready.
   claim result
     == (before.stage() == :grown
       and before.rest == 0
-      and any nest in old errands.nests { nesting.would_choose(home.shell, before, nest) })
+      and any nest in old errands.nests { nesting.would_choose(habitat.shell, before, nest) })
 
   // They lay at once if they're in it, and otherwise they swim.
   claim if result {
-    home.residents.size > old home.residents.size or home.residents[who].at != before.at
+    habitat.residents.size > old habitat.residents.size or habitat.residents[who].at != before.at
   }
 
-  claim if not result { home == old home }
+  claim if not result { habitat == old habitat }
 
-  parent = home.residents[who]
+  parent = habitat.residents[who]
   if not parent.is_ready_to_lay() { return false }
-  if not errands.nests.any(cell => parent.can_enter(home.shell, cell)) { return false }
-  taken = home.shell.cells_with(:nursery).filter(cell => not errands.nests.has(cell))
-  choice = nesting.choose(home.shell, parent, taken) else return false
+  if not errands.nests.any(cell => parent.can_enter(habitat.shell, cell)) { return false }
+  taken = habitat.shell.cells_with(:nursery).filter(cell => not errands.nests.has(cell))
+  choice = nesting.choose(habitat.shell, parent, taken) else return false
   if taken.has(choice.nursery) { return false }
 
   if choice.route.size > 1 {
-    home.swim(who, choice.route[1])
+    habitat.swim(who, choice.route[1])
     errands.nests.retain(cell => cell != choice.nursery)
   } else {
-    home.lay(who)
+    habitat.lay(who)
 
     // This egg may have taken the last of the food at its pressure.
-    errands.nests.retain(cell => home.shell.level(cell) != home.shell.level(choice.nursery))
+    errands.nests.retain(cell => habitat.shell.level(cell) != habitat.shell.level(choice.nursery))
   }
 
   true
 }
 
 // People drift about, and seldom stray farther from the pressure that they hatched in.
-fn wander(edit home: Habitat, who: Size, edit rng: Rng) {
-  require who < home.residents.size and home.residents[who].stage() != :egg
+fn wander(edit habitat: Habitat, who: Size, edit rng: Rng) {
+  require who < habitat.residents.size and habitat.residents[who].stage() != :egg
 
-  one = home.residents[who]
+  one = habitat.residents[who]
   if not rng.chance(chance_to_wander) { return }
-  ways = grid.neighbors(one.at).filter(cell => one.can_enter(home.shell, cell))
+  ways = grid.neighbors(one.at).filter(cell => one.can_enter(habitat.shell, cell))
   if ways.is_empty() { return }
   to = ways[rng.below(ways.size)]
-  strays = (home.shell.level(to) - one.home).abs() > (home.shell.level(one.at) - one.home).abs()
-  if not strays or rng.chance(chance_to_stray) { home.swim(who, to) }
+  strays =
+    (habitat.shell.level(to) - one.home).abs() > (habitat.shell.level(one.at) - one.home).abs()
+  if not strays or rng.chance(chance_to_stray) { habitat.swim(who, to) }
 }

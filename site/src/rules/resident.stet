@@ -15,7 +15,7 @@ pub type Stage = egg | child | grown
 
 pub data Resident {
   at: Cell,
-  home: Level,  // The pressure that they hatch in.
+  home: Level,  // The level that they hatch at.
   birthplace: Cell,
   parent: Size? = none,  // A position in the list of residents. A founder has none.
   age: Int = 0,          // It stops at grown_age.

@@ -4,13 +4,13 @@ import ./grid { Cell, Level, columns, first_row_of, row_of, sea_level, top_level
 import ./habitat { Habitat }
 import ./shell { Tile }
 
-const home_column = columns / 2
+const founders_column = columns / 2
 
 // The founders' nursery and farm are in this row, just under the first layer that needs a door.
-const home_row = first_row_of(sea_level)
+const founders_row = first_row_of(sea_level)
 
 // The ice just over the founders' chamber.
-pub const first_door: Cell = (home_row - 1) * columns + home_column
+pub const first_door: Cell = (founders_row - 1) * columns + founders_column
 
 pub data Terrain { habitat: Habitat, relics: List<Cell> }
 
@@ -35,19 +35,19 @@ pub fn generate(seed: Int) -> Terrain {
 }
 
 fn Draft.found_city(edit self) {
-  @put(home_column, home_row + 1, :hollow)
-  @put(home_column, home_row, :hollow)
-  @put(home_column - 1, home_row, :nursery)
-  @put(home_column + 1, home_row, :farm)
-  for row in home_row - 2..=home_row {
-    for column in home_column - 2..=home_column + 2 { @spare(column, row) }
+  @put(founders_column, founders_row + 1, :hollow)
+  @put(founders_column, founders_row, :hollow)
+  @put(founders_column - 1, founders_row, :nursery)
+  @put(founders_column + 1, founders_row, :farm)
+  for row in founders_row - 2..=founders_row {
+    for column in founders_column - 2..=founders_column + 2 { @spare(column, row) }
   }
 }
 
 // Keeps a winding path clear of stone, so that every game can be won. A ledge over each of its
 // turns stops the city from being one straight shaft.
 fn Draft.spare_a_way_up(edit self) {
-  var column = home_column
+  var column = founders_column
   for layer in reverse top_level..sea_level {
     row = first_row_of(layer)
     shift = @rng.between(2, 4) * (if @rng.chance(0.5) { 1 } else { -1 })

@@ -36,5 +36,5 @@ test "a seed always gives the same ice, and another gives different ice" {
 
 test "no city can go straight up" {
   shell = generate(each(0..20)).habitat.shell
-  expect shell.cells_with(:stone).any(cell => grid.column_of(cell) == home_column)
+  expect shell.cells_with(:stone).any(cell => grid.column_of(cell) == founders_column)
 }
