@@ -36,6 +36,7 @@ pub type Habitat {
       every other in @residents[..who] { other.stage() != :egg or other.at != one.at }
     }
   }
+  // A neighborhood spans two layers at most, so nobody was born far under their level's own layer.
   claim every one in @residents { layer_of(one.birthplace) <= one.home + 1 }
   claim every who, one in @residents {
     if one.parent is some(parent) { parent < who }
@@ -52,10 +53,6 @@ pub type Habitat {
     if @shell.tile(one.at) == :window { one.home <= 2 }
   }
   claim if @stargazer is some(who) { who < @residents.size and @residents[who].home <= 2 }
-  // Only someone who hatched in the top three layers can see the stars.
-  claim if @stargazer is some(who) {
-    who < @residents.size and layer_of(@residents[who].birthplace) <= 3
-  }
   // Whatever happens, nobody is lost or changes where they came from, and the stargazer stays.
   claim every method { keeps_origins((old self).residents, @residents) }
   claim every method {
@@ -125,21 +122,8 @@ pub fn Habitat.with_tile(self, cell: Cell, tile: Tile) -> Habitat fails Fault | 
       and result.stargazer == @stargazer
   }
 
-  // The harm, in plain numbers: no change leaves anyone in ice, or at a pressure far from their
-  // own.
-  claim if succeeds {
-    every one in @residents {
-      result.shell.tile(one.at).is_open and -1 <= result.shell.level(one.at) - one.home <= 2
-    }
-  }
-
-  // If the ice can take a change, it's refused only for someone's sake.
-  claim if @shell.with_tile(cell, tile) returns changed {
-    succeeds == every one in @residents {
-      one.can_enter(changed, one.at) and (one.stage() != :egg or changed.tile(one.at) == :nursery)
-    }
-  }
-
+  // The harm: no change leaves anyone in ice, or at a pressure far from their own. And if the ice
+  // can take a change, it's refused only for someone's sake.
   claim succeeds == @can_take(cell, tile)
 
   claim if fails Danger(danger) { @would_suffer(danger, cell, tile) }

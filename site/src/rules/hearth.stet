@@ -117,9 +117,8 @@ fn extra_from(habitat: Habitat, level: Level, hearths: [Cell]) -> Int {
   claim if hearths.is_empty() { result == 0 }
 
   // The harm: a hearth never takes warmth, and nobody gives twice, or while they're hungry.
-  claim 0
-    <= result
-    <= (8 - level) * min(habitat.grown_at(level), food.mouths_fed(habitat.shell, level))
+  spec fed = min(habitat.grown_at(level), food.mouths_fed(habitat.shell, level))
+  claim 0 <= result <= (8 - level) * fed
 
   if hearths.is_empty() { return 0 }
   swimmer =

@@ -133,6 +133,12 @@ fn errands_in(town: City) -> Errands {
       == (town.habitat.shell.tile(cell) == :nursery and town.habitat.has_room_in(cell))
   }
 
+  // Nobody is sent to a window once there's a stargazer.
+  claim every cell: Cell {
+    result.windows.has(cell)
+      == (town.habitat.stargazer is none and town.habitat.shell.tile(cell) == :window)
+  }
+
   shell = town.habitat.shell
   in_use = town.habitat.nests_in_use()
   Errands {
@@ -159,8 +165,7 @@ fn seek_window(edit habitat: Habitat, who: Size, edit errands: Errands) -> Bool 
   require who < habitat.residents.size and habitat.residents[who].stage() != :egg
   spec before = old habitat.residents[who]
   claim result
-    == (old habitat.stargazer is none
-      and before.home <= 2
+    == (before.home <= 2
       and any window in old errands.windows { reach.can_reach(habitat.shell, before, window) })
   claim if result {
     took_a_turn(old habitat.residents, habitat.residents, who)
@@ -169,10 +174,7 @@ fn seek_window(edit habitat: Habitat, who: Size, edit errands: Errands) -> Bool 
   }
 
   one = habitat.residents[who]
-  if errands.windows.is_empty() or habitat.stargazer is not none or not one.tolerates(top_level) {
-    return false
-  }
-
+  if errands.windows.is_empty() or not one.tolerates(top_level) { return false }
   routes = reach.routes(habitat.shell, one)
   window = errands.windows.first_where(cell => not routes[cell].is_empty()) else return false
   errands.windows.clear()
