@@ -1,9 +1,31 @@
-import test_tabs { css, wait }
+import test_tabs { becomes_true, css, wait }
 import ./playing { canvas, open_game, point, report, spot, text, use, warmth }
 import ./rules/cities { first_city, square_city_with }
 import ./rules/sketch { at }
 
 with test_tabs
+
+test "the README's first moves play as it shows them, however late the player pauses" {
+  set_time_limit(120s)
+  tab = open_game()
+  expect warmth(tab) == "40"
+  wait(each(0s, 3s, 40s))
+  tab.press("p")
+  for (tool, column, row, offer) in [
+    ("Door", 7, 20, "Fit a pressure door at level 7, for 12 warmth."),
+    ("Nursery", 7, 19, "Fit a nursery at level 7, for 16 warmth."),
+    ("Farm", 8, 19, "Plant a farm that feeds 2 at level 7, for 10 warmth."),
+  ] {
+    tab.click(tool)
+    point(tab, column, row)
+    expect report(tab) == offer
+    playing.click(tab)
+  }
+
+  expect text(tab, ".guide h2") == "A parent is coming to level 7"
+  tab.press("p")
+  expect becomes_true(1m, () => text(tab, ".guide h2") == "Open a way to level 6")
+}
 
 test "pointing shows a price, and clicking pays it" {
   tab = open_game()
